@@ -1,0 +1,41 @@
+// What the owl knows. The hidden word is never passed to this module, so she can't peek at it.
+import ./clue { Clue, fits_all }
+import ./lexicon { Lexicon }
+import ./strategy { best_letter, divides_best }
+import ./word { Letter, Word }
+
+// `target` is the letter that her shadow is over, which she'll test next.
+pub type Owl {
+  pub readonly lexicon: Frozen<Lexicon>,
+  pub readonly clues: List<Clue>,
+  pub readonly suspects: List<Word>,
+  pub readonly target: Letter,
+}
+  // She suspects exactly the words that fit every clue, so her count is exact.
+  claim @suspects == @lexicon.words.filter(it => fits_all(@clues, it))
+  claim divides_best(@suspects, @target)
+
+pub fn Owl.new(take lexicon: Lexicon, take clues: List<Clue>) -> Owl {
+  claim result.lexicon.words == lexicon.words and result.clues == clues
+
+  suspects = lexicon.words.filter(it => fits_all(clues, it))
+  target = best_letter(suspects)
+  Owl { lexicon: Frozen.of(lexicon), clues, suspects, target }
+}
+
+pub fn Owl.learn(edit self, answer: Clue) {
+  claim @clues == old @clues + [answer] and @lexicon.words == old @lexicon.words
+
+  @clues.push(answer)
+  @suspects = @lexicon.words.filter(it => fits_all(@clues, it))
+  @target = best_letter(@suspects)
+}
+
+// How many words she would still suspect after this answer.
+pub fn Owl.count_after(self, answer: Clue) -> Int {
+  claim result == @lexicon.words.count(it => fits_all(@clues, it) and answer.fits(it))
+
+  @suspects.count(it => answer.fits(it))
+}
+
+pub fn Owl.is_sure(self) -> Bool { @suspects.size == 1 }
