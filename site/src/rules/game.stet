@@ -1,0 +1,93 @@
+// One game: the hidden word, the owl, and the dives so far. A dive is the only way to change it.
+import ./clue { Clue, fits_all }
+import ./lexicon { Lexicon }
+import ./owl { Owl }
+import ./word { Word, word_size }
+
+pub const max_changes = 2
+
+// Why the lemmings can't carry a word into the next dive.
+pub type Refusal = caught | too_far(changes: Int) | not_a_word | contradicts(Clue)
+
+// `carried` is the word that was under the snow, and `suspects` is the owl's count afterward.
+pub data Dive { carried: Word, answer: Clue, suspects: Int }
+
+pub type Game { pub readonly hidden: Word, pub readonly owl: Owl, pub readonly dives: List<Dive> }
+  claim @owl.lexicon.words.has(@hidden)
+  // The hidden word has each tested letter in just the places that the owl was told.
+  claim every given in @owl.clues {
+    every place in 0..word_size {
+      (@hidden.letters[place] == given.letter) == given.is_at(place)
+    }
+  }
+  // She never crosses off the real word.
+  claim @owl.suspects.has(@hidden)
+  // No answer is ever forgotten or reworded.
+  claim every dive in @dives { @owl.clues.has(dive.answer) }
+
+// `known` is what the owl knows before her first dive. The result is none unless `start` is in the
+// lexicon and fits all of that.
+pub fn Game.begin(take words: Lexicon, start: Word, take known: List<Clue> = []) -> Game? {
+  claim (result is not none) == (words.words.has(start) and fits_all(known, start))
+  claim if result is some(game) {
+    game.hidden == start and game.owl.clues == known and game.owl.lexicon.words == words.words
+  }
+
+  if not words.words.has(start) or not fits_all(known, start) { return none }
+  Game { hidden: start, owl: Owl(words, known), dives: [] }
+}
+
+// The game is over once the owl has only one word left.
+pub fn Game.is_caught(self) -> Bool {
+  // She never pounces on the wrong word.
+  claim if result { @owl.suspects == [@hidden] }
+
+  @owl.is_sure()
+}
+
+pub fn are_near(from: Word, to: Word) -> Bool { from.distance_to(to) <= max_changes }
+
+pub spec fn Game.allows(self, next: Word) -> Bool {
+  @hidden.distance_to(next) <= 2
+    and @owl.lexicon.words.has(next)
+    and every given in @owl.clues { given.fits(next) }
+}
+
+pub fn Game.refusal(self, next: Word) -> Refusal? {
+  claim (result is none) == (not @is_caught() and @allows(next))
+
+  if @is_caught() { return :caught }
+  if not are_near(@hidden, next) { return :too_far(@hidden.distance_to(next)) }
+  if @owl.clues.first_where(given => not given.fits(next)) is some(broken) {
+    return :contradicts(broken)
+  }
+
+  if @owl.lexicon.words.has(next) { none } else { :not_a_word }
+}
+
+// The lemmings switch to `next`, which may be the word that they have, and the owl tests the letter
+// that her shadow was over.
+pub fn Game.dive(edit self, next: Word) {
+  claim succeeds == (not (old self).is_caught() and (old self).allows(next))
+  claim if fails { identical(self, old self) }
+  claim if succeeds {
+    @hidden == next and @owl.clues == old @owl.clues + [Clue(next, old @owl.target)]
+  }
+
+  claim if succeeds { @dives.size == old @dives.size + 1 }
+  claim @owl.lexicon.words == old @owl.lexicon.words
+
+  if @refusal(next) is some(reason) { fail reason }
+  answer = Clue(next, @owl.target)
+  @hidden = next
+  @owl.learn(answer)
+  @dives.push(Dive { carried: next, answer, suspects: @owl.suspects.size })
+}
+
+// Every word that the lemmings could carry into the next dive, including the one that they have.
+pub fn Game.hiding_places(self) -> List<Word> {
+  claim every place in result { @allows(place) }
+  claim every candidate in @owl.lexicon.words { not @allows(candidate) or result.has(candidate) }
+
+  @owl.suspects.filter(it => are_near(@hidden, it))
+}
