@@ -1,7 +1,7 @@
 // One game: the hidden word, the owl, and the dives so far. A dive is the only way to change it.
 import ./clue { Clue, fits_all }
 import ./lexicon { Lexicon }
-import ./owl { Owl }
+import ./owl { Owl, always_narrows }
 import ./word { Word, word_size }
 
 pub const max_changes = 2
@@ -74,10 +74,13 @@ pub fn Game.dive(edit self, next: Word) {
     @hidden == next and @owl.clues == old @owl.clues + [Clue(next, old @owl.target)]
   }
 
+  // No dive is wasted, so every game comes to an end.
+  claim if succeeds { @owl.suspects.size < old @owl.suspects.size }
   claim if succeeds { @dives.size == old @dives.size + 1 }
   claim @owl.lexicon.words == old @owl.lexicon.words
 
   if @refusal(next) is some(reason) { fail reason }
+  proof always_narrows(@owl, next)
   answer = Clue(next, @owl.target)
   @hidden = next
   @owl.learn(answer)

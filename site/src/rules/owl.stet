@@ -1,7 +1,7 @@
 // What the owl knows. The hidden word is never passed to this module, so she can't peek at it.
 import ./clue { Clue, fits_all }
 import ./lexicon { Lexicon }
-import ./strategy { best_letter, divides_best }
+import ./strategy { best_letter, best_letter_rules_out, divides_best }
 import ./word { Letter, Word }
 
 // `target` is the letter that her shadow is over, which she'll test next.
@@ -25,6 +25,7 @@ pub fn Owl.new(take lexicon: Lexicon, take clues: List<Clue>) -> Owl {
 
 pub fn Owl.learn(edit self, answer: Clue) {
   claim @clues == old @clues + [answer] and @lexicon.words == old @lexicon.words
+  claim @suspects.size == (old self).count_after(answer)
 
   @clues.push(answer)
   @suspects = @lexicon.words.filter(it => fits_all(@clues, it))
@@ -39,3 +40,14 @@ pub fn Owl.count_after(self, answer: Clue) -> Int {
 }
 
 pub fn Owl.is_sure(self) -> Bool { @suspects.size == 1 }
+
+// Unless she's sure already, the true answer to her target leaves her fewer suspects.
+pub proof fn always_narrows(owl: Owl, hidden: Word) {
+  require owl.suspects.has(hidden), not owl.is_sure()
+  claim owl.count_after(Clue(hidden, owl.target)) < owl.suspects.size
+
+  prove owl.suspects[0] != owl.suspects[1]
+
+  other = if owl.suspects[0] == hidden { owl.suspects[1] } else { owl.suspects[0] }
+  best_letter_rules_out(owl.suspects, owl.target, hidden, other)
+}
