@@ -1,0 +1,21 @@
+// What's under the picture while a game is on.
+import ./keyboard { Keyboard, focus_game }
+import ./play
+import ./wording
+
+pub view Controls() {
+  live is_changed = play.spelling.word != play.game.hidden
+
+  <section class="controls" aria-label="Your move">
+    <p class="verdict" class.refused={play.refusal is not none} role="status">
+      {wording.verdict(play.game, play.spelling.word)}
+    </p>
+    <Keyboard/>
+    <div class="actions" on.click={focus_game()}>
+      <button disabled={not @is_changed} on.click={play.put_back()}>"Put back"</button>
+      <button class="primary" disabled={play.refusal is not none} on.click={play.let_her_dive()}>
+        "{if @is_changed { "Hide in" } else { "Stay in" }} {play.spelling.word.text()}"
+      </button>
+    </div>
+  </section>
+}

@@ -1,0 +1,65 @@
+import test_tabs { css }
+import ./helpers { hide_in, open_game, spell, text_of }
+
+with test_tabs
+
+// The counts in these tests come from a separate model of the game, which was written in Python.
+test "the page says what the owl would learn from the word being spelled" {
+  tab = open_game()
+  expect text_of(tab, ".verdict") == "In SNOWY, she misses with E and has 2,296 words left."
+  spell(tab, "snore")
+  expect text_of(tab, ".verdict") == "In SNORE, she finds E in place 5 and has 397 words left."
+  tab.click("Hide in SNORE")
+  expect text_of(tab, ".verdict") == "In SNORE, she misses with A and has 226 words left."
+}
+
+test "a word that breaks a rule is explained, and can't be carried" {
+  tab = open_game()
+  hide_in(tab, "snows snows")
+  (word, why) = each(
+    ("stick", "That's 4 changes from SNOWS. Two is the most."),
+    ("snozs", "SNOZS isn't in the lemmings' list of words."),
+    ("shoes", "She knows that there's no E."),
+    ("snowy", "She knows that S is in places 1 and 5, and nowhere else."),
+  )
+  hide_in(tab, word)
+  expect text_of(tab, ".verdict") == why
+  expect tab.is_disabled("Hide in {word.upper_ascii()}") and text_of(tab, ".key.shadowed") == "A"
+  tab.click("Put back")
+  expect tab.is_enabled("Stay in SNOWS")
+}
+
+test "the keys show her hits, her misses and her shadow" {
+  tab = open_game()
+  hide_in(tab, "snowy snowy snowy")
+  expect text_of(tab, ".key.missed") == "E | A" and text_of(tab, ".key.found") == "S"
+  expect text_of(tab, ".key.shadowed") == "O"
+}
+
+test "the arrows, Backspace and Escape edit the word" {
+  tab = open_game()
+  tab.press("right")
+  spell(tab, "hx")
+  expect tab.is_visible("Hide in SHXWY")
+  tab.press("backspace")
+  expect tab.is_visible("Hide in SHOWY")
+  tab.press("ctrl+c")
+  expect tab.is_visible("Hide in SHOWY")
+  tab.press("escape")
+  expect tab.is_visible("Stay in SNOWY")
+}
+
+test "Enter starts the dive after a key on the screen is clicked, and doesn't press it again" {
+  tab = open_game()
+  tab.click("S")
+  tab.click("H")
+  tab.press("enter")
+  expect tab.is_visible("Stay in SHOWY") and text_of(tab, ".key.missed") == "E"
+}
+
+test "Enter on a button presses that button" {
+  tab = open_game()
+  spell(tab, "showy")
+  tab.press_in("Put back", "enter")
+  expect tab.is_visible("Stay in SNOWY") and tab.count(css(".key.missed")) == 0
+}
