@@ -19,3 +19,5 @@
 }
 
 main:focus { outline: none }
+
+button:not(.primary, .ghost, .plain, .key, [role="tab"]) { border-color: transparent; background: var(--raised) }

@@ -1,9 +1,10 @@
 import ./controls { Controls }
 import ./keyboard
+import ./scene/picture { Picture }
 
 view Page() {
   <main id="game" tabindex="-1" autofocus on.keydown={keyboard.press(event)}>
-    <h1>"Under the Owl"</h1>
+    <Picture/>
     <Controls/>
   </main>
 }

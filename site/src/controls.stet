@@ -11,9 +11,24 @@ pub view Controls() {
       {wording.verdict(play.game, play.spelling.word)}
     </p>
     <Keyboard/>
-    <div class="actions" on.click={focus_game()}>
-      <button disabled={not @is_changed} on.click={play.put_back()}>"Put back"</button>
-      <button class="primary" disabled={play.refusal is not none} on.click={play.let_her_dive()}>
+    <div class="actions">
+      <button
+        disabled={not @is_changed}
+        on.click={
+          play.put_back()
+          focus_game()
+        }
+      >
+        "Put back"
+      </button>
+      <button
+        class="primary"
+        disabled={play.refusal is not none}
+        on.click={
+          play.let_her_dive()
+          focus_game()
+        }
+      >
         "{if @is_changed { "Hide in" } else { "Stay in" }} {play.spelling.word.text()}"
       </button>
     </div>

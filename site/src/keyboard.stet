@@ -21,7 +21,7 @@ fn standing_of(owl: Owl, letter: Letter) -> Standing {
 }
 
 pub view Keyboard() {
-  <div class="keyboard" role="group" aria-label="Letters" on.click={focus_game()}>
+  <div class="keyboard" role="group" aria-label="Letters">
     for number, row in rows key number {
       <div>
         for byte in row.bytes {
@@ -29,7 +29,15 @@ pub view Keyboard() {
           <LetterKey letter={letter}/>
         }
         if number == rows.size - 1 {
-          <button class="key erase" aria-label="Erase" tabindex="-1" on.click={play.erase()}>
+          <button
+            class="key erase"
+            aria-label="Erase"
+            tabindex="-1"
+            on.click={
+              play.erase()
+              focus_game()
+            }
+          >
             <Icon name={icons.delete}/>
           </button>
         }
@@ -46,7 +54,10 @@ view LetterKey(letter: Letter) {
     class="key {@standing.name}"
     aria-label="{capital(letter)}{@standing.note}"
     tabindex="-1"
-    on.click={play.write(letter)}
+    on.click={
+      play.write(letter)
+      focus_game()
+    }
   >
     {capital(letter)}
   </button>

@@ -1,0 +1,51 @@
+import test_tabs { BrowserTab, css, wait }
+import ../helpers { hide_in, open_game, spell }
+
+with test_tabs
+
+// At this size the canvas is 530 pixels high, so one pixel is one unit of the picture.
+fn open_picture() -> BrowserTab {
+  tab = open_game()
+  tab.resize(1000, 804)
+  tab.set_frame_rate(5)
+  tab
+}
+
+const tile_centers = [312.0, 406.0, 500.0, 594.0, 688.0]
+
+// Reads each tile's color from just above its letter.
+fn tile_colors(tab: BrowserTab) -> Text {
+  wait(400ms)
+  names = tile_centers.map(x => {
+    color = tab.color_at(css("canvas"), x + 8.0, 396.0)
+    match (color.r, color.g, color.b) {
+      (246, 241, 228) => "white"
+      (124, 240, 200) => "green"
+      (255, 157, 143) => "red"
+      (255, 200, 61) => "gold"
+      else => "unknown"
+    }
+  })
+
+  names.join(" ")
+}
+
+test "the tiles show what's changed, what's refused and what she has found" {
+  tab = open_picture()
+  expect tile_colors(tab) == "white white white white white"
+  spell(tab, "shows")
+  expect tile_colors(tab) == "white green white white green"
+  hide_in(tab, "shows shows")
+  expect tile_colors(tab) == "gold white white white gold"
+  spell(tab, "showy")
+  expect tile_colors(tab) == "gold white white white red"
+}
+
+test "pressing a lemming chooses the letter to change" {
+  tab = open_picture()
+  tab.point_at(css("canvas"), 688.0, 480.0)
+  tab.pointer_down()
+  tab.pointer_up()
+  tab.click("S")
+  expect tab.is_visible("Hide in SNOWS")
+}
