@@ -13,7 +13,7 @@ pub view Controls() {
     <Keyboard/>
     <div class="actions">
       <button
-        disabled={not @is_changed}
+        disabled={not @is_changed or not play.can_spell}
         on.click={
           play.put_back()
           focus_game()
@@ -23,7 +23,7 @@ pub view Controls() {
       </button>
       <button
         class="primary"
-        disabled={play.refusal is not none}
+        disabled={not play.can_dive}
         on.click={
           play.let_her_dive()
           focus_game()

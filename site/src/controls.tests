@@ -1,5 +1,5 @@
-import test_tabs { css }
-import ./helpers { hide_in, open_game, spell, text_of }
+import test_tabs { css, wait }
+import ./helpers { hide_in, open_game, spell, text_of, wait_for_dive }
 
 with test_tabs
 
@@ -10,6 +10,7 @@ test "the page says what the owl would learn from the word being spelled" {
   spell(tab, "snore")
   expect text_of(tab, ".verdict") == "In SNORE, she finds E in place 5 and has 397 words left."
   tab.click("Hide in SNORE")
+  wait_for_dive()
   expect text_of(tab, ".verdict") == "In SNORE, she misses with A and has 226 words left."
 }
 
@@ -54,6 +55,7 @@ test "Enter starts the dive after a key on the screen is clicked, and doesn't pr
   tab.click("S")
   tab.click("H")
   tab.press("enter")
+  wait_for_dive()
   expect tab.is_visible("Stay in SHOWY") and text_of(tab, ".key.missed") == "E"
 }
 
@@ -61,5 +63,28 @@ test "Enter on a button presses that button" {
   tab = open_game()
   spell(tab, "showy")
   tab.press_in("Put back", "enter")
+  wait_for_dive()
   expect tab.is_visible("Stay in SNOWY") and tab.count(css(".key.missed")) == 0
+}
+
+test "the word can't be changed once she has begun to fall" {
+  tab = open_game()
+  spell(tab, "showy")
+  tab.press("enter")
+  spell(tab, "snore")
+  tab.press("escape")
+  tab.press("backspace")
+  wait_for_dive()
+  expect text_of(tab, ".verdict") == "In SHOWY, she finds S in place 1 and has 252 words left."
+}
+
+test "pressing Enter twice, or holding it down, makes one dive" {
+  tab = open_game()
+  tab.press("enter")
+  wait(1s)
+  tab.key_down("enter")
+  wait_for_dive()
+  tab.key_repeat("enter")
+  wait_for_dive()
+  expect text_of(tab, ".key.shadowed") == "S"
 }

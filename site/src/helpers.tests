@@ -1,6 +1,13 @@
-import test_tabs { BrowserTab, css, open_tab }
+import test_tabs { BrowserTab, css, open_tab, wait }
 
-pub fn open_game() -> BrowserTab { open_tab("/") }
+// Painting is most of what a test costs, so this has few frames.
+pub fn open_game(address: Str = "/") -> BrowserTab {
+  tab = open_tab(address)
+  tab.set_frame_rate(1)
+  tab
+}
+
+pub fn wait_for_dive() { wait(1700ms) }
 
 pub fn spell(tab: BrowserTab, letters: Str) {
   for letter in letters.chars { tab.press("{letter}") }
@@ -11,6 +18,7 @@ pub fn hide_in(tab: BrowserTab, words: Str) {
   for word in words.words() {
     spell(tab, word)
     tab.press("enter")
+    wait_for_dive()
   }
 }
 

@@ -1,4 +1,5 @@
 // The game in progress, and what the player can do to it.
+import ./flight { Flight, fall_time, rise_time }
 import ./rules/clue { Clue }
 import ./rules/game { Game }
 import ./rules/lexicon { built_in }
@@ -9,6 +10,10 @@ const first_word = Word.read("snowy") else panic("it has five letters")
 
 pub var game = Game.begin(built_in, first_word) else panic("it's a built-in word")
 pub var spelling = Spelling { word: first_word }
+pub var last_flight: Flight? = none
+
+// The word is fixed from when she starts to fall until she strikes.
+pub var is_falling = false
 
 pub live refusal = @game.refusal(@spelling.word)
 
@@ -19,7 +24,8 @@ pub live forecast: Clue? = if @refusal is none {
   none
 }
 
-pub live can_spell = not @game.is_caught()
+pub live can_spell = not @game.is_caught() and not @is_falling
+pub live can_dive = @refusal is none and not let_her_dive.running
 
 pub fn write(letter: Letter) {
   if @can_spell { @spelling.write(letter) }
@@ -33,9 +39,20 @@ pub fn move_cursor(by_places: Int) { @spelling.move_cursor(by_places) }
 
 pub fn point_at(place: Place) { @spelling.cursor = place }
 
-pub fn put_back() { @spelling = Spelling { word: @game.hidden } }
+pub fn put_back() {
+  if not @is_falling { @spelling = Spelling { word: @game.hidden } }
+}
 
-pub fn let_her_dive() {
-  @game.dive(@spelling.word) catch _ { return }
+pub action let_her_dive() {
+  skip if running
+
+  answer = copy (@forecast else return)
+  @last_flight = Flight { answer, strikes_at: Clock.monotonic() + fall_time }
+  @is_falling = true
+  await sleep(fall_time)
+
+  @is_falling = false
+  @game.dive(@spelling.word) catch _ { panic("the word was allowed when she began to fall") }
   put_back()
+  await sleep(rise_time)
 }

@@ -6,6 +6,8 @@ pub const word_size = 5
 pub type Letter = u8 where 'a' <= it <= 'z'
 pub type Place = Int where 0 <= it < word_size
 
+pub const every_place: [Place; word_size] = [0, 1, 2, 3, 4]
+
 // A set of places in a word, with one bit for each.
 pub type Places = Int where 0 <= it < 32
 

@@ -1,22 +1,30 @@
 // The canvas, which is painted afresh for each frame.
 import browser
 import ../play
-import ../rules/word { Place }
+import ../rules/word { capital, every_place }
+import ./bird
 import ./brush { Pen }
 import ./land
 import ./lemmings
+import ./motion
 import ./stage { Stage }
+import ./strike
 import ./tiles { tile_at }
 
 const walking_speed = 30.0
-const places: [Place; 5] = [0, 1, 2, 3, 4]
 
-live carried_tiles = places.map(place => tile_at(play.game, play.spelling, place))
+// By this many seconds after a dive, nothing of it is left in the picture.
+const long_after = 60.0
+
+live carried_tiles = every_place.map(place => tile_at(play.game, play.spelling, place))
+
+live description = "Five lemmings carry {play.spelling.word.text()} under the snow. "
+  + "The owl's shadow is over {capital(play.game.owl.target)}."
 
 pub view Picture() {
   <canvas
     role="img"
-    aria-label="Five lemmings carry {play.spelling.word.text()} under the snow."
+    aria-label={@description}
     on.pointerdown={pick_lemming(event)}
     on.mount={await animate(element)}
   ></canvas>
@@ -29,18 +37,20 @@ fn pick_lemming(event: PointerEvent) {
 
 fn animate(canvas: HTMLCanvasElement) {
   pen = canvas.get_context("2d") else return
-  var last_frame = await Window.next_frame(), time = 0.0
   loop {
     now = await Window.next_frame()
-
-    // A hidden tab gets no frames, so the gap has a limit.
-    if not Window.matches_media("(prefers-reduced-motion: reduce)") {
-      time += min(now - last_frame, 50.0) / 1000.0
+    stage = prepare(canvas, pen) else continue
+    if Window.matches_media("(prefers-reduced-motion: reduce)") {
+      paint(pen, stage, 0.0, long_after)
+    } else {
+      paint(pen, stage, now / 1000.0, seconds_since_strike())
     }
-
-    last_frame = now
-    if prepare(canvas, pen) is some(fitted) { paint(pen, fitted, time) }
   }
+}
+
+fn seconds_since_strike() -> F64 {
+  flight = play.last_flight else return long_after
+  min(motion.seconds(Clock.monotonic() - flight.strikes_at), long_after)
 }
 
 // Gives the canvas one pixel for each of the screen's, and sets the pen to the picture's units.
@@ -64,16 +74,37 @@ fn prepare(canvas: HTMLCanvasElement, pen: Pen) -> Stage? {
   fitted
 }
 
-fn paint(pen: Pen, stage: Stage, time: F64) {
+fn paint(pen: Pen, stage: Stage, time: F64, since: F64) {
   walked = time * walking_speed
   land.draw_night(pen, stage, time)
   land.draw_mountains(pen, stage, walked)
   land.draw_snowfield(pen, stage, walked)
+  if since >= 0.0 { strike.draw_crater(pen, -since * walking_speed, since) }
+  paint_owl(pen, stage, time, since)
   land.draw_tunnel(pen, stage, walked)
-  for place in places {
-    lemmings.draw_lemming(pen, place, walked, 0.0)
-    lemmings.draw_load(pen, place, @carried_tiles[place], walked, 0.0)
+  if since >= 0.0 and play.last_flight is some(flight) {
+    strike.draw_beams(pen, flight.answer, since)
+    strike.draw_spray(pen, since)
+    strike.draw_outcome(pen, flight.answer, since)
+  }
+
+  for place in every_place {
+    lemmings.draw_lemming(pen, place, walked, motion.alarm(since))
+    lemmings.draw_load(pen, place, @carried_tiles[place], walked, motion.alarm(since))
   }
 
   land.draw_snowfall(pen, stage, time)
+}
+
+fn paint_owl(pen: Pen, stage: Stage, time: F64, since: F64) {
+  pose = motion.pose_at(stage, time, since)
+  pen.global_alpha = if since < 0.0 {
+    1.0
+  } else {
+    motion.progress(since, 0.4, motion.rise_seconds)
+  }
+
+  bird.draw_shadow(pen, pose, if play.game.is_caught() { none } else { play.game.owl.target })
+  pen.global_alpha = 1
+  bird.draw_owl(pen, pose)
 }

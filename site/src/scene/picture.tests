@@ -49,3 +49,38 @@ test "pressing a lemming chooses the letter to change" {
   tab.click("S")
   expect tab.is_visible("Hide in SNOWS")
 }
+
+// Which points of a small grid around a letter are dark.
+fn dark_points(tab: BrowserTab, x: F64, y: F64) -> List<Bool> {
+  var points = List<Bool>()
+  for row in -2..=2 {
+    for column in -2..=2 {
+      points.push(tab.color_at(css("canvas"), x + F64(column) * 5.0, y + F64(row) * 7.0).g < 130)
+    }
+  }
+
+  points
+}
+
+// The shadow's letter is light on dark, so this finds the tile that's most nearly its negative.
+fn tile_like_shadow(tab: BrowserTab) -> F64? {
+  wait(400ms)
+  shadow = dark_points(tab, 500.0, 287.0)
+  tile_centers.max_by(x => {
+    tile = dark_points(tab, x, 420.0)
+    var opposites = 0
+    for at, is_dark in tile { opposites += Int(is_dark != shadow[at]) }
+    opposites
+  })
+}
+
+test "her shadow shows the letter that she goes on to test" {
+  set_time_limit(2m)
+  tab = open_picture()
+  tab.set_reduced_motion(true)
+  spell(tab, "aeois")
+  expect tile_like_shadow(tab) == tile_centers[1]
+  hide_in(tab, "snowy")
+  spell(tab, "aeois")
+  expect tile_like_shadow(tab) == tile_centers[4]
+}
