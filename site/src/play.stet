@@ -47,7 +47,8 @@ pub action let_her_dive() {
   skip if running
 
   answer = copy (@forecast else return)
-  @last_flight = Flight { answer, strikes_at: Clock.monotonic() + fall_time }
+  rules_out = @game.owl.suspects.filter(it => not answer.fits(it))
+  @last_flight = Flight { answer, rules_out, strikes_at: Clock.monotonic() + fall_time }
   @is_falling = true
   await sleep(fall_time)
 

@@ -8,6 +8,7 @@ import ./land
 import ./lemmings
 import ./motion
 import ./stage { Stage }
+import ./stars { draw_falling, draw_stars, star_of }
 import ./strike
 import ./tiles { tile_at }
 
@@ -17,6 +18,8 @@ const walking_speed = 30.0
 const long_after = 60.0
 
 live carried_tiles = every_place.map(place => tile_at(play.game, play.spelling, place))
+live shining = play.game.owl.suspects.map(star_of)
+live fallen = if play.last_flight is some(flight) { flight.rules_out.map(star_of) } else { [] }
 
 live description = "Five lemmings carry {play.spelling.word.text()} under the snow. "
   + "The owl's shadow is over {capital(play.game.owl.target)}."
@@ -77,6 +80,8 @@ fn prepare(canvas: HTMLCanvasElement, pen: Pen) -> Stage? {
 fn paint(pen: Pen, stage: Stage, time: F64, since: F64) {
   walked = time * walking_speed
   land.draw_night(pen, stage, time)
+  draw_stars(pen, stage, @shining, time)
+  if since >= 0.0 { draw_falling(pen, stage, @fallen, since) }
   land.draw_mountains(pen, stage, walked)
   land.draw_snowfield(pen, stage, walked)
   if since >= 0.0 { strike.draw_crater(pen, -since * walking_speed, since) }

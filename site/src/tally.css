@@ -1,0 +1,15 @@
+.tally {
+  position: absolute;
+  inset: 58px 0 auto;
+  display: flex;
+  justify-content: space-between;
+  width: min(100%, 54rem);
+  margin: 0 auto;
+  padding: 0 14px;
+  pointer-events: none;
+  text-shadow: 0 0 6px #070d26, 0 0 14px #070d26;
+}
+
+.tally > div:last-child { text-align: right }
+dt, dd { margin: 0; color: #cbd8f7; font-size: 0.9rem; font-weight: 500 }
+dt + dd { color: white; font: 700 clamp(1.7rem, 5vw, 3rem) / 1.05 var(--font-heading); font-variant-numeric: lining-nums }

@@ -1,0 +1,21 @@
+// The figures that float over the sky.
+import ./play
+
+pub view Tally() {
+  live suspects = play.game.owl.suspects.size
+
+  <dl class="tally">
+    <div>
+      <dt>"Dives"</dt>
+      <dd id="dives">"{play.game.dives.size}"</dd>
+    </div>
+    <div>
+      <dt>"Words she suspects"</dt>
+      <dd id="suspects">{@suspects.with_commas()}</dd>
+      if not play.game.is_caught() {
+        // The word that the lemmings have is a hiding place too, but not one to move to.
+        <dd id="reach">"{play.game.hiding_places().size - 1} within reach"</dd>
+      }
+    </div>
+  </dl>
+}
