@@ -1,5 +1,7 @@
 import ./controls { Controls }
 import ./keyboard
+import ./play
+import ./review { Review }
 import ./scene/picture { Picture }
 import ./tally { Tally }
 
@@ -8,6 +10,6 @@ view Page() {
     <header><h1>"Under the Owl"</h1></header>
     <Picture/>
     <Tally/>
-    <Controls/>
+    if play.is_over { <Review opening={play.opening} finished={play.game}/> } else { <Controls/> }
   </main>
 }

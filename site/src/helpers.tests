@@ -23,3 +23,10 @@ pub fn hide_in(tab: BrowserTab, words: Str) {
 }
 
 pub fn text_of(tab: BrowserTab, selector: Str) -> Text { tab.texts(css(selector)).join(" | ") }
+
+pub fn stay_for(tab: BrowserTab, dives: Int) {
+  for _ in 0..dives {
+    tab.press("enter")
+    wait_for_dive()
+  }
+}

@@ -65,7 +65,7 @@ view LetterKey(letter: Letter) {
 
 // Handles a key of the real keyboard.
 pub fn press(event: KeyEvent) {
-  if event.ctrl or event.meta or event.alt { return }
+  if event.ctrl or event.meta or event.alt or play.is_over { return }
   match event.key {
     "Backspace" => play.erase()
     "Escape" => play.put_back()

@@ -8,7 +8,8 @@ import ./rules/word { Letter, Place, Word }
 
 const first_word = Word.read("snowy") else panic("it has five letters")
 
-pub var game = Game.begin(built_in, first_word) else panic("it's a built-in word")
+pub var opening = Game.begin(built_in, first_word) else panic("it's a built-in word")
+pub var game = @opening
 pub var spelling = Spelling { word: first_word }
 pub var last_flight: Flight? = none
 
@@ -26,6 +27,9 @@ pub live forecast: Clue? = if @refusal is none {
 
 pub live can_spell = not @game.is_caught() and not @is_falling
 pub live can_dive = @refusal is none and not let_her_dive.running
+
+// The review waits until she has flown up with the word.
+pub live is_over = @game.is_caught() and not let_her_dive.running
 
 pub fn write(letter: Letter) {
   if @can_spell { @spelling.write(letter) }
@@ -56,4 +60,12 @@ pub action let_her_dive() {
   @game.dive(@spelling.word) catch _ { panic("the word was allowed when she began to fall") }
   put_back()
   await sleep(rise_time)
+}
+
+pub fn start_over() {
+  let_her_dive.stop()
+  @is_falling = false
+  @last_flight = none
+  @game = @opening
+  put_back()
 }

@@ -1,6 +1,7 @@
 // The sentences that explain the game as it goes.
 import ./rules/clue { Clue }
 import ./rules/game { Game, Refusal }
+import ./rules/hindsight { Crossroads }
 import ./rules/word { Word, capital, word_size }
 
 pub fn words(count: Int) -> Text {
@@ -48,4 +49,35 @@ fn why_not(game: Game, next: Word, reason: Refusal) -> Text {
       "She knows that {capital(given.letter)} is in {places(given)}, and nowhere else."
     :contradicts(given) => "She knows that there's no {capital(given.letter)}."
   }
+}
+
+pub fn comparison(lasted: Int, longest: Int) -> Text {
+  if lasted == longest {
+    "A perfect night! Nobody could have lasted longer."
+  } else {
+    "The longest possible was {longest}."
+  }
+}
+
+// Says what happened at one dive, and what that choice of word cost.
+pub fn account(crossroads: Crossroads) -> Text {
+  dive = crossroads.dive
+  letter = capital(dive.answer.letter)
+  outcome = if dive.answer.is_hit() { "found {letter}" } else { "missed with {letter}" }
+  lost = crossroads.best() - crossroads.taken()
+  judgment = if lost == 0 { "No word was better." } else { "That choice cost you {dives(lost)}." }
+  "You hid in {dive.carried.text()}. She {outcome}, and had {words(dive.suspects)} left. {judgment}"
+}
+
+// Lists the words of a game, with a count for one that's kept for several dives.
+pub fn route(carried: [Word]) -> Text {
+  var steps = List<Text>(), kept_for = 0
+  for at, current in carried {
+    kept_for += 1
+    if carried.get(at + 1) == current { continue }
+    steps.push(if kept_for == 1 { current.text() } else { "{current.text()} ×{kept_for}" })
+    kept_for = 0
+  }
+
+  steps.join(" → ")
 }

@@ -21,6 +21,13 @@ pub fn Crossroads.taken(self) -> Int {
   place.lasts
 }
 
+// The places, grouped by how long they last, with the longest first.
+pub fn Crossroads.places_by_length(self) -> Map<Int, List<Word>> {
+  var groups = Map<Int, List<Word>>()
+  for place in @places { groups.get_or_insert(place.lasts, []).push(place.word) }
+  groups
+}
+
 // Replays `dives`, which have to be those of a game that began as `opening`.
 pub fn look_back(opening: Game, dives: [Dive]) -> List<Crossroads> {
   var game = copy opening, review = List<Crossroads>()

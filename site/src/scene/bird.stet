@@ -82,7 +82,7 @@ fn draw_head(pen: Pen, gaze: F64) {
 }
 
 // Her shadow on the snow, with the letter that she's about to test in it.
-pub fn draw_shadow(pen: Pen, pose: Pose, letter: Letter?) {
+pub fn draw_shadow(pen: Pen, pose: Pose, target: Letter) {
   color = "#3d5196"
   at(pen, pose.x, -38.0, () => {
     on_both_sides(pen, () => {
@@ -93,6 +93,6 @@ pub fn draw_shadow(pen: Pen, pose: Pose, letter: Letter?) {
     })
 
     oval(pen, color, 0.0, 0.0, 40.0, 30.0)
-    if letter is some(target) { label(pen, "white", capital(target), 0.0, 0.0, 46.0) }
+    label(pen, "white", capital(target), 0.0, 0.0, 46.0)
   })
 }

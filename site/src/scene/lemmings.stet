@@ -1,8 +1,10 @@
 // The line of lemmings, and the letters that they carry.
 import browser
 import ../rules/word { Place, capital }
+import ./bird { Pose }
 import ./brush { Pen, at, dot, glow, ink, label, line, oval, shape }
 import ./land { tunnel_floor }
+import ./motion { mix }
 import ./stage { place_x, tile_y }
 import ./tiles { Tile }
 
@@ -58,7 +60,19 @@ pub fn draw_load(pen: Pen, place: Place, tile: Tile, walked: F64, alarm: F64) {
   })
 }
 
-pub fn draw_tile(pen: Pen, tile: Tile) {
+// Paints a tile on its way from its lemming to the owl. `lift` is 1 once it hangs below her.
+pub fn draw_taken(pen: Pen, place: Place, tile: Tile, owl: Pose, lift: F64) {
+  x = mix(place_x(place), owl.x + place_x(place) * 0.68, lift)
+  y = mix(tile_y, owl.y + 104.0 + place_x(place).abs() * 0.06 - owl.lean * place_x(place), lift)
+  line(pen, "rgb(20 28 60 / {lift})", 1.5, "M{owl.x} {owl.y + 60.0}L{x} {y - 26.0}")
+  at(pen, x, y, () => {
+    pen.scale(mix(1.0, 0.88, lift), mix(1.0, 0.88, lift))
+    pen.rotate(place_x(place) * 0.0007 * lift)
+    draw_tile(pen, tile)
+  })
+}
+
+fn draw_tile(pen: Pen, tile: Tile) {
   if tile.finish == :found { glow(pen, "255 200 61", 0.45, 0.0, 0.0, 66.0) }
   if tile.has_cursor {
     trace_square(pen, 39.0, 0.0)

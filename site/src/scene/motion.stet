@@ -14,7 +14,7 @@ pub fn seconds(time: Duration) -> F64 { F64(time.ms()) / 1000.0 }
 // How far `x` has come from `from` toward `to`, from 0 to 1.
 pub fn progress(x: F64, from: F64, to: F64) -> F64 { ((x - from) / (to - from)).clamp(0.0, 1.0) }
 
-fn mix(from: F64, to: F64, amount: F64) -> F64 { from + (to - from) * amount }
+pub fn mix(from: F64, to: F64, amount: F64) -> F64 { from + (to - from) * amount }
 
 fn eased(amount: F64) -> F64 { amount * amount * (3.0 - 2.0 * amount) }
 
@@ -61,4 +61,14 @@ fn rising(hover: Pose, since: F64) -> Pose {
 // How hard the lemmings are ducking, from 0 to 1.
 pub fn alarm(since: F64) -> F64 {
   progress(since, -0.35, -0.1) - progress(since, rise_seconds * 0.5, rise_seconds)
+}
+
+// How far she has lifted the word that she has caught, from 0 to 1.
+pub fn lift(since: F64) -> F64 {
+  eased(progress(since, rise_seconds * 0.25, rise_seconds * 1.2))
+}
+
+// Her shadow goes as she strikes, and comes back over the next letter as she climbs.
+pub fn shadow_strength(since: F64) -> F64 {
+  if since < 0.0 { 1.0 } else { progress(since, rise_seconds * 0.5, rise_seconds) }
 }

@@ -1,28 +1,21 @@
 // The canvas, which is painted afresh for each frame.
 import browser
 import ../play
-import ../rules/word { capital, every_place }
-import ./bird
+import ../rules/word { capital }
 import ./brush { Pen }
-import ./land
-import ./lemmings
 import ./motion
+import ./painting { Frame, paint, walking_speed }
 import ./stage { Stage }
-import ./stars { draw_falling, draw_stars, star_of }
-import ./strike
-import ./tiles { tile_at }
-
-const walking_speed = 30.0
 
 // By this many seconds after a dive, nothing of it is left in the picture.
 const long_after = 60.0
 
-live carried_tiles = every_place.map(place => tile_at(play.game, play.spelling, place))
-live shining = play.game.owl.suspects.map(star_of)
-live fallen = if play.last_flight is some(flight) { flight.rules_out.map(star_of) } else { [] }
-
-live description = "Five lemmings carry {play.spelling.word.text()} under the snow. "
-  + "The owl's shadow is over {capital(play.game.owl.target)}."
+live description = if play.game.is_caught() {
+  "The owl has carried off {play.game.hidden.text()}, and the lemmings are safe."
+} else {
+  "Five lemmings carry {play.spelling.word.text()} under the snow. "
+    + "The owl's shadow is over {capital(play.game.owl.target)}."
+}
 
 pub view Picture() {
   <canvas
@@ -40,14 +33,20 @@ fn pick_lemming(event: PointerEvent) {
 
 fn animate(canvas: HTMLCanvasElement) {
   pen = canvas.get_context("2d") else return
+  var last_frame = await Window.next_frame(), time = 0.0, walked = 0.0
   loop {
     now = await Window.next_frame()
+    is_still = Window.matches_media("(prefers-reduced-motion: reduce)")
+
+    // A hidden tab gets no frames, so the gap has a limit.
+    passed = if is_still { 0.0 } else { min(now - last_frame, 100.0) / 1000.0 }
+    last_frame = now
+    time += passed
+    if not play.game.is_caught() { walked += passed * walking_speed }
+
     stage = prepare(canvas, pen) else continue
-    if Window.matches_media("(prefers-reduced-motion: reduce)") {
-      paint(pen, stage, 0.0, long_after)
-    } else {
-      paint(pen, stage, now / 1000.0, seconds_since_strike())
-    }
+    since = if is_still { long_after } else { seconds_since_strike() }
+    paint(pen, Frame { stage, time, walked, since })
   }
 }
 
@@ -75,41 +74,4 @@ fn prepare(canvas: HTMLCanvasElement, pen: Pen) -> Stage? {
     -fitted.top() * fitted.scale,
   )
   fitted
-}
-
-fn paint(pen: Pen, stage: Stage, time: F64, since: F64) {
-  walked = time * walking_speed
-  land.draw_night(pen, stage, time)
-  draw_stars(pen, stage, @shining, time)
-  if since >= 0.0 { draw_falling(pen, stage, @fallen, since) }
-  land.draw_mountains(pen, stage, walked)
-  land.draw_snowfield(pen, stage, walked)
-  if since >= 0.0 { strike.draw_crater(pen, -since * walking_speed, since) }
-  paint_owl(pen, stage, time, since)
-  land.draw_tunnel(pen, stage, walked)
-  if since >= 0.0 and play.last_flight is some(flight) {
-    strike.draw_beams(pen, flight.answer, since)
-    strike.draw_spray(pen, since)
-    strike.draw_outcome(pen, flight.answer, since)
-  }
-
-  for place in every_place {
-    lemmings.draw_lemming(pen, place, walked, motion.alarm(since))
-    lemmings.draw_load(pen, place, @carried_tiles[place], walked, motion.alarm(since))
-  }
-
-  land.draw_snowfall(pen, stage, time)
-}
-
-fn paint_owl(pen: Pen, stage: Stage, time: F64, since: F64) {
-  pose = motion.pose_at(stage, time, since)
-  pen.global_alpha = if since < 0.0 {
-    1.0
-  } else {
-    motion.progress(since, 0.4, motion.rise_seconds)
-  }
-
-  bird.draw_shadow(pen, pose, if play.game.is_caught() { none } else { play.game.owl.target })
-  pen.global_alpha = 1
-  bird.draw_owl(pen, pose)
 }

@@ -27,6 +27,6 @@ pub fn tile_at(game: Game, spelling: Spelling, place: Place) -> Tile {
     }
   }
 
-  is_found = game.owl.clues.any(it => it.is_at(place))
+  is_found = game.is_caught() or game.owl.clues.any(it => it.is_at(place))
   Tile { letter, finish: if is_found { :found } else { :plain }, has_cursor }
 }

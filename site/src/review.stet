@@ -1,0 +1,102 @@
+// What's under the picture once the word is caught: the score, and the hiding places that were
+// open.
+import widgets/tabs
+import ./keyboard { focus_game }
+import ./play
+import ./rules/game { Game }
+import ./rules/hindsight { Crossroads, best_route, look_back }
+import ./rules/word { Word, capital }
+import ./wording
+
+// A longer list of far-off words would bury the ones that were in reach.
+const most_listed = 24
+
+pub view Review(opening: Game, finished: Game) {
+  live history = look_back(opening, finished.dives)
+  var selected = finished.dives.size - 1
+
+  <section class="review" aria-labelledby="result">
+    <div class="summary">
+      <hgroup>
+        <h2 id="result" tabindex="-1" autofocus>
+          "You lasted {wording.dives(finished.dives.size)}"
+        </h2>
+        <p>{wording.comparison(finished.dives.size, @history[0].best())}</p>
+      </hgroup>
+      <div class="row">
+        <button
+          on.click={
+            play.start_over()
+            focus_game()
+          }
+        >
+          "Try again"
+        </button>
+      </div>
+    </div>
+    <tabs.Tabs
+      id="history"
+      class="dives"
+      aria-label="Dives"
+      items={List.filled_by(@history.size, number => number)}
+      selected={@selected}
+      on.select={@selected = value}
+    >
+      view label(number) {
+        <DiveLabel number={number} crossroads={@history[number]}/>
+      }
+    </tabs.Tabs>
+    <tabs.Panel id="history">
+      <HidingPlaces number={@selected} crossroads={@history[@selected]}/>
+    </tabs.Panel>
+    <details>
+      <summary>"Show a longest escape"</summary>
+      <p class="route">{wording.route(best_route(opening))}</p>
+    </details>
+  </section>
+}
+
+view DiveLabel(number: Int, crossroads: Crossroads) {
+  live lost = crossroads.best() - crossroads.taken()
+
+  <span class="sr-only">"Dive {number + 1}: "</span>
+  <b class.hit={crossroads.dive.answer.is_hit()}>{capital(crossroads.dive.answer.letter)}</b>
+  <small class.lost={@lost > 0}>
+    if @lost > 0 { "−{@lost}" } else { "✓" }
+  </small>
+}
+
+view HidingPlaces(number: Int, crossroads: Crossroads) {
+  <h3>"Hiding places that were open before dive {number + 1}"</h3>
+  <p class="account">{wording.account(crossroads)}</p>
+  <dl>
+    for lasts, group in crossroads.places_by_length() {
+      <div class.best={lasts == crossroads.best()}>
+        <dt>"Good for {wording.dives(lasts)}"</dt>
+        <dd><Words words={group} chosen={crossroads.dive.carried}/></dd>
+      </div>
+    }
+    if not crossroads.out_of_reach.is_empty() {
+      <div class="far">
+        <dt>"Out of reach"</dt>
+        <dd>
+          if crossroads.out_of_reach.size <= most_listed {
+            <Words words={crossroads.out_of_reach} chosen={crossroads.dive.carried}/>
+          } else {
+            "{wording.words(crossroads.out_of_reach.size)} that she also suspected"
+          }
+        </dd>
+      </div>
+    }
+  </dl>
+}
+
+view Words(words: [Word], chosen: Word) {
+  <ul>
+    for listed in words key listed.text() {
+      <li aria-current={if listed == chosen { "true" } else { "false" }}>
+        {listed.text()}
+      </li>
+    }
+  </ul>
+}

@@ -1,0 +1,49 @@
+import test_tabs { css, role }
+import ./helpers { hide_in, open_game, stay_for, text_of }
+
+with test_tabs
+
+// The lengths and lists in these tests come from a separate solver, which was written in Python.
+test "staying in SNOWY lasts eight dives, and the review shows what else was open" {
+  set_time_limit(2m)
+  tab = open_game()
+  stay_for(tab, 7)
+  expect text_of(tab, ".verdict") == "In SNOWY, she finds N in place 2 and knows your word!"
+  expect tab.count(css(".review")) == 0
+  stay_for(tab, 1)
+  expect text_of(tab, ".summary h2") == "You lasted 8 dives"
+  expect tab.has_text(css(".summary"), "The longest possible was 16.")
+  expect text_of(tab, "[role=tab] b") == "E | S | A | O | T | C | W | N"
+  expect text_of(tab, "[role=tab] .hit") == "S | O | W | N"
+  expect text_of(tab, "[role=tab] small") == "✓ | −5 | −2 | ✓ | ✓ | −1 | ✓ | ✓"
+  expect text_of(tab, ".review dl > div") == "Good for 8 dives SHOWN SHOWY SNOWY"
+
+  tab.click(css("[role=tab]", showing: "−1"))
+  expect tab.is_visible(role(:heading, "Hiding places that were open before dive 6"))
+  expect text_of(tab, ".account")
+    == "You hid in SNOWY. She missed with C, and had 9 words left. That choice cost you 1 dive."
+  expect tab.texts(css(".review dl > div")) == [
+    "Good for 9 dives SHOWN SHOWY",
+    "Good for 8 dives SCOWL SMOKY SNOWY",
+    "Out of reach SCOFF SCOLD SCORN SCOUR SHOCK SHORN SMOCK SPOIL SPORK SWORD SWORN",
+  ]
+  expect text_of(tab, "li[aria-current=true]") == "SNOWY"
+}
+
+test "a longest escape is a perfect night, and Try again begins afresh" {
+  set_time_limit(2m)
+  tab = open_game()
+  hide_in(tab, "snowy knows knits knits kilts kills")
+  stay_for(tab, 5)
+  hide_in(tab, "mills pills rills tills tills")
+  expect text_of(tab, ".summary h2") == "You lasted 16 dives"
+  expect tab.has_text(css(".summary"), "A perfect night!")
+  tab.click("Show a longest escape")
+  expect text_of(tab, ".route")
+    == "SNOWY → KNOWS → KNITS ×2 → KILTS → KILLS ×6 → MILLS → PILLS → RILLS → TILLS ×2"
+
+  tab.click("Try again")
+  expect text_of(tab, ".tally dd") == "0 | 4,345 | 24 within reach"
+  hide_in(tab, "showy")
+  expect tab.is_visible("Stay in SHOWY")
+}
