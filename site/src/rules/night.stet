@@ -1,0 +1,59 @@
+// How a game begins. On a dark night the owl knows nothing yet. On a moonlit night she has glimpsed
+// one letter of the word, which sends each game to a different part of the lexicon.
+import random
+import time { Date }
+import ./clue { Clue }
+import ./game { Game }
+import ./lexicon { built_in }
+import ./word { Letter, Word, read_letter, word_size }
+
+// A night that's picked for the player has at least this much room to move in.
+const least_hiding_places = 13
+const least_suspects = 60
+
+pub type Night { pub readonly glimpsed: Letter?, pub readonly opening: Game }
+  claim not @opening.is_caught()
+
+// This is none if the word is unknown or lacks the letter, or if the glimpse would give it away.
+pub fn Night.of(start: Word, glimpsed: Letter? = none) -> Night? {
+  var known = List<Clue>()
+  if glimpsed is some(letter) { known.push(Clue(start, letter)) }
+  if not known.all(it => it.is_hit()) { return none }
+  opening = try Game.begin(built_in, start, known)
+  if opening.is_caught() { return none }
+  Night { glimpsed, opening }
+}
+
+// A short name for links and saved games, such as "snowy", or "frost-r" if she glimpsed the R.
+pub fn Night.code(self) -> Text {
+  glimpse = if @glimpsed is some(letter) { "-{Char(letter)}" } else { "" }
+  @opening.hidden.text().lower_ascii() + glimpse
+}
+
+pub fn Night.read(code: Str) -> Night? {
+  (spelling, glimpse) = code.cut('-')
+  start = try Word.read(spelling)
+  letter = glimpse else return Night.of(start)
+  Night.of(start, try read_letter(letter))
+}
+
+// The same seed always gives the same night.
+pub fn Night.drawn(seed: Int, is_moonlit: Bool) -> Night {
+  var lots = random.new(seed)
+  loop {
+    start = built_in.words[lots.below(built_in.words.size)]
+    glimpsed = if is_moonlit { some(start.letters[lots.below(word_size)]) } else { none }
+    night = Night.of(start, glimpsed) else continue
+    if night.is_worth_playing() { return night }
+  }
+}
+
+// Everyone gets the same night on the same date.
+pub fn Night.on(date: Date) -> Night { Night.drawn(date.day_number(), is_moonlit: true) }
+
+// Words that end in S are mostly plurals, which would make a third of all nights feel alike.
+fn Night.is_worth_playing(self) -> Bool {
+  @opening.hidden.letters[word_size - 1] != 's'
+    and @opening.owl.suspects.size >= least_suspects
+    and @opening.hiding_places().size >= least_hiding_places
+}

@@ -1,0 +1,36 @@
+import ./hindsight { best_route }
+
+fn night_of(code: Str) -> Night { Night.read(code) else panic("{code} isn't a night") }
+
+// These figures come from a separate model of the game, which was written in Python.
+test "a glimpse tells the owl where one letter is, and isn't a dive" {
+  opening = night_of("frost-r").opening
+  expect opening.owl.suspects.size == 357 and opening.owl.target == 'e' and opening.dives == []
+  expect night_of("frost").opening.owl.suspects.size == 4345
+}
+
+test "a glimpse shows every place of a repeated letter" {
+  expect night_of("sleet-e").opening.owl.clues == [Clue { letter: 'e', places: 0b01100 }]
+}
+
+test "a code is read in either case, and names its night" {
+  expect night_of("Frost-R").code() == "frost-r" and night_of("SNOWY").code() == "snowy"
+}
+
+test "a code is refused if it's misspelled, untrue, or gives the word away" {
+  expect Night.read(each("", "snow", "snowz", "snowy-", "snowy-e", "snowy-no", "snowy-o-w")) is none
+  expect Night.read("sassy-s") is none
+}
+
+test "a drawn night is of the kind that was asked for, and has room to move in" {
+  (seed, is_moonlit) = (each(0..10), each(false, true))
+  night = Night.drawn(seed, is_moonlit)
+  expect (night.glimpsed is not none) == is_moonlit
+  expect night.opening.hiding_places().size > 12 and best_route(night.opening).size >= 5
+}
+
+test "each date has its own night" {
+  first = Date.of(2027, 1, 1) else panic("it's a date")
+  week = first.through(first.with_day(7)).map(date => Night.on(date).code())
+  expect Set.of(week).size == 7 and Night.on(first).code() == week[0]
+}
