@@ -1,15 +1,32 @@
+import icons { Icon }
+import ./chooser { Chooser }
 import ./controls { Controls }
 import ./keyboard
 import ./play
 import ./review { Review }
 import ./scene/picture { Picture }
+import ./sheets
 import ./tally { Tally }
 
 view Page() {
   <main id="game" tabindex="-1" autofocus on.keydown={keyboard.press(event)}>
-    <header><h1>"Under the Owl"</h1></header>
+    <header>
+      <h1>"Under the Owl"</h1>
+      <button class="ghost" on.click={sheets.open(:chooser)}>
+        <Icon name={icons.moon_star}/>
+        "New night"
+      </button>
+    </header>
     <Picture/>
     <Tally/>
-    if play.is_over { <Review opening={play.opening} finished={play.game}/> } else { <Controls/> }
+    if play.is_over {
+      <Review opening={play.night.opening} finished={play.game}/>
+    } else {
+      <Controls/>
+    }
+    match sheets.showing {
+      some(:chooser) => <Chooser/>
+      none => {}
+    }
   </main>
 }

@@ -1,16 +1,13 @@
 // The game in progress, and what the player can do to it.
 import ./flight { Flight, fall_time, rise_time }
 import ./rules/clue { Clue }
-import ./rules/game { Game }
-import ./rules/lexicon { built_in }
+import ./rules/night { Night }
 import ./rules/spelling { Spelling }
-import ./rules/word { Letter, Place, Word }
+import ./rules/word { Letter, Place }
 
-const first_word = Word.read("snowy") else panic("it has five letters")
-
-pub var opening = Game.begin(built_in, first_word) else panic("it's a built-in word")
-pub var game = @opening
-pub var spelling = Spelling { word: first_word }
+pub var night = Night.read("snowy") else panic("it's a built-in word")
+pub var game = @night.opening
+pub var spelling = Spelling { word: @game.hidden }
 pub var last_flight: Flight? = none
 
 // The word is fixed from when she starts to fall until she strikes.
@@ -62,10 +59,11 @@ pub action let_her_dive() {
   await sleep(rise_time)
 }
 
-pub fn start_over() {
+pub fn begin(take chosen: Night) {
   let_her_dive.stop()
   @is_falling = false
   @last_flight = none
-  @game = @opening
+  @night = chosen
+  @game = @night.opening
   put_back()
 }

@@ -6,6 +6,7 @@ import ./play
 import ./rules/game { Game }
 import ./rules/hindsight { Crossroads, best_route, look_back }
 import ./rules/word { Word, capital }
+import ./sheets
 import ./wording
 
 // A longer list of far-off words would bury the ones that were in reach.
@@ -26,12 +27,13 @@ pub view Review(opening: Game, finished: Game) {
       <div class="row">
         <button
           on.click={
-            play.start_over()
+            play.begin(play.night)
             focus_game()
           }
         >
           "Try again"
         </button>
+        <button class="primary" on.click={sheets.open(:chooser)}>"Another night"</button>
       </div>
     </div>
     <tabs.Tabs

@@ -39,6 +39,17 @@ fn draw_aurora(pen: Pen, stage: Stage, time: F64, hem: F64, rgb: Str) {
   pen.restore()
 }
 
+// It's low in the sky, so that the mountains cover a little of it.
+pub fn draw_moon(pen: Pen, stage: Stage) {
+  at(pen, max(stage.left() * 0.72, -440.0), horizon - 76.0, () => {
+    glow(pen, "255 240 200", 0.45, 0.0, 0.0, 130.0)
+    dot(pen, "#fff4d2", 0.0, 0.0, 36.0)
+    dot(pen, "#f0dfae", -12.0, -12.0, 8.0)
+    dot(pen, "#f0dfae", 14.0, -2.0, 5.5)
+    dot(pen, "#f0dfae", -2.0, 14.0, 4.0)
+  })
+}
+
 pub fn draw_mountains(pen: Pen, stage: Stage, walked: F64) {
   trace_band(pen, stage.left(), 0.0, x => horizon - 14.0 - peaks(x + walked * 0.04) * 74.0)
   use_gradient(pen, horizon - 90.0, horizon, ["#8fa7dc", "#465f9f", "#354c8b"])

@@ -38,6 +38,7 @@ fn paint_sky(pen: Pen, frame: Frame) {
   land.draw_night(pen, frame.stage, frame.time)
   draw_stars(pen, frame.stage, @shining, frame.time)
   if frame.since >= 0.0 { draw_falling(pen, frame.stage, @fallen, frame.since) }
+  if play.night.glimpsed is not none { land.draw_moon(pen, frame.stage) }
 }
 
 fn paint_owl(pen: Pen, pose: Pose, since: F64) {

@@ -1,0 +1,31 @@
+// Which dialog is open over the game, and the frame that they all share.
+import icons { Icon }
+import widgets/dialog
+import ./keyboard { focus_game }
+
+pub type SheetName = chooser
+
+pub var showing: SheetName? = none
+
+pub fn open(name: SheetName) { @showing = name }
+
+// A dialog hands the focus back to the button that opened it, where Enter would open it again.
+pub action close() {
+  restart if running
+
+  @showing = none
+  await next_draw()
+  focus_game()
+}
+
+pub view Sheet(title: Str, children: view()) {
+  <dialog.Dialog class="frame" aria-label={title} on.close={close()}>
+    <header>
+      <h2>{title}</h2>
+      <button class="ghost icon" aria-label="Close" on.click={close()}>
+        <Icon name={icons.x}/>
+      </button>
+    </header>
+    children()
+  </dialog.Dialog>
+}
