@@ -2,8 +2,9 @@
 import ./flight { Flight, fall_time, rise_time }
 import ./rules/clue { Clue }
 import ./rules/night { Night }
+import ./rules/scent { sniffs_a_night }
 import ./rules/spelling { Spelling }
-import ./rules/word { Letter, Place }
+import ./rules/word { Letter, Place, Word }
 
 pub var night = Night.read("snowy") else panic("it's a built-in word")
 pub var game = @night.opening
@@ -12,6 +13,9 @@ pub var last_flight: Flight? = none
 
 // The word is fixed from when she starts to fall until she strikes.
 pub var is_falling = false
+
+// For each sniff so far, the number of dives that had been made by then.
+var sniffs: List<Int> = []
 
 pub live refusal = @game.refusal(@spelling.word)
 
@@ -25,11 +29,19 @@ pub live forecast: Clue? = if @refusal is none {
 pub live can_spell = not @game.is_caught() and not @is_falling
 pub live can_dive = @refusal is none and not let_her_dive.running
 
+pub live sniffs_left = sniffs_a_night - @sniffs.size
+pub live has_sniffed = @sniffs.has(@game.dives.size)
+pub live can_sniff = @can_spell and @sniffs_left > 0 and not @has_sniffed and @game.ways_out() > 0
+
 // The review waits until she has flown up with the word.
 pub live is_over = @game.is_caught() and not let_her_dive.running
 
 pub fn write(letter: Letter) {
   if @can_spell { @spelling.write(letter) }
+}
+
+pub fn spell(whole: Word) {
+  if @can_spell { @spelling = Spelling { word: whole } }
 }
 
 pub fn erase() {
@@ -42,6 +54,10 @@ pub fn point_at(place: Place) { @spelling.cursor = place }
 
 pub fn put_back() {
   if not @is_falling { @spelling = Spelling { word: @game.hidden } }
+}
+
+pub fn sniff() {
+  if @can_sniff { @sniffs.push(@game.dives.size) }
 }
 
 pub action let_her_dive() {
@@ -63,6 +79,7 @@ pub fn begin(take chosen: Night) {
   let_her_dive.stop()
   @is_falling = false
   @last_flight = none
+  @sniffs = []
   @night = chosen
   @game = @night.opening
   put_back()

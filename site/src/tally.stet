@@ -13,8 +13,7 @@ pub view Tally() {
       <dt>"Words she suspects"</dt>
       <dd id="suspects">{@suspects.with_commas()}</dd>
       if not play.game.is_caught() {
-        // The word that the lemmings have is a hiding place too, but not one to move to.
-        <dd id="reach">"{play.game.hiding_places().size - 1} within reach"</dd>
+        <dd id="reach">"{play.game.ways_out()} within reach"</dd>
       }
     </div>
   </dl>

@@ -2,6 +2,7 @@
 import ./rules/clue { Clue }
 import ./rules/game { Game, Refusal }
 import ./rules/hindsight { Crossroads }
+import ./rules/night { Night }
 import ./rules/word { Word, capital, word_size }
 
 pub fn words(count: Int) -> Text {
@@ -19,6 +20,17 @@ pub fn places(hit: Clue) -> Text {
 
   last = numbers.pop() else return "no place"
   if numbers.is_empty() { "place {last}" } else { "places {numbers.join(", ")} and {last}" }
+}
+
+pub fn prompt(night: Night, game: Game) -> Text {
+  shadow = "Her shadow is over {capital(game.owl.target)}"
+  if game.is_caught() { return "There's nowhere left to hide." }
+  if game.ways_out() == 0 { return "{shadow}, and no other word is within reach." }
+  if game.dives.is_empty() and night.glimpsed is some(letter) {
+    return "She has glimpsed {capital(letter)} by moonlight. Change up to two other letters."
+  }
+
+  "{shadow}. Change up to two letters, or stay."
 }
 
 // Says what would happen if `next` were carried into the coming dive, or why it can't be.

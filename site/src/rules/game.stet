@@ -94,3 +94,6 @@ pub fn Game.hiding_places(self) -> List<Word> {
 
   @owl.suspects.filter(it => are_near(@hidden, it))
 }
+
+// How many other words they could move to. The word that they have is always a hiding place.
+pub fn Game.ways_out(self) -> Int { @hiding_places().count(it => it != @hidden) }

@@ -8,7 +8,7 @@ import ./lexicon { built_in }
 import ./word { Letter, Word, read_letter, word_size }
 
 // A night that's picked for the player has at least this much room to move in.
-const least_hiding_places = 13
+const least_ways_out = 12
 const least_suspects = 60
 
 pub type Night { pub readonly glimpsed: Letter?, pub readonly opening: Game }
@@ -55,5 +55,5 @@ pub fn Night.on(date: Date) -> Night { Night.drawn(date.day_number(), is_moonlit
 fn Night.is_worth_playing(self) -> Bool {
   @opening.hidden.letters[word_size - 1] != 's'
     and @opening.owl.suspects.size >= least_suspects
-    and @opening.hiding_places().size >= least_hiding_places
+    and @opening.ways_out() >= least_ways_out
 }

@@ -6,7 +6,7 @@ with test_tabs
 // At this size the canvas is 530 pixels high, so one pixel is one unit of the picture.
 fn open_picture() -> BrowserTab {
   tab = open_game()
-  tab.resize(1000, 804)
+  tab.resize(1000, 820)
   tab.set_frame_rate(5)
   tab
 }
