@@ -12,7 +12,7 @@ const seeds = 1_000_000_000
 pub view Chooser() {
   <Sheet title="New night">
     <div class="choices">
-      <Choice name="Tonight's puzzle" icon={icons.calendar} on.choose={choose(tonight())}>
+      <Choice name="Tonight's puzzle" icon={icons.calendar} on.choose={resume_tonight()}>
         "A moonlit night that's the same for everyone today."
       </Choice>
       <Choice name="Moonlit night" icon={icons.moon} on.choose={choose(at_random(true))}>
@@ -74,9 +74,10 @@ fn choose(chosen: Night) {
   sheets.close()
 }
 
-fn tonight() -> Night {
+fn resume_tonight() {
   now = Clock.now()
-  Night.on(locale.local_date(now) else time.date(now))
+  play.resume(Night.on(locale.local_date(now) else time.date(now)))
+  sheets.close()
 }
 
 fn at_random(is_moonlit: Bool) -> Night { Night.drawn(Random.below(seeds), is_moonlit) }

@@ -1,12 +1,7 @@
-import test_tabs { BrowserTab, css, role, wait }
-import ./helpers { hide_in, open_game, stay_for, text_of, wait_for_dive }
+import test_tabs { css, role, wait }
+import ./helpers { hide_in, open_game, pick, stay_for, text_of, wait_for_dive }
 
 with test_tabs
-
-fn pick(tab: BrowserTab, name: Str) {
-  tab.click("New night")
-  tab.click(css(".choice", showing: name))
-}
 
 test "a word of the player's own is checked, and then begins a dark night" {
   tab = open_game()

@@ -30,3 +30,8 @@ pub fn stay_for(tab: BrowserTab, dives: Int) {
     wait_for_dive()
   }
 }
+
+pub fn pick(tab: BrowserTab, name: Str) {
+  tab.click("New night")
+  tab.click(css(".choice", showing: name))
+}

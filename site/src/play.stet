@@ -1,10 +1,15 @@
 // The game in progress, and what the player can do to it.
+import storage
 import ./flight { Flight, fall_time, rise_time }
 import ./rules/clue { Clue }
+import ./rules/game { Game }
+import ./rules/journal { Journal }
 import ./rules/night { Night }
 import ./rules/scent { sniffs_a_night }
 import ./rules/spelling { Spelling }
 import ./rules/word { Letter, Place, Word }
+
+live journal = storage.slot("journal", Journal {})
 
 pub var night = Night.read("snowy") else panic("it's a built-in word")
 pub var game = @night.opening
@@ -33,6 +38,8 @@ pub live sniffs_left = sniffs_a_night - @sniffs.size
 pub live has_sniffed = @sniffs.has(@game.dives.size)
 pub live can_sniff = @can_spell and @sniffs_left > 0 and not @has_sniffed and @game.ways_out() > 0
 
+pub live best_score = @journal.value.entry_for(@night).best
+
 // The review waits until she has flown up with the word.
 pub live is_over = @game.is_caught() and not let_her_dive.running
 
@@ -57,7 +64,9 @@ pub fn put_back() {
 }
 
 pub fn sniff() {
-  if @can_sniff { @sniffs.push(@game.dives.size) }
+  if not @can_sniff { return }
+  @sniffs.push(@game.dives.size)
+  save()
 }
 
 pub action let_her_dive() {
@@ -72,15 +81,34 @@ pub action let_her_dive() {
   @is_falling = false
   @game.dive(@spelling.word) catch _ { panic("the word was allowed when she began to fall") }
   put_back()
+  save()
   await sleep(rise_time)
 }
 
-pub fn begin(take chosen: Night) {
+pub fn begin(chosen: Night) { switch_to(chosen, chosen.opening, []) }
+
+// Picks a night up where it was left, or begins it.
+pub fn resume(chosen: Night) {
+  entry = @journal.value.entry_for(chosen)
+  match entry.replay(chosen) {
+    some(restored) => switch_to(chosen, restored, entry.sniffs)
+    none => begin(chosen)
+  }
+}
+
+task resume_latest {
+  if Night.read(@journal.value.latest) is some(latest) { resume(latest) }
+}
+
+fn switch_to(take chosen: Night, take progress: Game, take sniffed: List<Int>) {
   let_her_dive.stop()
-  @is_falling = false
-  @last_flight = none
-  @sniffs = []
-  @night = chosen
-  @game = @night.opening
+  (@night, @game, @sniffs) = (chosen, progress, sniffed)
+  (@is_falling, @last_flight) = (false, none)
   put_back()
+  save()
+}
+
+fn save() {
+  (played, progress, sniffed) = (@night, @game, @sniffs)
+  @journal.change(it => it.record(played, progress, sniffed))
 }

@@ -1,5 +1,5 @@
-import test_tabs { css }
-import ./helpers { open_game, stay_for, text_of, wait_for_dive }
+import test_tabs
+import ./helpers { open_game, pick, stay_for, text_of, wait_for_dive }
 
 with test_tabs
 
@@ -27,8 +27,7 @@ test "a night has three sniffs, and none is spent on a dive that has begun" {
   }
 
   expect tab.is_disabled("Sniff (0)")
-  tab.click("New night")
-  tab.click(css(".choice", showing: "This night again"))
+  pick(tab, "This night again")
   expect tab.is_enabled("Sniff (3)")
 }
 

@@ -22,7 +22,7 @@ pub view Review(opening: Game, finished: Game) {
         <h2 id="result" tabindex="-1" autofocus>
           "You lasted {wording.dives(finished.dives.size)}"
         </h2>
-        <p>{wording.comparison(finished.dives.size, @history[0].best())}</p>
+        <p>{wording.comparison(finished.dives.size, @history[0].best(), play.best_score)}</p>
       </hgroup>
       <div class="row">
         <button

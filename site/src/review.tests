@@ -47,3 +47,14 @@ test "a longest escape is a perfect night, and Try again begins afresh" {
   hide_in(tab, "showy")
   expect tab.is_visible("Stay in SHOWY")
 }
+
+test "a worse try is compared with the best one, even after a reload" {
+  set_time_limit(2m)
+  tab = open_game()
+  tab.store(:local, "journal", `{"latest": "frost-r", "nights": {"frost-r": {"best": 9}}}`)
+  tab.reload()
+  stay_for(tab, 4)
+  tab.reload()
+  expect text_of(tab, ".summary hgroup")
+    == "You lasted 4 dives Your best is 9, and the longest possible was 11."
+}

@@ -63,9 +63,11 @@ fn why_not(game: Game, next: Word, reason: Refusal) -> Text {
   }
 }
 
-pub fn comparison(lasted: Int, longest: Int) -> Text {
+pub fn comparison(lasted: Int, longest: Int, own_best: Int) -> Text {
   if lasted == longest {
     "A perfect night! Nobody could have lasted longer."
+  } else if own_best > lasted {
+    "Your best is {own_best}, and the longest possible was {longest}."
   } else {
     "The longest possible was {longest}."
   }

@@ -1,6 +1,5 @@
+import ./helpers { night_of }
 import ./hindsight { best_route }
-
-fn night_of(code: Str) -> Night { Night.read(code) else panic("{code} isn't a night") }
 
 // These figures come from a separate model of the game, which was written in Python.
 test "a glimpse tells the owl where one letter is, and isn't a dive" {

@@ -1,0 +1,52 @@
+import test_tabs
+import ./helpers { hide_in, open_game, pick, stay_for, text_of }
+
+with test_tabs
+
+test "a reload keeps the game and its sniffs" {
+  tab = open_game()
+  hide_in(tab, "snore")
+  tab.click("Sniff (3)")
+  scents = text_of(tab, ".scent")
+  tab.reload()
+  expect text_of(tab, ".verdict") == "In SNORE, she misses with A and has 226 words left."
+  expect text_of(tab, ".scent") == scents and tab.is_disabled("Sniff (2)")
+}
+
+test "a night that has been begun again stays that way after a reload" {
+  tab = open_game()
+  hide_in(tab, "snore")
+  pick(tab, "This night again")
+  tab.reload()
+  expect tab.is_visible("Stay in SNOWY") and text_of(tab, "#dives") == "0"
+}
+
+test "two tabs can play two nights, and tonight's puzzle is picked up where it was left" {
+  (one, other) = (open_game(), open_game())
+  pick(one, "Tonight's puzzle")
+  stay_for(one, 1)
+  verdict = text_of(one, ".verdict")
+  hide_in(other, "snore snore")
+  expect text_of(one, ".verdict") == verdict
+  pick(other, "Tonight's puzzle")
+  expect text_of(other, ".verdict") == verdict and text_of(other, "#dives") == "1"
+}
+
+test "a saved game that can't be read, or that cheats, gives way to a fresh one" {
+  tab = open_game()
+  saved = each(
+    "not JSON",
+    `{"latest": "qqqqq"}`,
+    `{"latest": "snowy", "nights": {"snowy": {"carried": ["SNOWY", "SNORE"], "sniffs": [0]}}}`,
+  )
+  tab.store(:local, "journal", saved)
+  tab.reload()
+  expect text_of(tab, ".tally dd") == "0 | 4,345 | 24 within reach" and tab.is_enabled("Sniff (3)")
+}
+
+test "the game goes on when nothing can be saved" {
+  tab = open_game()
+  tab.set_storage_full(true)
+  hide_in(tab, "snore snore")
+  expect text_of(tab, "#suspects") == "226"
+}
