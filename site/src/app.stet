@@ -1,12 +1,19 @@
 import icons { Icon }
+import widgets/toasts
 import ./chooser { Chooser }
 import ./controls { Controls }
 import ./keyboard
 import ./play
 import ./review { Review }
 import ./scene/picture { Picture }
+import ./sharing
 import ./sheets
 import ./tally { Tally }
+
+task open_night {
+  play.resume_latest()
+  sharing.follow_link()
+}
 
 view Page() {
   <main id="game" tabindex="-1" autofocus on.keydown={keyboard.press(event)}>
@@ -28,5 +35,6 @@ view Page() {
       some(:chooser) => <Chooser/>
       none => {}
     }
+    <toasts.ToastList/>
   </main>
 }

@@ -96,7 +96,7 @@ pub fn resume(chosen: Night) {
   }
 }
 
-task resume_latest {
+pub fn resume_latest() {
   if Night.read(@journal.value.latest) is some(latest) { resume(latest) }
 }
 

@@ -6,6 +6,7 @@ import ./play
 import ./rules/game { Game }
 import ./rules/hindsight { Crossroads, best_route, look_back }
 import ./rules/word { Word, capital }
+import ./sharing
 import ./sheets
 import ./wording
 
@@ -25,6 +26,7 @@ pub view Review(opening: Game, finished: Game) {
         <p>{wording.comparison(finished.dives.size, @history[0].best(), play.best_score)}</p>
       </hgroup>
       <div class="row">
+        <button on.click={sharing.copy_result(@history[0].best())}>"Copy result"</button>
         <button
           on.click={
             play.begin(play.night)

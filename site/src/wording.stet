@@ -73,6 +73,13 @@ pub fn comparison(lasted: Int, longest: Int, own_best: Int) -> Text {
   }
 }
 
+// A finished game for a friend to read, with a square for each miss or hit.
+pub fn result(night: Night, game: Game, longest: Int) -> Text {
+  score = "{dives(game.dives.size)} from {night.opening.hidden.text()}"
+  squares = game.dives.map(it => if it.answer.is_hit() { "🟨" } else { "⬜" })
+  "Under the Owl: I lasted {score}, of a possible {longest}.\n{squares.join("")}🦉"
+}
+
 // Says what happened at one dive, and what that choice of word cost.
 pub fn account(crossroads: Crossroads) -> Text {
   dive = crossroads.dive

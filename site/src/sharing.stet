@@ -1,0 +1,28 @@
+// Results to send to a friend, and the links in them that open the same night.
+import browser
+import router
+import widgets/toasts
+import ./play
+import ./rules/night { Night }
+import ./wording
+
+pub action copy_result(longest: Int) {
+  skip if running
+
+  link = "{window.location.origin}/?night={play.night.code()}"
+  if await Clipboard.write("{wording.result(play.night, play.game, longest)}\n{link}") {
+    toasts.show("Copied, with a link to this night.", kind: :success)
+  } else {
+    toasts.show("This browser wouldn't copy it. The link is {link}", kind: :error, duration: 0s)
+  }
+}
+
+// The link is taken out of the address, or a reload would come back to it from a later night.
+pub fn follow_link() {
+  code = router.query("night") else return
+  router.replace("/")
+  match Night.read(code) {
+    some(linked) => play.resume(linked)
+    none => toasts.show("That link doesn't lead to a night.", kind: :warning)
+  }
+}

@@ -1,0 +1,31 @@
+import test_tabs
+import ./helpers { hide_in, open_game, pick, stay_for, text_of }
+
+with test_tabs
+
+test "a link opens its night, whose result can be copied without giving the route away" {
+  set_time_limit(2m)
+  tab = open_game("/?night=frost-r")
+  expect text_of(tab, ".tally dd") == "0 | 357 | 26 within reach"
+  stay_for(tab, 4)
+  tab.click("Copy result")
+  lines = (tab.copied() else "").lines()
+  expect lines[0] == "Under the Owl: I lasted 4 dives from FROST, of a possible 11."
+  expect lines[1] == "⬜⬜🟨🟨🦉" and lines[2].ends_with("/?night=frost-r")
+  expect tab.is_visible("Copied, with a link to this night.")
+}
+
+test "a link is followed once, and a reload stays with the night that came after it" {
+  tab = open_game("/?night=frost-r")
+  pick(tab, "Dark night")
+  verdict = text_of(tab, ".verdict")
+  tab.reload()
+  expect text_of(tab, ".verdict") == verdict and text_of(tab, "#suspects") == "4,345"
+}
+
+test "a broken link is explained, and the saved game goes on" {
+  tab = open_game()
+  hide_in(tab, "snore")
+  tab.visit("/?night=frost-z")
+  expect tab.is_visible("That link doesn't lead to a night.") and tab.is_visible("Stay in SNORE")
+}
