@@ -27,7 +27,11 @@ view Page() {
     <Picture/>
     <Tally/>
     if play.is_over {
-      <Review opening={play.night.opening} finished={play.game}/>
+      <Review
+        key={(play.night.code(), play.game.dives.size)}
+        opening={play.night.opening}
+        finished={play.game}
+      />
     } else {
       <Controls/>
     }

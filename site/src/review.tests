@@ -1,5 +1,5 @@
 import test_tabs { css, role }
-import ./helpers { hide_in, open_game, stay_for, text_of }
+import ./helpers { hide_in, open_game, pick, stay_for, text_of }
 
 with test_tabs
 
@@ -57,4 +57,18 @@ test "a worse try is compared with the best one, even after a reload" {
   tab.reload()
   expect text_of(tab, ".summary hgroup")
     == "You lasted 4 dives Your best is 9, and the longest possible was 11."
+}
+
+test "going from one finished night to a shorter one shows the last dive of the shorter" {
+  set_time_limit(2m)
+  tab = open_game()
+  stay_for(tab, 8)
+  pick(tab, "Tonight's puzzle")
+  while tab.count(css(".review")) == 0 { stay_for(tab, 1) }
+  last_dive = text_of(tab, ".review h3")
+  tab.visit("/?night=snowy")
+  expect text_of(tab, ".review h3") == "Hiding places that were open before dive 8"
+  expect text_of(tab, ".review h3") != last_dive
+  pick(tab, "Tonight's puzzle")
+  expect text_of(tab, ".review h3") == last_dive
 }
