@@ -1,7 +1,8 @@
-import icons { Icon }
 import widgets/toasts
 import ./chooser { Chooser }
 import ./controls { Controls }
+import ./header { Header }
+import ./help { Help }
 import ./keyboard
 import ./play
 import ./review { Review }
@@ -17,13 +18,7 @@ task open_night {
 
 view Page() {
   <main id="game" tabindex="-1" autofocus on.keydown={keyboard.press(event)}>
-    <header>
-      <h1>"Under the Owl"</h1>
-      <button class="ghost" on.click={sheets.open(:chooser)}>
-        <Icon name={icons.moon_star}/>
-        "New night"
-      </button>
-    </header>
+    <Header/>
     <Picture/>
     <Tally/>
     if play.is_over {
@@ -37,6 +32,7 @@ view Page() {
     }
     match sheets.showing {
       some(:chooser) => <Chooser/>
+      some(:help) => <Help/>
       none => {}
     }
     <toasts.ToastList/>

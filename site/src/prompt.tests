@@ -6,7 +6,7 @@ with test_tabs
 // The words in these tests come from a separate model of the game, which was written in Python.
 test "a sniff offers three words for one dive, and pressing one spells it" {
   tab = open_game()
-  expect text_of(tab, ".prompt") == "Her shadow is over E. Change up to two letters, or stay."
+  expect text_of(tab, ".prompt") == "Keep the owl guessing. Change up to two letters, or stay."
   tab.click("Sniff (3)")
   expect text_of(tab, ".scent") == "BLOWY | KNOWN | KNOWS" and tab.is_disabled("Sniff (2)")
   tab.click("KNOWS")

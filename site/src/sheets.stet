@@ -3,7 +3,7 @@ import icons { Icon }
 import widgets/dialog
 import ./keyboard { focus_game }
 
-pub type SheetName = chooser
+pub type SheetName = chooser | help
 
 pub var showing: SheetName? = none
 

@@ -26,11 +26,12 @@ pub fn prompt(night: Night, game: Game) -> Text {
   shadow = "Her shadow is over {capital(game.owl.target)}"
   if game.is_caught() { return "There's nowhere left to hide." }
   if game.ways_out() == 0 { return "{shadow}, and no other word is within reach." }
-  if game.dives.is_empty() and night.glimpsed is some(letter) {
-    return "She has glimpsed {capital(letter)} by moonlight. Change up to two other letters."
+  if not game.dives.is_empty() { return "{shadow}. Change up to two letters, or stay." }
+  match night.glimpsed {
+    some(letter) =>
+      "She has glimpsed {capital(letter)} by moonlight. Change up to two other letters."
+    none => "Keep the owl guessing. Change up to two letters, or stay."
   }
-
-  "{shadow}. Change up to two letters, or stay."
 }
 
 // Says what would happen if `next` were carried into the coming dive, or why it can't be.

@@ -1,0 +1,19 @@
+// The title, and the buttons that are always at hand.
+import icons { Icon }
+import ./sheets
+
+pub view Header() {
+  <header>
+    <h1>"Under the Owl"</h1>
+    <Tool label="How to play" icon={icons.circle_question_mark} on.click={sheets.open(:help)}/>
+    <Tool label="New night" icon={icons.moon_star} on.click={sheets.open(:chooser)}/>
+  </header>
+}
+
+// A phone has room for the icon alone.
+view Tool(label: Str, icon: icons.Drawing, ...button) {
+  <button class="ghost" aria-label={label} ...>
+    <Icon name={icon}/>
+    <span class="wide-only">{label}</span>
+  </button>
+}
