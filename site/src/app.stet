@@ -9,7 +9,10 @@ import ./review { Review }
 import ./scene/picture { Picture }
 import ./sharing
 import ./sheets
+import ./speaker { Speaker, WebAudio }
 import ./tally { Tally }
+
+with Speaker = WebAudio {}
 
 task open_night {
   play.resume_latest()

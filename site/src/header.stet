@@ -1,10 +1,21 @@
 // The title, and the buttons that are always at hand.
 import icons { Icon }
+import ./keyboard { focus_game }
 import ./sheets
+import ./sound
 
 pub view Header() {
   <header>
     <h1>"Under the Owl"</h1>
+    <Tool
+      label="Sound"
+      icon={if sound.is_on { icons.volume_2 } else { icons.volume_x }}
+      aria-pressed={sound.is_on}
+      on.click={
+        sound.toggle()
+        focus_game()
+      }
+    />
     <Tool label="How to play" icon={icons.circle_question_mark} on.click={sheets.open(:help)}/>
     <Tool label="New night" icon={icons.moon_star} on.click={sheets.open(:chooser)}/>
   </header>

@@ -8,6 +8,7 @@ import ./rules/night { Night }
 import ./rules/scent { sniffs_a_night }
 import ./rules/spelling { Spelling }
 import ./rules/word { Letter, Place, Word }
+import ./sound
 
 live journal = storage.slot("journal", Journal {})
 
@@ -76,12 +77,14 @@ pub action let_her_dive() {
   rules_out = @game.owl.suspects.filter(it => not answer.fits(it))
   @last_flight = Flight { answer, rules_out, strikes_at: Clock.monotonic() + fall_time }
   @is_falling = true
+  sound.fall()
   await sleep(fall_time)
 
   @is_falling = false
   @game.dive(@spelling.word) catch _ { panic("the word was allowed when she began to fall") }
   put_back()
   save()
+  sound.strike(answer, @game.is_caught())
   await sleep(rise_time)
 }
 
