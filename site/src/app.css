@@ -1,1 +1,9 @@
-main { position: relative; min-height: 100dvh }
+main { min-height: 100dvh }
+
+.scene { position: relative; height: clamp(330px, 100dvh - 290px, 860px); container-type: inline-size }
+
+/* A phone on its side has the picture on the left, and the keys on the right. */
+@media (height < 31rem) and (width > 38rem) {
+  main { display: grid; grid-template-columns: 1fr 1fr; align-items: center }
+  .scene { position: sticky; top: 0; align-self: start; height: 100dvh }
+}

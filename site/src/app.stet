@@ -21,9 +21,11 @@ task open_night {
 
 view Page() {
   <main id="game" tabindex="-1" autofocus on.keydown={keyboard.press(event)}>
-    <Header/>
-    <Picture/>
-    <Tally/>
+    <div class="scene">
+      <Header/>
+      <Picture/>
+      <Tally/>
+    </div>
     if play.is_over {
       <Review
         key={(play.night.code(), play.game.dives.size)}

@@ -23,7 +23,7 @@ test "she has found one letter on a moonlit night, and none on a dark one" {
   tab = open_game()
   pick(tab, "Moonlit night")
   expect tab.count(css(".key.found")) == 1 and text_of(tab, "#dives") == "0"
-  expect tab.has_text(css(".prompt"), "She has glimpsed {text_of(tab, ".key.found")} by moonlight.")
+  expect tab.has_text(css(".prompt"), "She has glimpsed {text_of(tab, ".key.found")}.")
   pick(tab, "Dark night")
   expect tab.count(css(".key.found")) == 0 and text_of(tab, "#suspects") == "4,345"
 }

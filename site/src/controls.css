@@ -1,6 +1,6 @@
-.controls { display: grid; gap: 12px; width: min(100%, 36rem); margin: 0 auto; padding: 0 8px 14px }
+.controls { display: grid; gap: 12px; width: min(100%, 36rem); margin: 0 auto; padding: 0 8px 14px; container-type: inline-size }
 
-.verdict { display: grid; place-items: center; height: 2.4em; margin: -14px 0 -6px; text-align: center; font-size: clamp(0.95rem, 4vw, 1.1rem); line-height: 1.15 }
+.verdict { display: grid; place-items: center; height: 2.4em; margin: -14px 0 -6px; text-align: center; font-size: clamp(0.95rem, 4.2cqw, 1.1rem); line-height: 1.15; text-wrap: balance }
 .refused { color: var(--coral) }
 
 .actions { display: flex; gap: 8px }

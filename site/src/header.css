@@ -11,3 +11,8 @@ header {
 h1 { margin: 0 auto 0 0; font: 700 clamp(1.2rem, 4vw, 1.6rem) / 1.4 var(--font-heading); letter-spacing: 0; white-space: nowrap }
 
 button { height: 40px }
+
+@container (width < 40rem) {
+  h1 { font-size: 1.2rem }
+  span { display: none }
+}

@@ -25,6 +25,6 @@ pub view Header() {
 view Tool(label: Str, icon: icons.Drawing, ...button) {
   <button class="ghost" aria-label={label} ...>
     <Icon name={icon}/>
-    <span class="wide-only">{label}</span>
+    <span>{label}</span>
   </button>
 }

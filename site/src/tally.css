@@ -12,4 +12,11 @@
 
 .tally > div:last-child { text-align: right }
 dt, dd { margin: 0; color: #cbd8f7; font-size: 0.9rem; font-weight: 500 }
-dt + dd { color: white; font: 700 clamp(1.7rem, 5vw, 3rem) / 1.05 var(--font-heading); font-variant-numeric: lining-nums }
+dt + dd { color: white; font: 700 clamp(1.7rem, 5cqw, 3rem) / 1.05 var(--font-heading); font-variant-numeric: lining-nums }
+
+/* On a narrow screen her wings pass behind the figures. */
+@container (width < 44rem) {
+  .tally { top: 48px; align-items: start; padding: 0 6px }
+  .tally > div { padding: 3px 8px 5px; border-radius: var(--radius); background: #070d26a8 }
+  dt, dd { font-size: 0.78rem; line-height: 1.25 }
+}

@@ -28,8 +28,7 @@ pub fn prompt(night: Night, game: Game) -> Text {
   if game.ways_out() == 0 { return "{shadow}, and no other word is within reach." }
   if not game.dives.is_empty() { return "{shadow}. Change up to two letters, or stay." }
   match night.glimpsed {
-    some(letter) =>
-      "She has glimpsed {capital(letter)} by moonlight. Change up to two other letters."
+    some(letter) => "She has glimpsed {capital(letter)}. Change up to two other letters."
     none => "Keep the owl guessing. Change up to two letters, or stay."
   }
 }

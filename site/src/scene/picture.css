@@ -1,1 +1,1 @@
-canvas { display: block; width: 100%; height: clamp(330px, 100dvh - 290px, 860px); touch-action: manipulation }
+canvas { display: block; width: 100%; height: 100%; touch-action: manipulation }

@@ -2,6 +2,7 @@
 import browser
 import ../rules/word { Word }
 import ./brush { Pen, glow, shape }
+import ./motion { mix }
 import ./stage { Stage, horizon, scatter }
 
 // `across` and `down` are fractions of the sky, and `size` is from 0 to 1 too.
@@ -19,7 +20,8 @@ pub fn star_of(suspect: Word) -> Star {
 
 fn Star.x(self, stage: Stage) -> F64 { stage.left() + 8.0 + @across * (stage.width - 16.0) }
 
-fn Star.y(self, stage: Stage) -> F64 { stage.top() + 8.0 + @down * (horizon - 90.0 - stage.top()) }
+// The title's shade would hide a star at the very top.
+fn Star.y(self, stage: Stage) -> F64 { mix(stage.top() + 36.0, horizon - 82.0, @down) }
 
 // The fewer stars there are, the larger each one is.
 pub fn draw_stars(pen: Pen, stage: Stage, stars: [Star], time: F64) {

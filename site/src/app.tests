@@ -1,0 +1,32 @@
+import test_tabs { BrowserTab, css }
+import ./helpers { open_game, stay_for }
+
+with test_tabs
+
+fn is_on_screen(tab: BrowserTab, selector: Str, width: Int, height: Int) -> Bool {
+  box = tab.bounding_box(css(selector))
+  box.x >= 0.0
+    and box.y >= 0.0
+    and box.x + box.width <= F64(width)
+    and box.y + box.height <= F64(height)
+}
+
+test "the picture and the keys fit a phone that's held either way, and so does the review" {
+  set_time_limit(2m)
+  (width, height) = each((340, 620), (740, 340))
+  tab = open_game("/?night=frost-r")
+  tab.resize(width, height)
+  for part in ["canvas", "header button:last-child", ".keyboard", ".actions .primary"] {
+    expect is_on_screen(tab, part, width, height)
+  }
+
+  stay_for(tab, 4)
+  expect tab.is_visible("You lasted 4 dives") and not tab.overflows_horizontally(css("html"))
+}
+
+test "nothing that's pressed or typed breaks the page" {
+  set_time_limit(2m)
+  tab = open_game("/?night=frost-r")
+  stay_for(tab, each(0, 4))
+  tab.run_random_steps(40)
+}
