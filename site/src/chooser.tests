@@ -1,4 +1,4 @@
-import test_tabs { css, role, wait }
+import test_tabs { css, open_blank_tab, role, wait }
 import ./helpers { hide_in, open_game, pick, stay_for, text_of, wait_for_dive }
 
 with test_tabs
@@ -61,4 +61,17 @@ test "keys don't reach the game while the dialog is open, and do once it's close
   expect not tab.is_visible(role(:dialog)) and tab.is_visible("Stay in SNOWY")
   stay_for(tab, 1)
   expect text_of(tab, "#dives") == "1"
+}
+
+// These two zones are 25 hours apart, so they never have the same date.
+test "tonight's puzzle follows the player's own calendar" {
+  expect tonight_in("Pacific/Kiritimati") != tonight_in("Pacific/Pago_Pago")
+}
+
+fn tonight_in(zone: Str) -> Text {
+  tab = open_blank_tab(browser: zone)
+  tab.set_time_zone(zone)
+  tab.visit("/")
+  pick(tab, "Tonight's puzzle")
+  text_of(tab, ".verdict")
 }

@@ -7,6 +7,14 @@ pub fn open_game(address: Str = "/") -> BrowserTab {
   tab
 }
 
+// At this size the canvas is 530 pixels high, so one pixel is one unit of the picture.
+pub fn open_picture() -> BrowserTab {
+  tab = open_game()
+  tab.resize(1000, 820)
+  tab.set_frame_rate(5)
+  tab
+}
+
 pub fn wait_for_dive() { wait(1700ms) }
 
 pub fn spell(tab: BrowserTab, letters: Str) {

@@ -39,3 +39,12 @@ test "no sniff is offered when no other word is within reach" {
   expect text_of(tab, ".prompt") == "Her shadow is over E, and no other word is within reach."
   expect tab.is_disabled("Sniff (3)")
 }
+
+test "a scent can't change the word once she has begun to fall" {
+  tab = open_game()
+  tab.click("Sniff (3)")
+  tab.press("enter")
+  tab.click("KNOWS")
+  wait_for_dive()
+  expect tab.is_visible("Stay in SNOWY")
+}

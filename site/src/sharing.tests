@@ -29,3 +29,10 @@ test "a broken link is explained, and the saved game goes on" {
   tab.visit("/?night=frost-z")
   expect tab.is_visible("That link doesn't lead to a night.") and tab.is_visible("Stay in SNORE")
 }
+
+test "opening a link again doesn't lose the game that it began" {
+  tab = open_game("/?night=frost-r")
+  hide_in(tab, "front")
+  tab.visit("/?night=frost-r")
+  expect tab.is_visible("Stay in FRONT")
+}

@@ -39,7 +39,7 @@ fn draw_aurora(pen: Pen, stage: Stage, time: F64, hem: F64, rgb: Str) {
   pen.restore()
 }
 
-// It's low in the sky, so that the mountains cover a little of it.
+// It's low in the sky, so that the mountains sometimes cover part of it.
 pub fn draw_moon(pen: Pen, stage: Stage) {
   at(pen, max(stage.left() * 0.72, -440.0), horizon - 76.0, () => {
     glow(pen, "255 240 200", 0.45, 0.0, 0.0, 130.0)

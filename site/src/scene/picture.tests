@@ -1,15 +1,7 @@
 import test_tabs { BrowserTab, css, wait }
-import ../helpers { hide_in, open_game, spell }
+import ../helpers { hide_in, open_picture, pick, spell }
 
 with test_tabs
-
-// At this size the canvas is 530 pixels high, so one pixel is one unit of the picture.
-fn open_picture() -> BrowserTab {
-  tab = open_game()
-  tab.resize(1000, 820)
-  tab.set_frame_rate(5)
-  tab
-}
 
 const tile_centers = [312.0, 406.0, 500.0, 594.0, 688.0]
 
@@ -83,4 +75,24 @@ test "her shadow shows the letter that she goes on to test" {
   hide_in(tab, "snowy")
   spell(tab, "aeois")
   expect tile_like_shadow(tab) == tile_centers[4]
+}
+
+test "light falls on the letters that she has just found, and on no others" {
+  tab = open_picture()
+  hide_in(tab, "snows")
+  tab.press("enter")
+  wait(1s)
+
+  // These points are on the way from the hole to each tile, where the tunnel is otherwise blue.
+  lit = tile_centers.map(x => tab.color_at(css("canvas"), 500.0 + (x - 500.0) * 0.8, 382.0))
+  expect lit.map(it => it.r > it.b) == [true, false, false, false, true]
+}
+
+test "the moon is up on a moonlit night alone" {
+  tab = open_picture()
+  wait(400ms)
+  expect tab.color_at(css("canvas"), 150.0, 148.0).r < 150
+  pick(tab, "Moonlit night")
+  wait(400ms)
+  expect tab.color_at(css("canvas"), 150.0, 148.0).r > 240
 }
