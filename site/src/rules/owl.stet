@@ -46,6 +46,7 @@ pub proof fn always_narrows(owl: Owl, hidden: Word) {
   require owl.suspects.has(hidden), not owl.is_sure()
   claim owl.count_after(Clue(hidden, owl.target)) < owl.suspects.size
 
+  // No word is listed twice, so one of her first two suspects isn't the hidden word.
   prove owl.suspects[0] != owl.suspects[1]
 
   other = if owl.suspects[0] == hidden { owl.suspects[1] } else { owl.suspects[0] }
