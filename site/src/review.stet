@@ -53,11 +53,18 @@ pub view Review(opening: Game, finished: Game) {
     <tabs.Panel id="history">
       <HidingPlaces number={@selected} crossroads={@history[@selected]}/>
     </tabs.Panel>
-    <details>
-      <summary>"Show a longest escape"</summary>
-      <p class="route">{wording.route(best_route(opening))}</p>
-    </details>
+    <LongestEscape opening={opening}/>
   </section>
+}
+
+// The search takes a moment, so it waits until it's wanted.
+view LongestEscape(opening: Game) {
+  var is_wanted = false
+
+  <details on.toggle={@is_wanted = true}>
+    <summary>"Show a longest escape"</summary>
+    if @is_wanted { <p class="route">{wording.route(best_route(opening))}</p> }
+  </details>
 }
 
 view DiveLabel(number: Int, crossroads: Crossroads) {
