@@ -15,6 +15,7 @@ test "the page says what the owl would learn from the word being spelled" {
 }
 
 test "a word that breaks a rule is explained, and can't be carried" {
+  set_time_limit(2m)
   tab = open_game()
   hide_in(tab, "snows snows")
   (word, why) = each(

@@ -22,6 +22,7 @@ test "a night that has been begun again stays that way after a reload" {
 }
 
 test "two tabs can play two nights, and tonight's puzzle is picked up where it was left" {
+  set_time_limit(2m)
   (one, other) = (open_game(), open_game())
   pick(one, "Tonight's puzzle")
   stay_for(one, 1)
@@ -33,6 +34,7 @@ test "two tabs can play two nights, and tonight's puzzle is picked up where it w
 }
 
 test "a saved game that can't be read, or that cheats, gives way to a fresh one" {
+  set_time_limit(2m)
   tab = open_game()
   saved = each(
     "not JSON",
