@@ -39,8 +39,8 @@ pub fn Game.begin(take words: Lexicon, start: Word, take known: List<Clue> = [])
 
 // The game is over once the owl has only one word left.
 pub fn Game.is_caught(self) -> Bool {
-  // She never pounces on the wrong word.
-  claim if result { @owl.suspects == [@hidden] }
+  // She never pounces on the wrong word, and never plays on once she knows the right one.
+  claim result == (@owl.suspects == [@hidden])
 
   @owl.is_sure()
 }
@@ -53,8 +53,22 @@ pub spec fn Game.allows(self, next: Word) -> Bool {
     and every given in @owl.clues { given.fits(next) }
 }
 
+// Whether `reason` is a true thing to tell a player who tries to carry `next`.
+pub spec fn Game.is_true_reason(self, reason: Refusal, next: Word) -> Bool {
+  match reason {
+    :caught => @owl.suspects == [@hidden]
+    :too_far(changes) => changes == @hidden.distance_to(next) and changes > 2
+    :not_a_word => not @owl.lexicon.words.has(next)
+    :contradicts(given) => @owl.clues.has(given) and not given.fits(next)
+  }
+}
+
 pub fn Game.refusal(self, next: Word) -> Refusal? {
   claim (result is none) == (not @is_caught() and @allows(next))
+  claim if result is some(reason) { @is_true_reason(reason, next) }
+
+  // Once the game is over, nobody is told to try another word.
+  claim if @is_caught() { result == :caught }
 
   if @is_caught() { return :caught }
   if not are_near(@hidden, next) { return :too_far(@hidden.distance_to(next)) }
@@ -70,6 +84,7 @@ pub fn Game.refusal(self, next: Word) -> Refusal? {
 pub fn Game.dive(edit self, next: Word) {
   claim succeeds == (not (old self).is_caught() and (old self).allows(next))
   claim if fails { identical(self, old self) }
+  claim if fails Refusal(reason) { @is_true_reason(reason, next) }
   claim if succeeds {
     @hidden == next and @owl.clues == old @owl.clues + [Clue(next, old @owl.target)]
   }

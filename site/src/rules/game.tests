@@ -10,6 +10,14 @@ test "a word is refused for being too far, unknown or untrue, and the game is le
   expect game.hidden == spelled("showy") and game.dives.size == 1
 }
 
+test "a word that breaks several rules is refused for its distance first, and its spelling last" {
+  var game = game_of(built_in, "snowy")
+  game.dive(spelled("snowy"))  // She misses with E.
+  expect game.refusal(spelled("eeewy")) == :too_far(3)
+  expect game.refusal(spelled("eeowy")) == :contradicts(Clue { letter: 'e', places: 0 })
+  expect game.refusal(spelled("zzowy")) == :not_a_word
+}
+
 test "after a hit, the letter can't be dropped, moved or added elsewhere" {
   var game = game_of(built_in, "sleet")
   game.dive(spelled("sleet"))
