@@ -107,8 +107,32 @@ pub fn Game.hiding_places(self) -> List<Word> {
   claim every place in result { @allows(place) }
   claim every candidate in @owl.lexicon.words { not @allows(candidate) or result.has(candidate) }
 
+  // Each is there once, and they're in the lexicon's order.
+  claim result == @owl.lexicon.words.filter(it => @allows(it))
+  claim result.all_distinct(it => it)
+
+  proof filter_twice(
+    @owl.lexicon.words,
+    it => fits_all(@owl.clues, it),
+    it => are_near(@hidden, it),
+    it => @allows(it),
+  )
   @owl.suspects.filter(it => are_near(@hidden, it))
 }
 
 // How many other words they could move to. The word that they have is always a hiding place.
-pub fn Game.ways_out(self) -> Int { @hiding_places().count(it => it != @hidden) }
+pub fn Game.ways_out(self) -> Int {
+  claim result == @owl.lexicon.words.count(it => @allows(it) and it != @hidden)
+
+  @hiding_places().count(it => it != @hidden)
+}
+
+proof fn filter_twice(
+  words: [Word],
+  first: fn(Word) -> Bool,
+  second: fn(Word) -> Bool,
+  both: fn(Word) -> Bool,
+) {
+  require every it in words { both(it) == (first(it) and second(it)) }
+  claim words.filter(first).filter(second) == words.filter(both)
+}
