@@ -2,6 +2,7 @@
 import ./clue { Clue, fits_all }
 import ./lexicon { Lexicon }
 import ./owl { Owl, always_narrows }
+import ./strategy { divides_best }
 import ./word { Word, word_size }
 
 pub const max_changes = 2
@@ -12,7 +13,13 @@ pub type Refusal = caught | too_far(changes: Int) | not_a_word | contradicts(Clu
 // `carried` is the word that was under the snow, and `suspects` is the owl's count afterward.
 pub data Dive { carried: Word, answer: Clue, suspects: Int }
 
-pub type Game { pub readonly hidden: Word, pub readonly owl: Owl, pub readonly dives: List<Dive> }
+// `start` is the word that the lemmings set out with.
+pub type Game {
+  pub readonly start: Word,
+  pub readonly hidden: Word,
+  pub readonly owl: Owl,
+  pub readonly dives: List<Dive>,
+}
   claim @owl.lexicon.words.has(@hidden)
   // The hidden word has each tested letter in just the places that the owl was told.
   claim every given in @owl.clues {
@@ -24,6 +31,40 @@ pub type Game { pub readonly hidden: Word, pub readonly owl: Owl, pub readonly d
   claim @owl.suspects.has(@hidden)
   // No answer is ever forgotten or reworded.
   claim every dive in @dives { @owl.clues.has(dive.answer) }
+  // The dives are a true record of how the word and her clues came to be what they are.
+  claim @dives.size <= @owl.clues.size
+  claim @hidden == carried_before(@start, @dives, @dives.size)
+  claim every number, dive in @dives {
+    is_fair(
+      dive,
+      carried_before(@start, @dives, number),
+      @owl.lexicon.words,
+      @owl.clues[..@owl.clues.size - @dives.size + number],
+    ) and dive.answer == @owl.clues[@owl.clues.size - @dives.size + number]
+  }
+
+// The word that the lemmings had before dive `number`, counting from 0.
+pub fn carried_before(start: Word, dives: [Dive], number: Int) -> Word {
+  require 0 <= number <= dives.size
+
+  if number == 0 { start } else { dives[number - 1].carried }
+}
+
+// Whether lemmings that have `from` may carry `next`, when the owl has been given `clues`.
+pub spec fn is_legal(next: Word, from: Word, words: [Word], clues: [Clue]) -> Bool {
+  from.distance_to(next) <= 2 and words.has(next) and every given in clues { given.fits(next) }
+}
+
+// The move was legal, she tested her best letter, and the answer and her count are true.
+pub spec fn is_fair(dive: Dive, from: Word, words: [Word], clues: [Clue]) -> Bool {
+  opaque
+  suspects = words.filter(it => fits_all(clues, it))
+  is_legal(dive.carried, from, words, clues)
+    and divides_best(suspects, dive.answer.letter)
+    and dive.answer.fits(dive.carried)
+    and dive.suspects == words.count(it => fits_all(clues, it) and dive.answer.fits(it))
+    and dive.suspects < suspects.size
+}
 
 // `known` is what the owl knows before her first dive. The result is none unless `start` is in the
 // lexicon and fits all of that.
@@ -33,8 +74,10 @@ pub fn Game.begin(take words: Lexicon, start: Word, take known: List<Clue> = [])
     game.hidden == start and game.owl.clues == known and game.owl.lexicon.words == words.words
   }
 
+  claim if result is some(game) { game.start == start and game.dives == [] }
+
   if not words.words.has(start) or not fits_all(known, start) { return none }
-  Game { hidden: start, owl: Owl(words, known), dives: [] }
+  Game { start, hidden: start, owl: Owl(words, known), dives: [] }
 }
 
 // The game is over once the owl has only one word left.
@@ -48,9 +91,7 @@ pub fn Game.is_caught(self) -> Bool {
 pub fn are_near(from: Word, to: Word) -> Bool { from.distance_to(to) <= max_changes }
 
 pub spec fn Game.allows(self, next: Word) -> Bool {
-  @hidden.distance_to(next) <= 2
-    and @owl.lexicon.words.has(next)
-    and every given in @owl.clues { given.fits(next) }
+  is_legal(next, @hidden, @owl.lexicon.words, @owl.clues)
 }
 
 // Whether `reason` is a true thing to tell a player who tries to carry `next`.
@@ -91,8 +132,20 @@ pub fn Game.dive(edit self, next: Word) {
 
   // No dive is wasted, so every game comes to an end.
   claim if succeeds { @owl.suspects.size < old @owl.suspects.size }
-  claim if succeeds { @dives.size == old @dives.size + 1 }
-  claim @owl.lexicon.words == old @owl.lexicon.words
+
+  // The earlier dives stay as they were, and her new count is the one that was forecast.
+  claim if succeeds {
+    @dives
+      == old @dives + [
+        Dive { carried: next, answer: Clue(next, old @owl.target), suspects: @owl.suspects.size },
+      ]
+  }
+
+  claim if succeeds {
+    @owl.suspects.size == (old @owl).count_after(Clue(next, old @owl.target))
+  }
+
+  claim @start == old @start and @owl.lexicon.words == old @owl.lexicon.words
 
   if @refusal(next) is some(reason) { fail reason }
   proof always_narrows(@owl, next)

@@ -64,6 +64,7 @@ test "any game matches plain hangman" (start: u8, tries: List<u8>) {
   words = small_lexicon().words.map(it => it.text())
   var game = game_of(small_lexicon(), words[Int(start) % words.size])
   var suspects = copy words, hidden = game.hidden.text(), tested = ""
+  var record = List<(Text, Int)>()
   for attempt in tries {
     next = words[Int(attempt) % words.size]
     changes = [0, 1, 2, 3, 4].count(place => next[place] != hidden[place])
@@ -75,7 +76,9 @@ test "any game matches plain hangman" (start: u8, tries: List<u8>) {
     tested.add(model_choice(suspects))
     hidden = next
     suspects = words.filter(it => masked(it, tested) == masked(next, tested))
+    record.push((next, suspects.size))
     expect spellings(game.owl.suspects) == suspects.join(" ")
+    expect game.dives.map(it => (it.carried.text(), it.suspects)) == record
     expect game.dives.map(it => "{Char(it.answer.letter)}").join("").upper_ascii() == tested
   }
 }
