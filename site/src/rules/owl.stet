@@ -52,3 +52,24 @@ pub proof fn always_narrows(owl: Owl, hidden: Word) {
   other = if owl.suspects[0] == hidden { owl.suspects[1] } else { owl.suspects[0] }
   best_letter_rules_out(owl.suspects, owl.target, hidden, other)
 }
+
+// Two owls that have the same list and the same answers do the same, whatever is hidden from each.
+pub proof fn goes_by_evidence_alone(one: Owl, other: Owl) {
+  require one.lexicon.words == other.lexicon.words, one.clues == other.clues
+  claim one.suspects == other.suspects and one.target == other.target
+}
+
+// She never spends a dive on a letter that she has already been told about.
+pub proof fn never_asks_twice(owl: Owl, hidden: Word) {
+  require owl.suspects.has(hidden), not owl.is_sure()
+  claim every given in owl.clues { given.letter != owl.target }
+
+  // Some suspect would answer her target differently, but they all give the same earlier answers.
+  prove owl.suspects[0] != owl.suspects[1]
+
+  other = if owl.suspects[0] == hidden { owl.suspects[1] } else { owl.suspects[0] }
+  best_letter_rules_out(owl.suspects, owl.target, hidden, other)
+  prove every given in owl.clues {
+    every it in owl.suspects { it.places_of(given.letter) == given.places }
+  }
+}
