@@ -14,7 +14,7 @@ import ./wording
 const most_listed = 24
 
 pub view Review(opening: Game, finished: Game) {
-  live history = look_back(opening, finished.dives)
+  live history = look_back(finished)
   var selected = finished.dives.size - 1
 
   <section class="review" aria-labelledby="result">

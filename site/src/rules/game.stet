@@ -1,6 +1,7 @@
 // One game: the hidden word, the owl, and the dives so far. A dive is the only way to change it.
 import ./clue { Clue, fits_all }
 import ./lexicon { Lexicon }
+import ./lists { filter_twice }
 import ./owl { Owl, always_narrows }
 import ./strategy { divides_best }
 import ./word { Word, word_size }
@@ -44,7 +45,7 @@ pub type Game {
   }
 
 // The word that the lemmings had before dive `number`, counting from 0.
-pub fn carried_before(start: Word, dives: [Dive], number: Int) -> Word {
+fn carried_before(start: Word, dives: [Dive], number: Int) -> Word {
   require 0 <= number <= dives.size
 
   if number == 0 { start } else { dives[number - 1].carried }
@@ -78,6 +79,20 @@ pub fn Game.begin(take words: Lexicon, start: Word, take known: List<Clue> = [])
 
   if not words.words.has(start) or not fits_all(known, start) { return none }
   Game { start, hidden: start, owl: Owl(words, known), dives: [] }
+}
+
+// The word that the lemmings had, and the answers that she had, before dive `number`.
+pub fn Game.word_before(self, number: Int) -> Word {
+  require 0 <= number <= @dives.size
+
+  carried_before(@start, @dives, number)
+}
+
+pub fn Game.clues_before(self, number: Int) -> [Clue] {
+  require 0 <= number <= @dives.size
+  claim result + @dives[number..].map(it => it.answer) == @owl.clues
+
+  @owl.clues[..@owl.clues.size - @dives.size + number]
 }
 
 // The game is over once the owl has only one word left.
@@ -178,14 +193,4 @@ pub fn Game.ways_out(self) -> Int {
   claim result == @owl.lexicon.words.count(it => @allows(it) and it != @hidden)
 
   @hiding_places().count(it => it != @hidden)
-}
-
-proof fn filter_twice(
-  words: [Word],
-  first: fn(Word) -> Bool,
-  second: fn(Word) -> Bool,
-  both: fn(Word) -> Bool,
-) {
-  require every it in words { both(it) == (first(it) and second(it)) }
-  claim words.filter(first).filter(second) == words.filter(both)
 }

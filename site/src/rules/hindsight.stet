@@ -1,7 +1,8 @@
 // What could have been. The owl is predictable, so the longest game from any hiding place can be
 // worked out exactly.
-import ./clue { Clue }
-import ./game { Dive, Game, are_near }
+import ./clue { Clue, fits_all }
+import ./game { Dive, Game, are_near, is_fair, is_legal }
+import ./lists { filter_twice }
 import ./strategy { best_letter }
 import ./word { Word }
 
@@ -10,41 +11,112 @@ pub data HidingPlace { word: Word, lasts: Int }
 
 // One dive, looked back on. `places` were open before it, and the best come first. `out_of_reach`
 // are the other words that the owl suspected, which were too many changes away.
-pub data Crossroads { dive: Dive, places: List<HidingPlace>, out_of_reach: List<Word> }
+pub type Crossroads {
+  pub readonly dive: Dive,
+  pub readonly places: List<HidingPlace>,
+  pub readonly out_of_reach: List<Word>,
+}
+  claim are_ranked(@places)
+  claim @places.all_distinct(it => it.word)
+  claim any place in @places { place.word == @dive.carried }
+
+pub spec fn are_ranked(places: [HidingPlace]) -> Bool {
+  every later in 0..places.size {
+    every earlier in 0..later { places[earlier].lasts >= places[later].lasts }
+  }
+}
 
 // The longest that the game could still have been before this dive.
-pub fn Crossroads.best(self) -> Int { @places[0].lasts }
+pub fn Crossroads.best(self) -> Int {
+  claim never panics
+  claim every place in @places { place.lasts <= result }
+  claim any place in @places { place.lasts == result }
+
+  @places[0].lasts
+}
 
 // The longest that it could still have been afterward.
 pub fn Crossroads.taken(self) -> Int {
+  claim never panics
+  claim @places.has(HidingPlace { word: @dive.carried, lasts: result })
+
   place = @places.first_where(it => it.word == @dive.carried) else panic("it was a hiding place")
   place.lasts
 }
 
 // The places, grouped by how long they last, with the longest first.
 pub fn Crossroads.places_by_length(self) -> Map<Int, List<Word>> {
+  claim every place in @places { result.has(place.lasts) }
+  claim every lasts, group in result {
+    group == @places.filter(it => it.lasts == lasts).map(it => it.word) and not group.is_empty()
+  }
+
+  claim every at in 1..result.size { result.keys()[at - 1] > result.keys()[at] }
+
   var groups = Map<Int, List<Word>>()
   for place in @places { groups.get_or_insert(place.lasts, []).push(place.word) }
   groups
 }
 
-// Replays `dives`, which have to be those of a game that began as `opening`.
-pub fn look_back(opening: Game, dives: [Dive]) -> List<Crossroads> {
-  var game = copy opening, review = List<Crossroads>()
-  for dive in dives {
-    out_of_reach = game.owl.suspects.filter(it => not are_near(game.hidden, it))
-    review.push(Crossroads { dive, places: ranked_places(game), out_of_reach })
-    game.dive(dive.carried) catch _ { panic("these dives were accepted when they were played") }
-  }
+// One Crossroads for each dive that has been made.
+pub fn look_back(game: Game) -> List<Crossroads> {
+  claim result.size == game.dives.size
+  claim every number, crossroads in result { crossroads.is_true_of(game, number) }
 
-  review
+  List.filled_by(game.dives.size, number => crossroads_at(game, number))
+}
+
+// It has that dive, and each word that was legal before it, once. The rest of her suspects are out
+// of reach.
+pub spec fn Crossroads.is_true_of(self, game: Game, number: Int) -> Bool {
+  require 0 <= number < game.dives.size
+
+  (words, from, clues) =
+    (game.owl.lexicon.words, game.word_before(number), game.clues_before(number))
+  @dive == game.dives[number]
+    and is_permutation(
+      @places.map(it => it.word),
+      words.filter(it => is_legal(it, from, words, clues)),
+    )
+    and @out_of_reach == words.filter(it => fits_all(clues, it) and from.distance_to(it) > 2)
+}
+
+fn crossroads_at(game: Game, number: Int) -> Crossroads {
+  require 0 <= number < game.dives.size
+  claim result.is_true_of(game, number)
+
+  (words, from, clues) =
+    (game.owl.lexicon.words, game.word_before(number), game.clues_before(number))
+  suspects = words.filter(it => fits_all(clues, it))
+  proof filter_twice(
+    words,
+    it => fits_all(clues, it),
+    it => are_near(from, it),
+    it => is_legal(it, from, words, clues),
+  )
+  proof filter_twice(
+    words,
+    it => fits_all(clues, it),
+    it => not are_near(from, it),
+    it => fits_all(clues, it) and from.distance_to(it) > 2,
+  )
+  prove suspects.all_distinct(it => it)
+  prove is_fair(game.dives[number], from, words, clues)
+  prove is_legal(game.dives[number].carried, from, words, clues)
+  prove suspects.has(game.dives[number].carried) and are_near(from, game.dives[number].carried)
+  Crossroads {
+    dive: game.dives[number],
+    places: ranked_places(suspects, from, number),
+    out_of_reach: suspects.filter(it => not are_near(from, it)),
+  }
 }
 
 // The words to carry into each dive of a longest game. It changes word only when it has to.
 pub fn best_route(opening: Game) -> List<Word> {
   var game = copy opening, route = List<Word>()
   while not game.is_caught() {
-    best = ranked_places(game).min_by(it => (-it.lasts, game.hidden.distance_to(it.word)))
+    places = ranked_places(game.owl.suspects, game.hidden, game.dives.size)
+    best = places.min_by(it => (-it.lasts, game.hidden.distance_to(it.word)))
     place = best else panic("staying put is always allowed")
     route.push(place.word)
     game.dive(place.word) catch _ { panic("a hiding place is never refused") }
@@ -53,11 +125,19 @@ pub fn best_route(opening: Game) -> List<Word> {
   route
 }
 
-fn ranked_places(game: Game) -> List<HidingPlace> {
-  open = game.hiding_places()
-  remaining = dives_remaining(game.owl.suspects, open)
-  places =
-    open.map(it => HidingPlace { word: it, lasts: game.dives.size + dives_for(remaining, it) })
+// The suspects that are within reach of `from`, when `made` dives have been made.
+fn ranked_places(suspects: [Word], from: Word, made: Int) -> List<HidingPlace> {
+  claim is_permutation(result.map(it => it.word), suspects.filter(it => are_near(from, it)))
+  claim are_ranked(result)
+  claim every it in suspects {
+    not are_near(from, it) or any place in result { place.word == it }
+  }
+
+  claim if suspects.all_distinct(it => it) { result.all_distinct(it => it.word) }
+
+  open = suspects.filter(it => are_near(from, it))
+  remaining = dives_remaining(suspects, open)
+  places = open.map(it => HidingPlace { word: it, lasts: made + dives_for(remaining, it) })
   places.sorted_by(it => -it.lasts)
 }
 
