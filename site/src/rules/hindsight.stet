@@ -3,7 +3,7 @@
 import ./clue { Clue, fits_all }
 import ./game { Dive, Game, are_near, is_fair, is_legal }
 import ./lists { filter_twice }
-import ./strategy { best_letter }
+import ./search { dives_remaining, most_dives }
 import ./word { Word }
 
 // `lasts` is the length of the whole game, if the lemmings hide here and then make no mistakes.
@@ -78,6 +78,9 @@ pub spec fn Crossroads.is_true_of(self, game: Game, number: Int) -> Bool {
       @places.map(it => it.word),
       words.filter(it => is_legal(it, from, words, clues)),
     )
+    and (every place in @places {
+      place.lasts == number + most_dives(words.filter(it => fits_all(clues, it)), place.word)
+    })
     and @out_of_reach == words.filter(it => fits_all(clues, it) and from.distance_to(it) > 2)
 }
 
@@ -127,50 +130,20 @@ pub fn best_route(opening: Game) -> List<Word> {
 
 // The suspects that are within reach of `from`, when `made` dives have been made.
 fn ranked_places(suspects: [Word], from: Word, made: Int) -> List<HidingPlace> {
+  proved require suspects.all_distinct(it => it)
+  claim every place in result { place.lasts == made + most_dives(suspects, place.word) }
   claim is_permutation(result.map(it => it.word), suspects.filter(it => are_near(from, it)))
   claim are_ranked(result)
   claim every it in suspects {
     not are_near(from, it) or any place in result { place.word == it }
   }
 
-  claim if suspects.all_distinct(it => it) { result.all_distinct(it => it.word) }
+  claim result.all_distinct(it => it.word)
 
   open = suspects.filter(it => are_near(from, it))
   remaining = dives_remaining(suspects, open)
   places = open.map(it => HidingPlace { word: it, lasts: made + dives_for(remaining, it) })
   places.sorted_by(it => -it.lasts)
-}
-
-// For each of `carried`, the most dives that it can lead to, counting the one that it's carried
-// into. Words that give the same answer face the same future, so each group is searched only once.
-fn dives_remaining(suspects: [Word], carried: [Word]) -> Map<Word, Int> {
-  letter = best_letter(suspects)
-  var groups = Map<Clue, List<Word>>(), remaining = Map<Word, Int>()
-  for candidate in carried {
-    groups.get_or_insert(Clue(candidate, letter), []).push(candidate)
-  }
-
-  for answer, group in groups {
-    left = suspects.filter(it => answer.fits(it))
-    if left.size == 1 {
-      remaining[left[0]] = 1
-      continue
-    }
-
-    later = dives_remaining(left, left.filter(it => group.any(from => are_near(from, it))))
-    for from in group { remaining[from] = 1 + longest_near(later, from) }
-  }
-
-  remaining
-}
-
-fn longest_near(remaining: Map<Word, Int>, from: Word) -> Int {
-  var longest = 0
-  for to, dives in remaining {
-    if dives > longest and are_near(from, to) { longest = dives }
-  }
-
-  longest
 }
 
 fn dives_for(remaining: Map<Word, Int>, carried: Word) -> Int {
