@@ -95,6 +95,15 @@ pub fn Game.clues_before(self, number: Int) -> [Clue] {
   @owl.clues[..@owl.clues.size - @dives.size + number]
 }
 
+// Whether this game is `earlier`, with perhaps some more dives.
+pub spec fn Game.follows(self, earlier: Game) -> Bool {
+  @start == earlier.start
+    and @owl.lexicon.words == earlier.owl.lexicon.words
+    and @dives.size >= earlier.dives.size
+    and @dives[..earlier.dives.size] == earlier.dives
+    and @owl.clues == earlier.owl.clues + @dives[earlier.dives.size..].map(it => it.answer)
+}
+
 // The game is over once the owl has only one word left.
 pub fn Game.is_caught(self) -> Bool {
   // She never pounces on the wrong word, and never plays on once she knows the right one.

@@ -3,7 +3,9 @@
 import ./clue { Clue, fits_all }
 import ./game { Dive, Game, are_near, is_fair, is_legal }
 import ./lists { filter_twice }
-import ./search { dives_remaining, most_dives }
+import ./search {
+  after_one_dive, answer_leaves, dives_remaining, is_most_near, left_after, most_dives,
+}
 import ./word { Word }
 
 // `lasts` is the length of the whole game, if the lemmings hide here and then make no mistakes.
@@ -116,16 +118,99 @@ fn crossroads_at(game: Game, number: Int) -> Crossroads {
 
 // The words to carry into each dive of a longest game. It changes word only when it has to.
 pub fn best_route(opening: Game) -> List<Word> {
-  var game = copy opening, route = List<Word>()
+  longest_game(opening).dives[opening.dives.size..].map(it => it.carried)
+}
+
+// Plays on from `opening` without a mistake. The result is a Game, so every move in it is legal.
+pub fn longest_game(opening: Game) -> Game {
+  claim result.is_caught() and result.follows(opening)
+  claim opening.is_caught()
+    or is_most_near(opening.owl.suspects, opening.hidden, result.dives.size - opening.dives.size)
+
+  var game = copy opening
+  spec var goal = 0
   while not game.is_caught() {
-    places = ranked_places(game.owl.suspects, game.hidden, game.dives.size)
-    best = places.min_by(it => (-it.lasts, game.hidden.distance_to(it.word)))
-    place = best else panic("staying put is always allowed")
-    route.push(place.word)
-    game.dive(place.word) catch _ { panic("a hiding place is never refused") }
+    invariant game.follows(opening)
+    invariant if game.dives.size == opening.dives.size {
+      game.hidden == opening.hidden and game.owl.suspects == opening.owl.suspects
+    } else {
+      is_most_near(opening.owl.suspects, opening.hidden, goal - opening.dives.size)
+        and if game.is_caught() {
+          goal == game.dives.size
+        } else {
+          is_most_near(game.owl.suspects, game.hidden, goal - game.dives.size)
+        }
+    }
+
+    place = best_place(game)
+    spec goal = place.lasts
+    play_on(edit game, place.word)
   }
 
-  route
+  game
+}
+
+// A dive, and what it does to the longest that the game can still last.
+fn play_on(edit game: Game, next: Word) {
+  proved require game.allows(next) and not game.is_caught()
+  claim game.follows(old game) and game.dives.size == old game.dives.size + 1
+  claim if game.is_caught() {
+    most_dives(old game.owl.suspects, next) == 1
+  } else {
+    is_most_near(game.owl.suspects, game.hidden, most_dives(old game.owl.suspects, next) - 1)
+  }
+
+  spec before = game.owl
+  proof after_one_dive(before.suspects, next)
+  game.dive(next) catch _ { panic("a hiding place is never refused") }
+  proof answer_leaves(
+    before.lexicon.words,
+    before.clues,
+    game.owl.clues,
+    next,
+    Clue(next, before.target),
+  )
+}
+
+fn best_place(game: Game) -> HidingPlace {
+  claim game.allows(result.word) and game.owl.suspects.has(result.word)
+  claim result.lasts == game.dives.size + most_dives(game.owl.suspects, result.word)
+  claim is_most_near(game.owl.suspects, game.hidden, result.lasts - game.dives.size)
+
+  places = ranked_places(game.owl.suspects, game.hidden, game.dives.size)
+  best = places.min_by(it => (-it.lasts, game.hidden.distance_to(it.word)))
+  best else panic("staying put is always allowed")
+}
+
+// However a game is played, it never lasts longer than the review says that it could have.
+pub proof fn none_lasts_longer(game: Game, number: Int) {
+  require 0 <= number < game.dives.size
+  decreases game.dives.size - number
+  claim game.dives.size
+    <= number + most_dives(
+      game.owl.lexicon.words.filter(it => fits_all(game.clues_before(number), it)),
+      game.dives[number].carried,
+    )
+
+  if number + 1 < game.dives.size {
+    none_lasts_longer(game, number + 1)
+    (words, dive, next) = (game.owl.lexicon.words, game.dives[number], game.dives[number + 1])
+    (clues, later_clues) = (game.clues_before(number), game.clues_before(number + 1))
+    suspects = words.filter(it => fits_all(clues, it))
+    left = words.filter(it => fits_all(later_clues, it))
+    prove is_fair(dive, game.word_before(number), words, clues)
+    prove is_fair(next, dive.carried, words, later_clues)
+    prove later_clues == clues + [dive.answer]
+    answer_leaves(words, clues, later_clues, dive.carried, dive.answer)
+    prove left == left_after(suspects, dive.carried)
+    prove is_legal(dive.carried, game.word_before(number), words, clues)
+      and is_legal(next.carried, dive.carried, words, later_clues)
+    prove fits_all(clues, dive.carried) and fits_all(later_clues, next.carried)
+    prove suspects.has(dive.carried) and left.has(next.carried)
+    prove next.suspects >= 1
+    prove left.size > 1
+    after_one_dive(suspects, dive.carried)
+  }
 }
 
 // The suspects that are within reach of `from`, when `made` dives have been made.

@@ -1,6 +1,7 @@
 // How long a game can be made to last. The owl is predictable, so that can be worked out exactly.
-import ./clue { Clue }
+import ./clue { Clue, fits_all }
 import ./game { are_near }
+import ./lists { filter_twice }
 import ./strategy { best_letter, best_letter_rules_out, divides_best, words_left }
 import ./word { Letter, Word }
 
@@ -64,6 +65,29 @@ pub spec fn is_most_near(suspects: [Word], from: Word, dives: Int) -> Bool {
     and any next in suspects {
       from.distance_to(next) <= 2 and most_dives(suspects, next) == dives
     }
+}
+
+// `left_after` is what a real dive leaves.
+pub proof fn answer_leaves(
+  words: [Word],
+  clues: [Clue],
+  later: [Clue],
+  carried: Word,
+  answer: Clue,
+) {
+  require later == clues + [answer], answer.fits(carried)
+  require divides_best(words.filter(it => fits_all(clues, it)), answer.letter)
+  claim left_after(words.filter(it => fits_all(clues, it)), carried)
+    == words.filter(it => fits_all(later, it))
+
+  prove her_choice(words.filter(it => fits_all(clues, it))) == answer.letter
+
+  filter_twice(
+    words,
+    it => fits_all(clues, it),
+    it => it.places_of(answer.letter) == carried.places_of(answer.letter),
+    it => fits_all(later, it),
+  )
 }
 
 pub proof fn after_one_dive(suspects: [Word], carried: Word) {
