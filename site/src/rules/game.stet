@@ -84,6 +84,7 @@ pub fn Game.begin(take words: Lexicon, start: Word, take known: List<Clue> = [])
 // The word that the lemmings had, and the answers that she had, before dive `number`.
 pub fn Game.word_before(self, number: Int) -> Word {
   require 0 <= number <= @dives.size
+  claim result == ([@start] + @dives.map(it => it.carried))[number]
 
   carried_before(@start, @dives, number)
 }
@@ -112,7 +113,11 @@ pub fn Game.is_caught(self) -> Bool {
   @owl.is_sure()
 }
 
-pub fn are_near(from: Word, to: Word) -> Bool { from.distance_to(to) <= max_changes }
+pub fn are_near(from: Word, to: Word) -> Bool {
+  claim result == (from.distance_to(to) <= 2)
+
+  from.distance_to(to) <= max_changes
+}
 
 pub spec fn Game.allows(self, next: Word) -> Bool {
   is_legal(next, @hidden, @owl.lexicon.words, @owl.clues)

@@ -60,12 +60,17 @@ pub fn Crossroads.places_by_length(self) -> Map<Int, List<Word>> {
   groups
 }
 
-// One Crossroads for each dive that has been made.
+// One Crossroads for each dive that has been made. The two panics that are allowed would take a
+// search thousands of dives deep, or billions of words.
 pub fn look_back(game: Game) -> List<Crossroads> {
+  claim terminates
+  claim never panics except ["deep recursion", prelude.Slice.sum]
   claim result.size == game.dives.size
   claim every number, crossroads in result { crossroads.is_true_of(game, number) }
 
-  List.filled_by(game.dives.size, number => crossroads_at(game, number))
+  var review = List<Crossroads>()
+  for number in 0..game.dives.size { review.push(crossroads_at(game, number)) }
+  review
 }
 
 // It has that dive, and each word that was legal before it, once. The rest of her suspects are out
@@ -123,6 +128,8 @@ pub fn best_route(opening: Game) -> List<Word> {
 
 // Plays on from `opening` without a mistake. The result is a Game, so every move in it is legal.
 pub fn longest_game(opening: Game) -> Game {
+  claim terminates
+  claim never panics except ["deep recursion", prelude.Slice.sum]
   claim result.is_caught() and result.follows(opening)
   claim opening.is_caught()
     or is_most_near(opening.owl.suspects, opening.hidden, result.dives.size - opening.dives.size)
@@ -130,6 +137,7 @@ pub fn longest_game(opening: Game) -> Game {
   var game = copy opening
   spec var goal = 0
   while not game.is_caught() {
+    decreases game.owl.suspects.size
     invariant game.follows(opening)
     invariant if game.dives.size == opening.dives.size {
       game.hidden == opening.hidden and game.owl.suspects == opening.owl.suspects
@@ -153,6 +161,7 @@ pub fn longest_game(opening: Game) -> Game {
 // A dive, and what it does to the longest that the game can still last.
 fn play_on(edit game: Game, next: Word) {
   proved require game.allows(next) and not game.is_caught()
+  claim game.owl.suspects.size < old game.owl.suspects.size
   claim game.follows(old game) and game.dives.size == old game.dives.size + 1
   claim if game.is_caught() {
     most_dives(old game.owl.suspects, next) == 1
@@ -214,11 +223,11 @@ pub proof fn none_lasts_longer(game: Game, number: Int) {
 }
 
 // The suspects that are within reach of `from`, when `made` dives have been made.
-fn ranked_places(suspects: [Word], from: Word, made: Int) -> List<HidingPlace> {
+fn ranked_places(suspects: [Word], from: Word, made: Size) -> List<HidingPlace> {
   proved require suspects.all_distinct(it => it)
   claim every place in result { place.lasts == made + most_dives(suspects, place.word) }
   claim is_permutation(result.map(it => it.word), suspects.filter(it => are_near(from, it)))
-  claim are_ranked(result)
+  claim are_ranked(result) and every place in result { place.lasts >= 1 }
   claim every it in suspects {
     not are_near(from, it) or any place in result { place.word == it }
   }

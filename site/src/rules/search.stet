@@ -11,7 +11,7 @@ pub spec fn most_dives(suspects: [Word], carried: Word) -> Int {
   opaque
 
   decreases suspects.size
-  claim result >= 1
+  claim 1 <= result <= max(1, suspects.size)
 
   left = left_after(suspects, carried)
   if left.size <= 1 or left.size >= suspects.size { return 1 }
@@ -127,6 +127,7 @@ pub fn dives_remaining(suspects: [Word], carried: [Word]) -> Map<Word, Int> {
   proved require every it in carried { suspects.has(it) }
   claim every it in carried { result.has(it) }
   claim are_exact(result, suspects)
+  decreases suspects.size
 
   letter = best_letter(suspects)
   prove letter == her_choice(suspects)
@@ -153,6 +154,9 @@ pub fn dives_remaining(suspects: [Word], carried: [Word]) -> Map<Word, Int> {
     }
 
     prove left.all_distinct(it => it)
+    prove group.size > 0
+    proof after_one_dive(suspects, group[0])
+    prove left.size == 1 or left.size < suspects.size
     later = if left.size == 1 {
       Map<Word, Int>()
     } else {
@@ -166,8 +170,16 @@ pub fn dives_remaining(suspects: [Word], carried: [Word]) -> Map<Word, Int> {
       invariant every it in group[..at] { remaining.has(it) }
 
       proof after_one_dive(suspects, from)
-      dives = 1 + longest_near(later, from)
-      prove dives == most_dives(suspects, from)
+      prove left_after(suspects, from) == left
+      prove if left.size != 1 {
+        every it in left { from.distance_to(it) > 2 or later.has(it) }
+      }
+
+      longest = longest_near(later, from)
+      prove if left.size != 1 { is_most_near(left, from, most_dives(suspects, from) - 1) }
+      prove longest <= most_dives(suspects, from) - 1
+      prove longest >= most_dives(suspects, from) - 1
+      dives = 1 + longest
       remaining[from] = dives
     }
   }
