@@ -1,27 +1,24 @@
 // The game in progress, and what the player can do to it.
 import storage
 import ./flight { Flight, fall_time, rise_time }
+import ./rules/attempt { Attempt }
 import ./rules/clue { Clue }
-import ./rules/game { Game }
 import ./rules/journal { Journal }
 import ./rules/night { Night }
-import ./rules/scent { sniffs_a_night }
 import ./rules/spelling { Spelling }
 import ./rules/word { Letter, Place, Word }
 import ./sound
 
 live journal = storage.slot("journal", Journal {})
 
-pub var night = Night.read("snowy") else panic("it's a built-in word")
-pub var game = @night.opening
+var attempt = Attempt(Night.read("snowy") else panic("it's a built-in word"))
+pub live night = @attempt.night
+pub live game = @attempt.game
 pub var spelling = Spelling { word: @game.hidden }
 pub var last_flight: Flight? = none
 
 // The word is fixed from when she starts to fall until she strikes.
 pub var is_falling = false
-
-// For each sniff so far, the number of dives that had been made by then.
-var sniffs: List<Int> = []
 
 pub live refusal = @game.refusal(@spelling.word)
 
@@ -35,9 +32,9 @@ pub live forecast: Clue? = if @refusal is none {
 pub live can_spell = not @game.is_caught() and not @is_falling
 pub live can_dive = @refusal is none and not let_her_dive.running
 
-pub live sniffs_left = sniffs_a_night - @sniffs.size
-pub live has_sniffed = @sniffs.has(@game.dives.size)
-pub live can_sniff = @can_spell and @sniffs_left > 0 and not @has_sniffed and @game.ways_out() > 0
+pub live sniffs_left = @attempt.sniffs_left()
+pub live has_sniffed = @attempt.has_sniffed()
+pub live can_sniff = not @is_falling and @attempt.can_sniff()
 
 pub live best_score = @journal.value.entry_for(@night).best
 
@@ -65,9 +62,7 @@ pub fn put_back() {
 }
 
 pub fn sniff() {
-  if not @can_sniff { return }
-  @sniffs.push(@game.dives.size)
-  save()
+  if not @is_falling and @attempt.sniff() { save() }
 }
 
 pub action let_her_dive() {
@@ -81,37 +76,33 @@ pub action let_her_dive() {
   await sleep(fall_time)
 
   @is_falling = false
-  @game.dive(@spelling.word) catch _ { panic("the word was allowed when she began to fall") }
+  @attempt.dive(@spelling.word) catch _ { panic("the word was allowed when she began to fall") }
   put_back()
   save()
   sound.strike(answer, @game.is_caught())
   await sleep(rise_time)
 }
 
-pub fn begin(chosen: Night) { switch_to(chosen, chosen.opening, []) }
+pub fn begin(chosen: Night) { switch_to(Attempt(chosen)) }
 
 // Picks a night up where it was left, or begins it.
 pub fn resume(chosen: Night) {
-  entry = @journal.value.entry_for(chosen)
-  match entry.replay(chosen) {
-    some(restored) => switch_to(chosen, restored, entry.sniffs)
-    none => begin(chosen)
-  }
+  switch_to(@journal.value.entry_for(chosen).replay(chosen) else Attempt(chosen))
 }
 
 pub fn resume_latest() {
   if Night.read(@journal.value.latest) is some(latest) { resume(latest) }
 }
 
-fn switch_to(take chosen: Night, take progress: Game, take sniffed: List<Int>) {
+fn switch_to(take chosen: Attempt) {
   let_her_dive.stop()
-  (@night, @game, @sniffs) = (chosen, progress, sniffed)
+  @attempt = chosen
   (@is_falling, @last_flight) = (false, none)
   put_back()
   save()
 }
 
 fn save() {
-  (played, progress, sniffed) = (@night, @game, @sniffs)
-  @journal.change(it => it.record(played, progress, sniffed))
+  progress = @attempt
+  @journal.change(it => it.record(progress))
 }

@@ -46,6 +46,17 @@ test "a saved game that can't be read, or that cheats, gives way to a fresh one"
   expect text_of(tab, ".tally dd") == "0 | 4,345 | 24 within reach" and tab.is_enabled("Sniff (3)")
 }
 
+test "a saved game with sniffs that couldn't have been made gives way to a fresh one" {
+  tab = open_game()
+  tab.store(
+    :local,
+    "journal",
+    `{"latest": "snowy", "nights": {"snowy": {"carried": [], "sniffs": [5,5,5,5,5]}}}`,
+  )
+  tab.reload()
+  expect text_of(tab, ".actions button:first-child") == "Sniff (3)" and tab.is_enabled("Sniff (3)")
+}
+
 test "the game goes on when nothing can be saved" {
   tab = open_game()
   tab.set_storage_full(true)

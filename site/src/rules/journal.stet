@@ -1,7 +1,7 @@
-// What's kept between visits. A game is saved as the words that were carried and is restored by
-// playing them again, so nothing that's saved can get around the rules.
+// What's kept between visits. A game is saved as its words and sniffs, and is restored by playing
+// them again, so no saved game can get around the rules.
 import json { Json }
-import ./game { Game }
+import ./attempt { Attempt }
 import ./night { Night }
 import ./word { Word }
 
@@ -16,19 +16,37 @@ pub Journal is Json
 
 pub fn Journal.entry_for(self, night: Night) -> Entry { @nights.get(night.code()) else Entry {} }
 
-pub fn Journal.record(edit self, night: Night, game: Game, sniffs: [Int]) {
+pub fn Journal.record(edit self, attempt: Attempt) {
+  (night, game) = (attempt.night, attempt.game)
   score = if game.is_caught() { game.dives.size } else { 0 }
   best = max(@entry_for(night).best, score)
   @latest = night.code()
-  @nights[night.code()] = Entry { carried: game.dives.map(it => it.carried.text()), sniffs, best }
+  @nights[night.code()] = Entry {
+    carried: game.dives.map(it => it.carried.text()),
+    sniffs: attempt.sniffs,
+    best,
+  }
 }
 
-// This is none if any of the words would be refused.
-pub fn Entry.replay(self, night: Night) -> Game? {
-  var game = copy night.opening
-  for spelling in @carried {
-    game.dive(try Word.read(spelling)) catch _ { return none }
+// This is none if any of the words or sniffs would be refused.
+pub fn Entry.replay(self, night: Night) -> Attempt? {
+  claim if result is some(attempt) {
+    identical(attempt.night, night)
+      and attempt.sniffs == @sniffs
+      and attempt.game.dives.size == @carried.size
   }
 
-  game
+  claim if result is some(attempt) {
+    every number, dive in attempt.game.dives { Word.read(@carried[number]) == dive.carried }
+  }
+
+  var attempt = Attempt(night)
+  for made in 0..=@carried.size {
+    if @sniffs.has(made) and not attempt.sniff() { return none }
+    spelling = @carried.get(made) else break
+    attempt.dive(try Word.read(spelling)) catch _ { return none }
+  }
+
+  // A sniff that was repeated, out of order or for a dive still to come hasn't been made.
+  if attempt.sniffs == @sniffs { attempt } else { none }
 }

@@ -1,33 +1,73 @@
 import ./helpers { night_of, spelled }
 
-fn played(night: Night, words: Str) -> Game {
-  var game = copy night.opening
-  for word in words.words() { game.dive(spelled(word)) }
-  game
+// A question mark is a sniff.
+fn played(night: Night, steps: Str) -> Attempt {
+  var attempt = Attempt(night)
+  for step in steps.words() {
+    if step == "?" { expect attempt.sniff() } else { attempt.dive(spelled(step)) }
+  }
+
+  attempt
 }
 
 test "each night's game is restored as it was left" {
   (snowy, frost) = (night_of("snowy"), night_of("frost-r"))
   var journal = Journal {}
-  journal.record(snowy, played(snowy, "showy shows"), [1])
-  journal.record(frost, played(frost, "front"), [])
+  journal.record(played(snowy, "showy ? shows"))
+  journal.record(played(frost, "front"))
   expect journal.latest == "frost-r" and journal.entry_for(snowy).sniffs == [1]
-  expect journal.entry_for(snowy).replay(snowy)?.dives == played(snowy, "showy shows").dives
-  expect journal.entry_for(frost).replay(frost)?.hidden == spelled("front")
+  expect journal.entry_for(snowy).replay(snowy)?.game.dives
+    == played(snowy, "showy shows").game.dives
+  expect journal.entry_for(frost).replay(frost)?.game.hidden == spelled("front")
   expect journal.entry_for(night_of("frost")) == Entry {}
 }
 
 test "the best score counts finished games alone, and outlasts a worse try" {
   night = night_of("frost-r")
   var journal = Journal {}
-  journal.record(night, played(night, "front front front front"), [])
+  journal.record(played(night, "front front front front"))
   expect journal.entry_for(night).best == 0
-  journal.record(night, played(night, "frost frost frost frost"), [])
-  journal.record(night, night.opening, [])
+  journal.record(played(night, "frost frost frost frost"))
+  journal.record(Attempt(night))
   expect journal.entry_for(night).best == 4
 }
 
 test "a saved game that breaks a rule isn't restored" {
   second = each("frost", "shoes", "showz", "show")
   expect Entry { carried: ["showy", second] }.replay(night_of("snowy")) is none
+}
+
+test "a saved game isn't restored if its sniffs are too many, repeated, out of order or too early" {
+  carried: List<Text> = ["snowy", "snowy", "snowy"]
+  expect Entry { carried, sniffs: [0, 2, 3] }.replay(night_of("snowy"))?.sniffs == [0, 2, 3]
+  sniffs = each<List<Int>>([0, 1, 2, 3], [5, 5, 5, 5, 5], [1, 1], [2, 1], [4], [-1])
+  expect Entry { carried, sniffs }.replay(night_of("snowy")) is none
+}
+
+test "a saved game isn't restored if it has a sniff where there was nothing to find" {
+  expect Entry { sniffs: [0] }.replay(night_of("affix")) is none
+  expect Entry { carried: ["frost", "frost", "frost", "frost"], sniffs: [4] }.replay(
+    night_of("frost-r")
+  ) is none
+}
+
+data Move { is_sniffed: Bool, choice: u8 }
+
+test "any game that's saved comes back through JSON with the same dives and sniffs" (
+  moves: List<Move>,
+) {
+  night = night_of("frost-r")
+  var attempt = Attempt(night), journal = Journal {}
+  for move in moves {
+    if move.is_sniffed { _ = attempt.sniff() }
+    if attempt.game.is_caught() or move.choice == 0 { break }
+    open = attempt.game.hiding_places()
+    attempt.dive(open[Int(move.choice) % open.size])
+  }
+
+  journal.record(attempt)
+  saved = json.decode<Journal>(json.encode(journal))
+  latest = night_of(saved.latest)
+  restored = saved.entry_for(latest).replay(latest) else panic("it was played by the rules")
+  expect restored.game.dives == attempt.game.dives and restored.sniffs == attempt.sniffs
 }

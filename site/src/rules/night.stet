@@ -12,7 +12,7 @@ const least_ways_out = 12
 const least_suspects = 60
 
 pub type Night { pub readonly glimpsed: Letter?, pub readonly opening: Game }
-  claim not @opening.is_caught()
+  claim not @opening.is_caught() and @opening.dives == []
 
 // This is none if the word is unknown or lacks the letter, or if the glimpse would give it away.
 pub fn Night.of(start: Word, glimpsed: Letter? = none) -> Night? {

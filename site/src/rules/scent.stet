@@ -3,8 +3,6 @@ import ./clue { Clue }
 import ./game { Game }
 import ./word { Word }
 
-pub const sniffs_a_night = 3
-
 const most_scents = 3
 
 // A few other hiding places. They're the ones that would leave her the most suspects after this
