@@ -7,12 +7,18 @@ import ./word { Word }
 const sniffs_a_night = 3
 
 // For each sniff so far, `sniffs` has the number of dives that had been made by then.
-pub type Attempt { pub readonly night: Night, pub readonly game: Game, pub readonly sniffs: List<Int> }
+pub type Attempt {
+  pub readonly night: Night,
+  pub readonly game: Game,
+  pub readonly sniffs: List<Int>,
+}
   claim @game.follows(@night.opening)
   // There are three sniffs at most, and at most one before each dive.
   claim @sniffs.size <= 3
   claim every made in @sniffs { 0 <= made <= @game.dives.size }
-  claim every later in 0..@sniffs.size { every earlier in 0..later { @sniffs[earlier] < @sniffs[later] } }
+  claim every later in 0..@sniffs.size {
+    every earlier in 0..later { @sniffs[earlier] < @sniffs[later] }
+  }
   // No sniff is spent where there's nothing to find.
   claim if @sniffs.has(@game.dives.size) { has_way_out(@game) }
 
@@ -21,7 +27,9 @@ spec fn has_way_out(game: Game) -> Bool {
 }
 
 pub fn Attempt.new(take night: Night) -> Attempt {
-  claim identical(result.night, night) and identical(result.game, night.opening) and result.sniffs == []
+  claim identical(result.night, night)
+    and identical(result.game, night.opening)
+    and result.sniffs == []
 
   Attempt { game: night.opening, night, sniffs: [] }
 }
@@ -56,8 +64,16 @@ pub fn Attempt.dive(edit self, next: Word) {
   claim succeeds == (not (old @game).is_caught() and (old @game).allows(next))
   claim if fails { identical(self, old self) }
   claim if succeeds {
-    @game.dives == old @game.dives + [Dive { carried: next, answer: Clue(next, old @game.owl.target), suspects: @game.owl.suspects.size }]
+    @game.dives
+      == old @game.dives + [
+        Dive {
+          carried: next,
+          answer: Clue(next, old @game.owl.target),
+          suspects: @game.owl.suspects.size,
+        },
+      ]
   }
+
   claim @sniffs == old @sniffs and identical(@night, old @night)
 
   @game.dive(next)
