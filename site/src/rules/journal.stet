@@ -17,6 +17,16 @@ pub Journal is Json
 pub fn Journal.entry_for(self, night: Night) -> Entry { @nights.get(night.code()) else Entry {} }
 
 pub fn Journal.record(edit self, attempt: Attempt) {
+  // No other night is touched, and a best score is only ever replaced by a longer finished game.
+  claim every code, entry in old @nights {
+    code == attempt.night.code() or @nights.get(code) == entry
+  }
+
+  claim @entry_for(attempt.night).best == max(
+    (old self).entry_for(attempt.night).best,
+    if attempt.game.is_caught() { attempt.game.dives.size } else { 0 },
+  )
+
   (night, game) = (attempt.night, attempt.game)
   score = if game.is_caught() { game.dives.size } else { 0 }
   best = max(@entry_for(night).best, score)

@@ -13,9 +13,18 @@ const least_suspects = 60
 
 pub type Night { pub readonly glimpsed: Letter?, pub readonly opening: Game }
   claim not @opening.is_caught() and @opening.dives == []
+  claim @opening.owl.lexicon.words == built_in.words
+  // All that she knows is where the glimpsed letter is, and the word has that letter.
+  claim match @glimpsed {
+    some(letter) =>
+      @opening.owl.clues == [Clue(@opening.hidden, letter)] and @opening.hidden.letters.has(letter)
+    none => @opening.owl.clues == []
+  }
 
 // This is none if the word is unknown or lacks the letter, or if the glimpse would give it away.
 pub fn Night.of(start: Word, glimpsed: Letter? = none) -> Night? {
+  claim if result is some(night) { night.opening.hidden == start and night.glimpsed == glimpsed }
+
   var known = List<Clue>()
   if glimpsed is some(letter) { known.push(Clue(start, letter)) }
   if not known.all(it => it.is_hit()) { return none }

@@ -1,5 +1,6 @@
 import ./helpers { night_of }
 import ./hindsight { best_route }
+import ./word { Place }
 
 // These figures come from a separate model of the game, which was written in Python.
 test "a glimpse tells the owl where one letter is, and isn't a dive" {
@@ -14,6 +15,13 @@ test "a glimpse shows every place of a repeated letter" {
 
 test "a code is read in either case, and names its night" {
   expect night_of("Frost-R").code() == "frost-r" and night_of("SNOWY").code() == "snowy"
+}
+
+test "any night's code leads back to it" (number: u16, place: Place?) {
+  start = built_in.words[Int(number) % built_in.words.size]
+  night = Night.of(start, place.map(it => start.letters[it])) else return
+  again = night_of(night.code())
+  expect again.opening.hidden == start and again.glimpsed == night.glimpsed
 }
 
 test "a code is refused if it's misspelled, untrue, or gives the word away" {
@@ -32,4 +40,10 @@ test "each date has its own night" {
   first = Date.of(2027, 1, 1) else panic("it's a date")
   week = first.through(first.with_day(7)).map(date => Night.on(date).code())
   expect Set.of(week).size == 7 and Night.on(first).code() == week[0]
+}
+
+// Players who have different builds of the page should still share a puzzle.
+test "a date's night doesn't change by accident" {
+  (day, code) = each((1, "gravy-g"), (9, "risky-y"))
+  expect Night.on(Date.of(2027, 1, day) else panic("it's a date")).code() == code
 }

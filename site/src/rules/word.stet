@@ -23,6 +23,14 @@ pub fn read_letter(text: Str) -> Letter? {
 
 // Reads five letters from A to Z, in either case.
 pub fn Word.read(text: Str) -> Word? {
+  claim (result is not none)
+    == (text.size == 5 and every byte in text.bytes { byte is 'a'..='z' | 'A'..='Z' })
+  claim if result is some(found) {
+    every place in 0..word_size {
+      found.letters[place] == text[place] or found.letters[place] == text[place] + 32
+    }
+  }
+
   if text.size != word_size { return none }
   lower = text.lower_ascii()
   var letters: [Letter; word_size] = ['a'; word_size]

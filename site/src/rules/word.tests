@@ -3,6 +3,8 @@ import ./helpers { spelled }
 expect spelled("sNoWy").text() == "SNOWY"
 expect Word.read(each("", "snow", "snowed", "sn0wy", "sno y", "café")) is none
 
+test "a word's text reads back as that word" (word: Word) { expect Word.read(word.text()) == word }
+
 expect read_letter("Q") == 'q'
 expect read_letter(each("", "1", "Enter", "é")) is none
 
