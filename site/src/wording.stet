@@ -63,10 +63,12 @@ fn why_not(game: Game, next: Word, reason: Refusal) -> Text {
   }
 }
 
+// `own_best` is a bare number in the saved game, so it may be damaged, or from another list of
+// words.
 pub fn comparison(lasted: Int, longest: Int, own_best: Int) -> Text {
   if lasted == longest {
     "A perfect night! Nobody could have lasted longer."
-  } else if own_best > lasted {
+  } else if lasted < own_best <= longest {
     "Your best is {own_best}, and the longest possible was {longest}."
   } else {
     "The longest possible was {longest}."

@@ -7,3 +7,8 @@ expect places(Clue(spelled("geese"), 'e')) == "places 2, 3 and 5"
 
 expect route(["shows", "slows", "slows", "slots", "slots", "slots"].map(spelled))
   == "SHOWS → SLOWS ×2 → SLOTS ×3"
+
+test "a saved best score isn't shown if no game could have lasted that long" {
+  expect comparison(4, 11, 11) == "Your best is 11, and the longest possible was 11."
+  expect comparison(4, 11, each(4, 12, 999)) == "The longest possible was 11."
+}
