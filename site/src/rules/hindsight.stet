@@ -1,11 +1,9 @@
-// What could have been. The owl is predictable, so the longest game from any hiding place can be
-// worked out exactly.
+// What could have been: the hiding places before each dive, and a longest game.
 import ./clue { Clue, fits_all }
 import ./game { Dive, Game, are_near, is_fair, is_legal }
+import ./lasting { after_one_dive, answer_leaves, is_most_near, most_dives }
 import ./lists { filter_twice }
-import ./search {
-  after_one_dive, answer_leaves, dives_remaining, is_most_near, left_after, most_dives,
-}
+import ./search { dives_remaining }
 import ./word { Word }
 
 // `lasts` is the length of the whole game, if the lemmings hide here and then make no mistakes.
@@ -61,7 +59,7 @@ pub fn Crossroads.places_by_length(self) -> Map<Int, List<Word>> {
 }
 
 // One Crossroads for each dive that has been made. The two panics that are allowed would take a
-// search thousands of dives deep, or billions of words.
+// game of far more dives than there are letters, or billions of words.
 pub fn look_back(game: Game) -> List<Crossroads> {
   claim terminates
   claim never panics except ["deep recursion", prelude.Slice.sum]
@@ -135,10 +133,11 @@ pub fn longest_game(opening: Game) -> Game {
     or is_most_near(opening.owl.suspects, opening.hidden, result.dives.size - opening.dives.size)
 
   var game = copy opening
+
+  // Every choice aims at the same length, which the first one sets.
   spec var goal = 0
   while not game.is_caught() {
     decreases game.owl.suspects.size
-    invariant game.follows(opening)
     invariant if game.dives.size == opening.dives.size {
       game.hidden == opening.hidden and game.owl.suspects == opening.owl.suspects
     } else {
@@ -189,37 +188,6 @@ fn best_place(game: Game) -> HidingPlace {
   places = ranked_places(game.owl.suspects, game.hidden, game.dives.size)
   best = places.min_by(it => (-it.lasts, game.hidden.distance_to(it.word)))
   best else panic("staying put is always allowed")
-}
-
-// However a game is played, it never lasts longer than the review says that it could have.
-pub proof fn none_lasts_longer(game: Game, number: Int) {
-  require 0 <= number < game.dives.size
-  decreases game.dives.size - number
-  claim game.dives.size
-    <= number + most_dives(
-      game.owl.lexicon.words.filter(it => fits_all(game.clues_before(number), it)),
-      game.dives[number].carried,
-    )
-
-  if number + 1 < game.dives.size {
-    none_lasts_longer(game, number + 1)
-    (words, dive, next) = (game.owl.lexicon.words, game.dives[number], game.dives[number + 1])
-    (clues, later_clues) = (game.clues_before(number), game.clues_before(number + 1))
-    suspects = words.filter(it => fits_all(clues, it))
-    left = words.filter(it => fits_all(later_clues, it))
-    prove is_fair(dive, game.word_before(number), words, clues)
-    prove is_fair(next, dive.carried, words, later_clues)
-    prove later_clues == clues + [dive.answer]
-    answer_leaves(words, clues, later_clues, dive.carried, dive.answer)
-    prove left == left_after(suspects, dive.carried)
-    prove is_legal(dive.carried, game.word_before(number), words, clues)
-      and is_legal(next.carried, dive.carried, words, later_clues)
-    prove fits_all(clues, dive.carried) and fits_all(later_clues, next.carried)
-    prove suspects.has(dive.carried) and left.has(next.carried)
-    prove next.suspects >= 1
-    prove left.size > 1
-    after_one_dive(suspects, dive.carried)
-  }
 }
 
 // The suspects that are within reach of `from`, when `made` dives have been made.

@@ -1,124 +1,9 @@
 // How long a game can be made to last. The owl is predictable, so that can be worked out exactly.
-import ./clue { Clue, fits_all }
+import ./clue { Clue }
 import ./game { are_near }
-import ./lists { filter_twice }
-import ./strategy { best_letter, best_letter_rules_out, divides_best, words_left }
-import ./word { Letter, Word }
-
-// The most dives that `carried` can lead to, counting the one that it's carried into. This tries
-// every move before every dive.
-pub spec fn most_dives(suspects: [Word], carried: Word) -> Int {
-  opaque
-
-  decreases suspects.size
-  claim 1 <= result <= max(1, suspects.size)
-
-  left = left_after(suspects, carried)
-  if left.size <= 1 or left.size >= suspects.size { return 1 }
-  1 + highest(left.map(next => if carried.distance_to(next) <= 2 {
-    most_dives(left, next)
-  } else {
-    0
-  }))
-}
-
-spec fn highest(numbers: [Int]) -> Int {
-  claim result >= 0 and every number in numbers { number <= result }
-  claim result == 0 or numbers.has(result)
-
-  last = numbers.last() else return 0
-  max(highest(numbers[..numbers.size - 1]), last)
-}
-
-// The words that she still suspects once she has dived on `carried`.
-pub spec fn left_after(suspects: [Word], carried: Word) -> [Word] {
-  letter = her_choice(suspects)
-  suspects.filter(it => it.places_of(letter) == carried.places_of(letter))
-}
-
-pub spec fn her_choice(suspects: [Word]) -> Letter {
-  opaque
-
-  claim divides_best(suspects, result)
-
-  best_up_to(suspects, 'z')
-}
-
-spec fn best_up_to(suspects: [Word], last: Letter) -> Letter {
-  decreases last
-  claim result <= last
-  claim every other: Letter {
-    other > last
-      or words_left(suspects, result) + Int(other < result) <= words_left(suspects, other)
-  }
-
-  if last == 'a' { return 'a' }
-  earlier = best_up_to(suspects, last - 1)
-  if words_left(suspects, last) < words_left(suspects, earlier) { last } else { earlier }
-}
-
-// What `most_dives` comes to, without its recursion: no move beats `dives`, and one matches it.
-pub spec fn is_most_near(suspects: [Word], from: Word, dives: Int) -> Bool {
-  (every next in suspects {
-    from.distance_to(next) > 2 or most_dives(suspects, next) <= dives
-  })
-    and any next in suspects {
-      from.distance_to(next) <= 2 and most_dives(suspects, next) == dives
-    }
-}
-
-// `left_after` is what a real dive leaves.
-pub proof fn answer_leaves(
-  words: [Word],
-  clues: [Clue],
-  later: [Clue],
-  carried: Word,
-  answer: Clue,
-) {
-  require later == clues + [answer], answer.fits(carried)
-  require divides_best(words.filter(it => fits_all(clues, it)), answer.letter)
-  claim left_after(words.filter(it => fits_all(clues, it)), carried)
-    == words.filter(it => fits_all(later, it))
-
-  prove her_choice(words.filter(it => fits_all(clues, it))) == answer.letter
-
-  filter_twice(
-    words,
-    it => fits_all(clues, it),
-    it => it.places_of(answer.letter) == carried.places_of(answer.letter),
-    it => fits_all(later, it),
-  )
-}
-
-pub proof fn after_one_dive(suspects: [Word], carried: Word) {
-  require suspects.all_distinct(it => it), suspects.has(carried), suspects.size <= Size.max_items()
-  claim left_after(suspects, carried).has(carried)
-  claim if left_after(suspects, carried).size == 1 {
-    most_dives(suspects, carried) == 1
-  } else {
-    left_after(suspects, carried).size < suspects.size
-      and is_most_near(left_after(suspects, carried), carried, most_dives(suspects, carried) - 1)
-  }
-
-  left = left_after(suspects, carried)
-  prove left.has(carried)
-  if left.size > 1 {
-    prove suspects[0] != suspects[1]
-    other = if suspects[0] == carried { suspects[1] } else { suspects[0] }
-    best_letter_rules_out(suspects, her_choice(suspects), carried, other)
-    prove left.size < suspects.size
-    lengths =
-      left.map(next => if carried.distance_to(next) <= 2 { most_dives(left, next) } else { 0 })
-    prove most_dives(suspects, carried) == 1 + highest(lengths) by {
-      unfold most_dives(suspects, carried) 1
-    }
-
-    prove every at, next in left { lengths[at] <= highest(lengths) }
-    prove carried.distance_to(carried) == 0
-    prove highest(lengths) >= 1
-    prove any at in 0..left.size { lengths[at] == highest(lengths) }
-  }
-}
+import ./lasting { after_one_dive, her_choice, is_most_near, left_after, most_dives }
+import ./strategy { best_letter }
+import ./word { Word }
 
 // For each of `carried`, the most dives that it can lead to. Words that give the same answer face
 // the same future, so each group is searched only once.
@@ -138,9 +23,9 @@ pub fn dives_remaining(suspects: [Word], carried: [Word]) -> Map<Word, Int> {
     invariant every it in carried { _rest.has(Clue(it, letter)) or remaining.has(it) }
 
     left = suspects.filter(it => answer.fits(it))
+
+    // Each word of the group leaves her the same suspects.
     prove group == carried.filter(it => Clue(it, letter) == answer)
-    prove every it in carried { Clue(it, letter) != answer or group.has(it) }
-    prove every it in group { carried.has(it) and Clue(it, letter) == answer }
     prove every it in group {
       suspects.has(it) and answer.letter == letter and answer.fits(it)
     }
@@ -154,9 +39,7 @@ pub fn dives_remaining(suspects: [Word], carried: [Word]) -> Map<Word, Int> {
     }
 
     prove left.all_distinct(it => it)
-    prove group.size > 0
     proof after_one_dive(suspects, group[0])
-    prove left.size == 1 or left.size < suspects.size
     later = if left.size == 1 {
       Map<Word, Int>()
     } else {
@@ -176,11 +59,12 @@ pub fn dives_remaining(suspects: [Word], carried: [Word]) -> Map<Word, Int> {
       }
 
       longest = longest_near(later, from)
+
+      // `later` has every move from here, so its longest is the best one. It's empty if she's sure.
       prove if left.size != 1 { is_most_near(left, from, most_dives(suspects, from) - 1) }
       prove longest <= most_dives(suspects, from) - 1
       prove longest >= most_dives(suspects, from) - 1
-      dives = 1 + longest
-      remaining[from] = dives
+      remaining[from] = 1 + longest
     }
   }
 
