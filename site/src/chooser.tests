@@ -47,6 +47,7 @@ test "a night that's begun while she's falling is left untouched by that dive" {
   hide_in(tab, "showy")
   tab.press("enter")
   pick(tab, "This night again")
+  expect tab.is_enabled("Stay in SNOWY")
   wait_for_dive()
   expect text_of(tab, ".tally dd") == "0 | 4,345 | 24 within reach"
   hide_in(tab, "snore")

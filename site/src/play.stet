@@ -54,7 +54,7 @@ pub action let_her_dive() {
   skip if running
 
   answer = @turn.fall() else return
-  rules_out = @game.owl.suspects.filter(it => not answer.fits(it))
+  rules_out = @game.owl.ruled_out_by(answer)
   @last_flight = Flight { answer, rules_out, strikes_at: Clock.monotonic() + fall_time }
   sound.fall()
   await sleep(fall_time)

@@ -1,5 +1,5 @@
 import test_tabs
-import ./helpers { hide_in, open_game, pick, stay_for, text_of }
+import ./helpers { hide_in, open_game, pick, stay_for, text_of, wait_for_dive }
 
 with test_tabs
 
@@ -11,6 +11,15 @@ test "a reload keeps the game and its sniffs" {
   tab.reload()
   expect text_of(tab, ".verdict") == "In SNORE, she misses with A and has 226 words left."
   expect text_of(tab, ".scent") == scents and tab.is_disabled("Sniff (2)")
+}
+
+test "a reload while she's falling goes back to before that dive" {
+  tab = open_game()
+  helpers.spell(tab, "snore")
+  tab.press("enter")
+  tab.reload()
+  wait_for_dive()
+  expect tab.is_enabled("Stay in SNOWY") and text_of(tab, "#dives") == "0"
 }
 
 test "a night that has been begun again stays that way after a reload" {

@@ -28,6 +28,16 @@ test "staying in SNOWY lasts eight dives, and the review shows what else was ope
     "Out of reach SCOFF SCOLD SCORN SCOUR SHOCK SHORN SMOCK SPOIL SPORK SWORD SWORN",
   ]
   expect text_of(tab, "li[aria-current=true]") == "SNOWY"
+  expect text_of(tab, ".review .best") == "Good for 9 dives SHOWN SHOWY"
+
+  tab.click(css("[role=tab]", showing: "−5"))
+  expect text_of(tab, ".account")
+    == "You hid in SNOWY. She found S, and had 252 words left. That choice cost you 5 dives."
+
+  // SNOWY and its 24 ways out are listed, and the rest of the 4,345 are only counted.
+  tab.click(css("[role=tab]:first-child"))
+  expect tab.count(css(".review li")) == 25
+  expect text_of(tab, ".review .far") == "Out of reach 4,320 words that she also suspected"
 }
 
 test "a longest escape is a perfect night, and Try again begins afresh" {
@@ -38,6 +48,8 @@ test "a longest escape is a perfect night, and Try again begins afresh" {
   hide_in(tab, "mills pills rills tills tills")
   expect text_of(tab, ".summary h2") == "You lasted 16 dives"
   expect tab.has_text(css(".summary"), "A perfect night!")
+  expect tab.attribute(css("canvas"), "aria-label")
+    == "The owl has carried off TILLS, and the lemmings are safe."
   tab.click("Show a longest escape")
   expect text_of(tab, ".route")
     == "SNOWY → KNOWS → KNITS ×2 → KILTS → KILLS ×6 → MILLS → PILLS → RILLS → TILLS ×2"

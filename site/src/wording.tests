@@ -1,4 +1,4 @@
-import ./rules/helpers { spelled }
+import ./rules/helpers { game_of, lexicon_of, spelled }
 
 expect [words(1), words(2), words(4345)] == ["1 word", "2 words", "4,345 words"]
 expect places(Clue(spelled("snowy"), 's')) == "place 1"
@@ -11,4 +11,10 @@ expect route(["shows", "slows", "slows", "slots", "slots", "slots"].map(spelled)
 test "a saved best score isn't shown if no game could have lasted that long" {
   expect comparison(4, 11, 11) == "Your best is 11, and the longest possible was 11."
   expect comparison(4, 11, each(4, 12, 999)) == "The longest possible was 11."
+}
+
+test "once she has caught the word, the verdict names it and not the first one" {
+  var game = game_of(lexicon_of("light might night"), "night")
+  game.dive(spelled("light"))
+  expect verdict(game, spelled("might")) == "She knows that it's LIGHT."
 }

@@ -39,6 +39,14 @@ pub fn Owl.count_after(self, answer: Clue) -> Int {
   @suspects.count(it => answer.fits(it))
 }
 
+// The words that she suspects now, and wouldn't after this answer.
+pub fn Owl.ruled_out_by(self, answer: Clue) -> List<Word> {
+  claim every it in result { @suspects.has(it) and not answer.fits(it) }
+  claim result.size + @count_after(answer) == @suspects.size
+
+  @suspects.filter(it => not answer.fits(it))
+}
+
 pub fn Owl.is_sure(self) -> Bool { @suspects.size == 1 }
 
 // Unless she's sure already, the true answer to her target leaves her fewer suspects.

@@ -33,6 +33,14 @@ test "the tiles show what's changed, what's refused and what she has found" {
   expect tile_colors(tab) == "gold white white white red"
 }
 
+test "the picture's description has the word being spelled, and her letter" {
+  tab = open_picture()
+  hide_in(tab, "showy")
+  spell(tab, "shown")
+  expect tab.attribute(css("canvas"), "aria-label")
+    == "Five lemmings carry SHOWN under the snow. The owl's shadow is over S."
+}
+
 test "pressing a lemming chooses the letter to change" {
   tab = open_picture()
   tab.point_at(css("canvas"), 688.0, 480.0)
@@ -86,6 +94,12 @@ test "light falls on the letters that she has just found, and on no others" {
   // These points are on the way from the hole to each tile, where the tunnel is otherwise blue.
   lit = tile_centers.map(x => tab.color_at(css("canvas"), 500.0 + (x - 500.0) * 0.8, 382.0))
   expect lit.map(it => it.r > it.b) == [true, false, false, false, true]
+
+  // A new night has nothing left of the old one's dive.
+  pick(tab, "This night again")
+  wait(200ms)
+  unlit = tab.color_at(css("canvas"), 500.0 + (tile_centers[0] - 500.0) * 0.8, 382.0)
+  expect unlit.r < unlit.b
 }
 
 test "the moon is up on a moonlit night alone" {
