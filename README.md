@@ -23,32 +23,71 @@ browser, and **Copy result** gives a link that opens the same night.
 
 ## The rules that it keeps
 
-These are proved, for any list of words and any moves, in site/src/rules/:
+These are proved, for any list of words and any moves, in site/src/rules/.
+
+The game:
 
 - The hidden word is always in the list, and agrees with every answer that she has been given. It
   has each tested letter in just the places where she found it, even if the letter is repeated.
 - A move is accepted exactly when the game isn't over, and the word is in the list, is at most two
-  changes away and agrees with every answer. A refused move changes nothing.
+  changes away and agrees with every answer. A refused move changes nothing, and its reason is true:
+  the real number of changes, a real answer that the word breaks, a word that isn't listed, or a
+  game that's over.
 - She suspects exactly the listed words that fit her answers, and no word is listed twice. So her
   count is exact, and she never crosses off the real word.
 - Her next letter depends on the list and her answers alone. It's the one that leaves her the fewest
-  words on average, or the first in the alphabet of those that tie.
-- She tests the letter that she had picked before you moved, and is told the truth about it.
-- Every dive rules out at least one word, so every game ends. When it does, her one suspect is the
-  hidden word.
-- The hiding places before a dive are all of the words that a move could reach, and no others. A
-  sniff offers only such words.
+  words on average, or the first in the alphabet of those that tie. She never tests a letter twice.
+- She tests the letter that she had picked before you moved, and is told the truth about it. The
+  count that was forecast is the one that she's left with.
+- Every dive rules out at least one word, so every game ends. It ends just when her one suspect is
+  the hidden word.
+- Each dive is recorded with the word that was carried, her answer and her true count, and the
+  earlier dives stay as they were.
+- She only falls on a word that may be carried. It can't be edited until she strikes, and the dive
+  is made with that word.
 
+Hiding places and the review:
+
+- The hiding places before a dive are all of the words that a move could reach, once each, and no
+  others. The figure "within reach" counts all but the one that you have.
+- A sniff offers three different ones, or all if there are fewer, and none that's left out would
+  leave her more suspects. A try at a night has at most three sniffs, and at most one for each dive.
+  None is spent while she falls, or where there's nothing to find.
+- For each dive, the review has exactly the hiding places that were open then, in groups with the
+  longest first. Her other suspects are out of reach.
+- The length given for a place is what trying every later move would give. No game through that
+  place lasts longer, and the longest escape is a legal game that lasts as long as the best place.
+- The search for those lengths and that escape always ends, and can't panic unless the stack runs
+  out or the list has billions of words.
+
+Nights and saved games:
+
+- A night begins with no dives, and she knows nothing but where its glimpsed letter is, if it has
+  one. The word has that letter.
+- A saved game that's restored has just the words and sniffs that were saved, and keeps all of the
+  rules above. Saving leaves the other nights alone, and a best score only gives way to a longer
+  finished game.
+
+The proofs take Stet's own library as given, and stop at the values that rules/ hands to the page.
 These are only tested:
 
-- The review: its record of each dive, how long each hiding place could have lasted, and the longest
-  escape. The search is compared with trying every game on a small list, and with figures from a
-  separate solver on the real one.
-- Reading the list of words, picking nights, ranking a sniff's words, links and saved games. A saved
-  game is restored by playing its moves again, so it goes through the proved rules.
-- All that the page shows and does. Page tests read back the counts, the sentences, the keys and the
-  review, and pixels of the tiles, the shadow's letter, the stars and the moon. They also interrupt
-  dives, use two tabs, damage the saved game and try two sizes of phone.
+- That what's saved is the game being played, and that an honest saved game is always restored.
+  Generated games go through JSON and back.
+- Reading the list of words, picking nights, and their codes and links. Two dates' puzzles are
+  pinned.
+- Which reason is given when a word breaks several rules, which of the equally long escapes is
+  picked, listing its words, and what each key does to the word.
+- All that the page shows and does, including the wording, the timing of a dive, and which values
+  each view is given. Page tests read back the counts, the sentences, the keys and the review, and
+  pixels of the tiles, the shadow's letter, the stars and the moon. They also interrupt dives, use
+  two tabs, damage the saved game and try two sizes of phone.
+
+The tests also compare the game with plain hangman, and the review's lengths with trying every game
+on a small list and with figures from a separate solver on the real one.
+
+These are checked as it runs: a saved game with a word or a sniff that would be refused gives way to
+a fresh one, and a saved best score isn't shown if it's longer than the longest possible game. Any
+other best score is taken on trust, since the game that earned it isn't kept.
 
 The rest of the drawing was only looked at. The tests check when a sound is played, but nobody has
 listened to one.
@@ -69,8 +108,10 @@ listened to one.
 
 ## The code
 
-In site/src/, rules/ has the game, with no vars or views. play.stet has the game in progress, scene/
-paints the canvas, and most of the other files are the views around it.
+In site/src/, rules/ has the game, with no vars or views. A Game is the word and the owl, an Attempt
+adds its night and sniffs, and a Turn adds the word being spelled and her fall. Each keeps its rules
+as claims on its type. play.stet has the Turn in progress, scene/ paints the canvas, and most of the
+other files are the views around it.
 
 It uses Stet's look, icons, dialog, tabs and toasts. It leaves widgets/shortcuts, since the letter
 keys are the game's input and not commands; combobox, which would give away the list of words;
