@@ -43,3 +43,9 @@ pub fn pick(tab: BrowserTab, name: Str) {
   tab.click("New night")
   tab.click(css(".choice", showing: name))
 }
+
+pub fn hide_own_word(tab: BrowserTab, word: Str) {
+  tab.click("New night")
+  tab.type("Or hide your own word", word)
+  tab.press("enter")
+}

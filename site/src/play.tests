@@ -1,5 +1,5 @@
 import test_tabs
-import ./helpers { hide_in, open_game, pick, stay_for, text_of, wait_for_dive }
+import ./helpers { hide_in, hide_own_word, open_game, pick, stay_for, text_of, wait_for_dive }
 
 with test_tabs
 
@@ -40,6 +40,36 @@ test "two tabs can play two nights, and tonight's puzzle is picked up where it w
   expect text_of(one, ".verdict") == verdict
   pick(other, "Tonight's puzzle")
   expect text_of(other, ".verdict") == verdict and text_of(other, "#dives") == "1"
+}
+
+test "a move in a tab that was left open doesn't undo the dives that another tab has made" {
+  set_time_limit(2m)
+  (left_open, played) = (open_game(), open_game())
+  hide_in(played, "snowy knows")
+  left_open.click("Sniff (3)")
+  played.reload()
+  expect text_of(played, "#dives") == "2" and played.is_visible("Stay in KNOWS")
+  expect text_of(left_open, "#dives") == "2" and left_open.is_visible("Stay in KNOWS")
+}
+
+test "hiding a word again picks up its unfinished game" {
+  set_time_limit(2m)
+  tab = open_game()
+  hide_in(tab, "snowy knows")
+  pick(tab, "Tonight's puzzle")
+  hide_own_word(tab, "snowy")
+  expect text_of(tab, "#dives") == "2" and tab.is_visible("Stay in KNOWS")
+}
+
+test "if the latest night is unknown, the first night is picked up where it was left" {
+  tab = open_game()
+  tab.store(
+    :local,
+    "journal",
+    `{"latest": "qqqqq", "nights": {"snowy": {"carried": ["SNOWY", "KNOWS"]}}}`,
+  )
+  tab.reload()
+  expect text_of(tab, "#dives") == "2" and tab.is_visible("Stay in KNOWS")
 }
 
 test "a saved game that can't be read, or that cheats, gives way to a fresh one" {
