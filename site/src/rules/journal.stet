@@ -16,7 +16,22 @@ pub Journal is Json
 
 pub fn Journal.entry_for(self, night: Night) -> Entry { @nights.get(night.code()) else Entry {} }
 
+// Whether this entry has all of the dives and sniffs that `earlier` has, and perhaps some more.
+spec fn Entry.continues(self, earlier: Entry) -> Bool {
+  earlier.carried.size <= @carried.size
+    and (every number, spelling in earlier.carried {
+      Word.read(@carried[number]) == Word.read(spelling)
+    })
+    and earlier.sniffs.size <= @sniffs.size
+    and @sniffs[..earlier.sniffs.size] == earlier.sniffs
+}
+
 pub fn Journal.record(edit self, attempt: Attempt) {
+  spec before = (old self).entry_for(attempt.night)
+
+  // Whichever attempt is saved, no dive or sniff is lost from a game that could be restored.
+  claim before.replay(attempt.night) is none or @entry_for(attempt.night).continues(before)
+
   // No other night is touched, and a best score is only ever replaced by a longer finished game.
   claim every code, entry in old @nights {
     code == attempt.night.code() or @nights.get(code) == entry
