@@ -67,12 +67,14 @@ Nights and saved games:
 - A saved game that's restored has just the words and sniffs that were saved, and keeps all of the
   rules above. Saving leaves the other nights alone, and a best score only gives way to a longer
   finished game.
+- Saving a move never drops a dive or a sniff from a saved game that can be restored. Unless it
+  would, what's saved has just the words and sniffs of the game that was handed over.
 
 The proofs take Stet's own library as given, and stop at the values that rules/ hands to the page.
 These are only tested:
 
-- That what's saved is the game being played, and that an honest saved game is always restored.
-  Generated games go through JSON and back.
+- That the page saves each move, follows another tab's, and only starts a night over when asked.
+- That an honest saved game is always restored. Generated games go through JSON and back.
 - Reading the list of words, picking nights, and their codes and links. Two dates' puzzles are
   pinned.
 - Which reason is given when a word breaks several rules, which of the equally long escapes is
@@ -104,7 +106,10 @@ listened to one.
 - The 4,345 words in site/src/rules/words.txt were written out for this game, not taken from a
   dictionary, so some real words are missing. Changing the list changes the daily puzzles, and may
   change or discard a saved game.
-- If two tabs play the same night, the later move is the one that's saved.
+- Tabs that have the same night open share one game. If two move at once, the first move stands.
+  A review stays open while another tab tries its night again.
+- An unfinished game is picked up however its night is opened. Only **This night again** and **Try
+  again** give one up.
 
 ## The code
 

@@ -21,7 +21,7 @@ pub view Chooser() {
       <Choice name="Dark night" icon={icons.cloud_snow} on.choose={choose(at_random(false))}>
         "Any word, and she knows nothing yet."
       </Choice>
-      <Choice name="This night again" icon={icons.rotate_ccw} on.choose={choose(play.night)}>
+      <Choice name="This night again" icon={icons.rotate_ccw} on.choose={start_over()}>
         "Go back to {play.night.opening.hidden.text()}, before her first dive."
       </Choice>
     </div>
@@ -71,6 +71,11 @@ view OwnWord() {
 
 fn choose(chosen: Night) {
   play.begin(chosen)
+  sheets.close()
+}
+
+fn start_over() {
+  play.start_over()
   sheets.close()
 }
 

@@ -8,7 +8,7 @@ import ./rules/turn { Turn }
 import ./rules/word { Letter, Place, Word }
 import ./sound
 
-live journal = storage.slot("journal", Journal {})
+live journal = storage.slot("journal", Journal {}, on.outside_change: catch_up())
 
 var turn = Turn(Attempt(Night.read("snowy") else panic("it's a built-in word")))
 pub var last_flight: Flight? = none
@@ -65,24 +65,44 @@ pub action let_her_dive() {
   await sleep(rise_time)
 }
 
-pub fn begin(chosen: Night) { switch_to(Attempt(chosen)) }
-
 // Picks a night up where it was left, or begins it.
 pub fn resume(chosen: Night) {
   switch_to(@journal.value.entry_for(chosen).replay(chosen) else Attempt(chosen))
+  save()
+}
+
+// This is `resume`, except that a night that was played to its end begins again.
+pub fn begin(chosen: Night) {
+  resume(chosen)
+  if @game.is_caught() { start_over() }
 }
 
 pub fn resume_latest() {
-  if Night.read(@journal.value.latest) is some(latest) { resume(latest) }
+  if Night.read(@journal.value.latest) is some(latest) { resume(latest) } else { catch_up() }
+}
+
+// Gives up the game that's being shown, and goes back to before her first dive.
+pub fn start_over() {
+  again = @night
+  switch_to(Attempt(again))
+  @journal.change(it => it.start_over(again))
 }
 
 fn switch_to(take chosen: Attempt) {
   let_her_dive.stop()
   (@turn, @last_flight) = (Turn(chosen), none)
-  save()
 }
 
 fn save() {
   progress = @attempt
   @journal.change(it => it.record(progress))
+
+  // The move isn't saved if another tab got there first.
+  catch_up()
+}
+
+// Follows the saved game if it has moved on. A review stays, since it can be read beside a new try.
+fn catch_up() {
+  if @game.is_caught() { return }
+  if @journal.value.ahead_of(@attempt) is some(saved) { switch_to(saved) }
 }

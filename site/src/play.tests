@@ -61,6 +61,39 @@ test "hiding a word again picks up its unfinished game" {
   expect text_of(tab, "#dives") == "2" and tab.is_visible("Stay in KNOWS")
 }
 
+test "hiding a word again begins afresh if its game was finished" {
+  set_time_limit(2m)
+  tab = open_game("/?night=expel")
+  stay_for(tab, 6)
+  expect tab.is_visible("You lasted 6 dives")
+  hide_own_word(tab, "expel")
+  tab.reload()
+  expect text_of(tab, "#dives") == "0" and tab.is_enabled("Stay in EXPEL")
+}
+
+test "if two tabs dive at once, both go on with the word that was struck first" {
+  set_time_limit(2m)
+  (one, other) = (open_game(), open_game())
+  helpers.spell(one, "snore")
+  helpers.spell(other, "showy")
+  one.press("enter")
+  test_tabs.wait(300ms)
+  other.press("enter")
+  wait_for_dive()
+  expect text_of(one, "#dives") == "1" and one.is_enabled("Stay in SNORE")
+  expect text_of(other, "#dives") == "1" and other.is_enabled("Stay in SNORE")
+}
+
+test "a review stays open while another tab tries the night again" {
+  set_time_limit(2m)
+  reviewing = open_game("/?night=frost-r")
+  stay_for(reviewing, 4)
+  trying = open_game()
+  trying.click("Try again")
+  hide_in(trying, "front")
+  expect reviewing.is_visible("You lasted 4 dives") and trying.is_enabled("Stay in FRONT")
+}
+
 test "if the latest night is unknown, the first night is picked up where it was left" {
   tab = open_game()
   tab.store(

@@ -26,44 +26,73 @@ spec fn Entry.continues(self, earlier: Entry) -> Bool {
     and @sniffs[..earlier.sniffs.size] == earlier.sniffs
 }
 
+// Whether `attempt` has just these words and sniffs.
+spec fn Entry.holds(self, attempt: Attempt) -> Bool {
+  @sniffs == attempt.sniffs
+    and @carried.size == attempt.game.dives.size
+    and every number, dive in attempt.game.dives { Word.read(@carried[number]) == dive.carried }
+}
+
+fn Entry.of(attempt: Attempt) -> Entry {
+  claim result.holds(attempt)
+
+  Entry { carried: attempt.game.dives.map(it => it.carried.text()), sniffs: attempt.sniffs }
+}
+
+fn Entry.leads_to(self, later: Entry) -> Bool {
+  claim result == later.continues(self)
+
+  later.carried.map(it => Word.read(it)).starts_with(@carried.map(it => Word.read(it)))
+    and later.sniffs.starts_with(@sniffs)
+}
+
+// The saved try at this night, if it has a dive or a sniff that `attempt` lacks. Another tab may
+// have made it.
+pub fn Journal.ahead_of(self, attempt: Attempt) -> Attempt? {
+  entry = @entry_for(attempt.night)
+  if entry.leads_to(Entry.of(attempt)) { none } else { entry.replay(attempt.night) }
+}
+
+// Saves `attempt`, unless the saved game is ahead of it.
 pub fn Journal.record(edit self, attempt: Attempt) {
   spec before = (old self).entry_for(attempt.night)
 
   // Whichever attempt is saved, no dive or sniff is lost from a game that could be restored.
   claim before.replay(attempt.night) is none or @entry_for(attempt.night).continues(before)
 
+  // Unless it would lose one, the attempt is what's saved.
+  claim if before.replay(attempt.night) is none or Entry.of(attempt).continues(before) {
+    @entry_for(attempt.night).holds(attempt)
+  }
+
   // No other night is touched, and a best score is only ever replaced by a longer finished game.
   claim every code, entry in old @nights {
     code == attempt.night.code() or @nights.get(code) == entry
   }
 
-  claim @entry_for(attempt.night).best == max(
-    (old self).entry_for(attempt.night).best,
-    if attempt.game.is_caught() { attempt.game.dives.size } else { 0 },
-  )
+  claim @entry_for(attempt.night).best
+    == max(before.best, if attempt.game.is_caught() { attempt.game.dives.size } else { 0 })
 
   (night, game) = (attempt.night, attempt.game)
-  score = if game.is_caught() { game.dives.size } else { 0 }
-  best = max(@entry_for(night).best, score)
+  saved = @entry_for(night)
+  best = max(saved.best, if game.is_caught() { game.dives.size } else { 0 })
+  kept = if @ahead_of(attempt) is none { Entry.of(attempt) } else { saved }
   @latest = night.code()
-  @nights[night.code()] = Entry {
-    carried: game.dives.map(it => it.carried.text()),
-    sniffs: attempt.sniffs,
-    best,
-  }
+  @nights[night.code()] = Entry { ..kept, best }
+}
+
+// Gives up the saved try at a night, which nothing else does. Its best score stays.
+pub fn Journal.start_over(edit self, night: Night) {
+  claim @entry_for(night) == Entry { best: (old self).entry_for(night).best }
+  claim every code, entry in old @nights { code == night.code() or @nights.get(code) == entry }
+
+  @latest = night.code()
+  @nights[night.code()] = Entry { best: @entry_for(night).best }
 }
 
 // This is none if any of the words or sniffs would be refused.
 pub fn Entry.replay(self, night: Night) -> Attempt? {
-  claim if result is some(attempt) {
-    identical(attempt.night, night)
-      and attempt.sniffs == @sniffs
-      and attempt.game.dives.size == @carried.size
-  }
-
-  claim if result is some(attempt) {
-    every number, dive in attempt.game.dives { Word.read(@carried[number]) == dive.carried }
-  }
+  claim if result is some(attempt) { identical(attempt.night, night) and @holds(attempt) }
 
   var attempt = Attempt(night)
   for made in 0..=@carried.size {

@@ -27,9 +27,31 @@ test "the best score counts finished games alone, and outlasts a worse try" {
   var journal = Journal {}
   journal.record(played(night, "front front front front"))
   expect journal.entry_for(night).best == 0
+  journal.start_over(night)
   journal.record(played(night, "frost frost frost frost"))
+  journal.start_over(night)
   journal.record(Attempt(night))
   expect journal.entry_for(night).best == 4
+}
+
+test "a try that lacks a saved dive or sniff isn't saved, and is offered the one that is" {
+  night = night_of("frost-r")
+  var journal = Journal {}
+  journal.record(played(night, "front ? front"))
+  stale = played(night, each("", "front ?", "front front front", "? front front", "front ? frond"))
+  journal.record(stale)
+  expect journal.entry_for(night) == Entry { carried: ["FRONT", "FRONT"], sniffs: [1] }
+  expect journal.ahead_of(stale)?.game.dives == played(night, "front front").game.dives
+}
+
+test "a try is saved over one that leads to it, or that can't be restored" {
+  night = night_of("frost-r")
+  var journal = Journal {}
+  journal.nights["frost-r"] = Entry { carried: [each("front", "FRONT", "SNOWY", "?")] }
+  attempt = played(night, "front ? frond")
+  journal.record(attempt)
+  expect journal.entry_for(night) == Entry { carried: ["FRONT", "FROND"], sniffs: [1] }
+  expect journal.ahead_of(attempt) is none
 }
 
 test "a saved game that breaks a rule isn't restored" {

@@ -41,7 +41,11 @@ pub fn Word.read(text: Str) -> Word? {
 pub fn capital(letter: Letter) -> Text { "{Char(letter)}".upper_ascii() }
 
 // The word in capitals, which is how the page always shows one.
-pub fn Word.text(self) -> Text { @letters.map(capital).join("") }
+pub fn Word.text(self) -> Text {
+  claim Word.read(result) == self
+
+  @letters.map(capital).join("")
+}
 
 pub fn includes(places: Places, place: Place) -> Bool { (places >> place) & 1 == 1 }
 
