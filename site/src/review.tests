@@ -71,6 +71,19 @@ test "a worse try is compared with the best one, even after a reload" {
     == "You lasted 4 dives Your best is 9, and the longest possible was 11."
 }
 
+test "a saved best that no game could reach gives way to a real one" {
+  set_time_limit(2m)
+  tab = open_game()
+  tab.store(:local, "journal", `{"latest": "frost-r", "nights": {"frost-r": {"best": 12}}}`)
+  tab.reload()
+  hide_in(tab, "frost frost frost cross cross")
+  expect text_of(tab, ".summary hgroup") == "You lasted 5 dives The longest possible was 11."
+  tab.click("Try again")
+  stay_for(tab, 4)
+  expect text_of(tab, ".summary hgroup")
+    == "You lasted 4 dives Your best is 5, and the longest possible was 11."
+}
+
 test "going from one finished night to a shorter one shows the last dive of the shorter" {
   set_time_limit(2m)
   tab = open_game()
