@@ -2,6 +2,7 @@
 // them again, so no saved game can get around the rules.
 import json { Json }
 import ./attempt { Attempt }
+import ./lasting { can_last }
 import ./night { Night }
 import ./word { Word }
 
@@ -72,6 +73,11 @@ pub fn Journal.record(edit self, attempt: Attempt) {
 
   claim @entry_for(attempt.night).best
     == max(before.best, if attempt.game.is_caught() { attempt.game.dives.size } else { 0 })
+
+  // Once a game is finished, the best score is one that the night really allows.
+  claim if attempt.game.is_caught() {
+    can_last(attempt.night.opening, @entry_for(attempt.night).best)
+  }
 
   (night, game) = (attempt.night, attempt.game)
   saved = @entry_for(night)
