@@ -65,10 +65,11 @@ Nights and saved games:
 - A night begins with no dives, and she knows nothing but where its glimpsed letter is, if it has
   one. The word has that letter.
 - A saved game that's restored has just the words and sniffs that were saved, and keeps all of the
-  rules above. Saving leaves the other nights alone, and a best score only gives way to a longer
-  finished game.
+  rules above. Saving leaves the other nights alone.
 - Saving a move never drops a dive or a sniff from a saved game that can be restored. Unless it
   would, what's saved has just the words and sniffs of the game that was handed over.
+- A best score only gives way to a finished game that's longer, or to any finished game if no game
+  could have reached it. So once a game is finished and saved, the night's best is a possible one.
 
 The proofs take Stet's own library as given, and stop at the values that rules/ hands to the page.
 These are only tested:

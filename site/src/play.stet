@@ -60,8 +60,8 @@ pub action let_her_dive() {
   await sleep(fall_time)
 
   @turn.strike()
-  save()
   sound.strike(answer, @game.is_caught())
+  save()
   await sleep(rise_time)
 }
 

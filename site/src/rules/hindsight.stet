@@ -119,6 +119,13 @@ fn crossroads_at(game: Game, number: Int) -> Crossroads {
   }
 }
 
+// The most dives that can still be made from `opening`.
+pub fn longest_possible(opening: Game) -> Int {
+  claim is_most_near(opening.owl.suspects, opening.hidden, result)
+
+  best_place(opening).lasts - opening.dives.size
+}
+
 // The words to carry into each dive of a longest game. It changes word only when it has to.
 pub fn best_route(opening: Game) -> List<Word> {
   longest_game(opening).dives[opening.dives.size..].map(it => it.carried)

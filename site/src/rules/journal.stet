@@ -2,7 +2,8 @@
 // them again, so no saved game can get around the rules.
 import json { Json }
 import ./attempt { Attempt }
-import ./lasting { can_last }
+import ./hindsight { longest_possible }
+import ./lasting { can_last, played_games_can_last }
 import ./night { Night }
 import ./word { Word }
 
@@ -66,25 +67,51 @@ pub fn Journal.record(edit self, attempt: Attempt) {
     @entry_for(attempt.night).holds(attempt)
   }
 
-  // No other night is touched, and a best score is only ever replaced by a longer finished game.
+  // No other night is touched.
   claim every code, entry in old @nights {
     code == attempt.night.code() or @nights.get(code) == entry
   }
 
+  // A best score only gives way to a finished game, and to a shorter one only if it's impossible.
   claim @entry_for(attempt.night).best
-    == max(before.best, if attempt.game.is_caught() { attempt.game.dives.size } else { 0 })
+    == if not attempt.game.is_caught() {
+      before.best
+    } else if can_last(attempt.night.opening, before.best) {
+      max(before.best, attempt.game.dives.size)
+    } else {
+      attempt.game.dives.size
+    }
 
   // Once a game is finished, the best score is one that the night really allows.
   claim if attempt.game.is_caught() {
     can_last(attempt.night.opening, @entry_for(attempt.night).best)
   }
 
-  (night, game) = (attempt.night, attempt.game)
-  saved = @entry_for(night)
-  best = max(saved.best, if game.is_caught() { game.dives.size } else { 0 })
-  kept = if @ahead_of(attempt) is none { Entry.of(attempt) } else { saved }
-  @latest = night.code()
-  @nights[night.code()] = Entry { ..kept, best }
+  var entry = @entry_for(attempt.night)
+  if @ahead_of(attempt) is none { entry = Entry { ..Entry.of(attempt), best: entry.best } }
+  if attempt.game.is_caught() { entry.best = best_after(attempt, entry.best) }
+  @latest = attempt.night.code()
+  @nights[attempt.night.code()] = entry
+}
+
+// A saved best is a bare number, so it may be damaged, or from another list of words.
+fn best_after(finished: Attempt, saved_best: Int) -> Int {
+  require finished.game.is_caught()
+  claim can_last(finished.night.opening, result)
+  claim result
+    == if can_last(finished.night.opening, saved_best) {
+      max(saved_best, finished.game.dives.size)
+    } else {
+      finished.game.dives.size
+    }
+
+  proof played_games_can_last(finished.night.opening, finished.game)
+  score = finished.game.dives.size
+  if score < saved_best and saved_best <= longest_possible(finished.night.opening) {
+    saved_best
+  } else {
+    score
+  }
 }
 
 // Gives up the saved try at a night, which nothing else does. Its best score stays.

@@ -34,6 +34,16 @@ test "the best score counts finished games alone, and outlasts a worse try" {
   expect journal.entry_for(night).best == 4
 }
 
+// The longest possible game on this night has 11 dives.
+test "a finished game replaces a saved best that's lower or impossible, and no other" {
+  (saved, expected) = each((-1, 4), (3, 4), (5, 5), (11, 11), (12, 4), (Int.max_value(), 4))
+  night = night_of("frost-r")
+  var journal = Journal {}
+  journal.nights["frost-r"] = Entry { best: saved }
+  journal.record(played(night, "frost frost frost frost"))
+  expect journal.entry_for(night).best == expected
+}
+
 test "a try that lacks a saved dive or sniff isn't saved, and is offered the one that is" {
   night = night_of("frost-r")
   var journal = Journal {}

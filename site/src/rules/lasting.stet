@@ -155,3 +155,23 @@ pub proof fn none_lasts_longer(game: Game, number: Int) {
     after_one_dive(suspects, dive.carried)
   }
 }
+
+// So the length of any real game is one that its opening allows.
+pub proof fn played_games_can_last(opening: Game, game: Game) {
+  require opening.dives == [], game.follows(opening), game.dives.size > 0
+  claim can_last(opening, game.dives.size)
+
+  none_lasts_longer(game, 0)
+  prove game.clues_before(0) == opening.owl.clues
+  prove is_fair(game.dives[0], opening.hidden, opening.owl.lexicon.words, opening.owl.clues)
+  prove opening.allows(game.dives[0].carried)
+  prove opening.owl.suspects.has(game.dives[0].carried)
+  filter_same(
+    opening.owl.lexicon.words,
+    it => fits_all(game.clues_before(0), it),
+    it => fits_all(opening.owl.clues, it),
+  )
+  prove game.owl.lexicon.words.filter(it => fits_all(game.clues_before(0), it))
+    == opening.owl.suspects
+  prove game.dives.size <= most_dives(opening.owl.suspects, game.dives[0].carried)
+}
