@@ -1,5 +1,5 @@
 import test_tabs { css, wait }
-import ./helpers { hide_in, open_game, spell, text_of, wait_for_dive }
+import ./helpers { hide_in, open_game, spell, stay_for, text_of, wait_for_dive }
 
 with test_tabs
 
@@ -36,6 +36,16 @@ test "the keys show her hits, her misses and her shadow" {
   hide_in(tab, "snowy snowy snowy")
   expect text_of(tab, ".key.missed") == "E | A" and text_of(tab, ".key.found") == "S"
   expect text_of(tab, ".key.shadowed") == "O"
+}
+
+test "no key is under her shadow once she has caught the word" {
+  tab = open_game("/?night=expel")
+  stay_for(tab, 5)
+  expect tab.count(css(".key.shadowed")) == 1
+  tab.press("enter")
+  wait(1s)
+  expect text_of(tab, ".verdict") == "She knows that it's EXPEL."
+  expect text_of(tab, ".key.shadowed") == ""
 }
 
 test "the arrows, Backspace and Escape edit the word" {
