@@ -16,7 +16,7 @@ table Standing | note: Str {
 fn standing_of(owl: Owl, letter: Letter) -> Standing {
   match owl.clues.first_where(it => it.letter == letter) {
     some(given) => if given.is_hit() { :found } else { :missed }
-    none => if letter == owl.target { :shadowed } else { :untested }
+    none => if letter == owl.target and not owl.is_sure() { :shadowed } else { :untested }
   }
 }
 
