@@ -24,6 +24,12 @@ test "the picture and the keys fit a phone that's held either way, and so does t
   expect tab.is_visible("You lasted 4 dives") and not tab.overflows_horizontally(css("html"))
 }
 
+test "the dive button isn't cut off on a narrow phone" {
+  tab = open_game("/?night=mommy")
+  tab.resize(320, 640)
+  expect is_on_screen(tab, ".actions .primary", 320, 640)
+}
+
 test "nothing that's pressed or typed breaks the page" {
   set_time_limit(2m)
   tab = open_game("/?night=frost-r")
