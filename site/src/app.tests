@@ -1,5 +1,5 @@
 import test_tabs { BrowserTab, css }
-import ./helpers { open_game, stay_for }
+import ./helpers { open_game, spell, stay_for }
 
 with test_tabs
 
@@ -28,6 +28,23 @@ test "the dive button isn't cut off on a narrow phone" {
   tab = open_game("/?night=mommy")
   tab.resize(320, 640)
   expect is_on_screen(tab, ".actions .primary", 320, 640)
+}
+
+// 610 is about the narrowest screen that has the keys beside the picture.
+test "at each size of phone, the controls fit and the keys stay put, whatever is spelled" {
+  set_time_limit(2m)
+  (width, height) = each((320, 640), (340, 640), (375, 667), (610, 340), (640, 360), (740, 340))
+  tab = open_game()
+  tab.resize(width, height)
+  keys = tab.bounding_box(css(".keyboard"))
+  tab.click("Sniff (3)")
+  for letters in ["iiiii", "wwwww"] {
+    spell(tab, letters)
+    expect tab.bounding_box(css(".keyboard")) == keys
+    for part in [".prompt", ".verdict", ".keyboard", ".actions .primary"] {
+      expect is_on_screen(tab, part, width, height) and not tab.overflows_horizontally(css(part))
+    }
+  }
 }
 
 test "nothing that's pressed or typed breaks the page" {
