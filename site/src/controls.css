@@ -5,4 +5,6 @@
 
 .actions { display: flex; gap: 8px }
 .actions button { height: 46px }
-.actions .primary { flex: 1; font-size: 1.05rem; font-weight: 700 }
+
+/* On a narrow phone its label takes two lines, and leaves the keys where they are. */
+.actions .primary { flex: 1; padding: 0 6px; font-size: 1.05rem; font-weight: 700; line-height: 1.1; white-space: normal }

@@ -1,3 +1,3 @@
 .prompt { display: flex; align-items: center; justify-content: center; gap: 6px; height: 28px; color: var(--mist); font-size: clamp(0.8rem, 3.6cqw, 0.95rem); line-height: 1.1; text-align: center }
 
-.scent { color: var(--mint); font: 700 1rem var(--font-heading); letter-spacing: 0.06em }
+.scent { padding: 0 min(10px, 2cqw); color: var(--mint); font: 700 min(1rem, 4.6cqw) var(--font-heading); letter-spacing: 0.06em }
