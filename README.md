@@ -44,7 +44,7 @@ The game:
 - Each dive is recorded with the word that was carried, her answer and her true count, and the
   earlier dives stay as they were.
 - She only falls on a word that may be carried. It can't be edited until she strikes, and the dive
-  is made with that word.
+  is made with that word. No edit or sniff calls off her fall, or changes the game.
 
 Hiding places and the review:
 
@@ -63,7 +63,8 @@ Hiding places and the review:
 Nights and saved games:
 
 - A night begins with no dives, and she knows nothing but where its glimpsed letter is, if it has
-  one. The word has that letter.
+  one. The word has that letter. Any listed word can begin a night, unless the glimpse gives it
+  away, and no two nights have the same code.
 - A saved game that's restored has just the words and sniffs that were saved, and keeps all of the
   rules above. Saving leaves the other nights alone.
 - Saving a move never drops a dive or a sniff from a saved game that can be restored. Unless it
@@ -76,7 +77,7 @@ These are only tested:
 
 - That the page saves each move, follows another tab's, and only starts a night over when asked.
 - That an honest saved game is always restored. Generated games go through JSON and back.
-- Reading the list of words, picking nights, and their codes and links. Two dates' puzzles are
+- Reading the list of words, picking nights, and reading their codes and links. Two dates' puzzles are
   pinned.
 - Which reason is given when a word breaks several rules, which of the equally long escapes is
   picked, listing its words, and what each key does to the word.

@@ -24,6 +24,12 @@ pub type Night { pub readonly glimpsed: Letter?, pub readonly opening: Game }
 // This is none if the word is unknown or lacks the letter, or if the glimpse would give it away.
 pub fn Night.of(start: Word, glimpsed: Letter? = none) -> Night? {
   claim if result is some(night) { night.opening.hidden == start and night.glimpsed == glimpsed }
+  claim (result is not none)
+    == (built_in.words.has(start) and match glimpsed {
+      some(letter) =>
+        start.letters.has(letter) and built_in.words.count(it => Clue(start, letter).fits(it)) > 1
+      none => built_in.words.size > 1
+    })
 
   var known = List<Clue>()
   if glimpsed is some(letter) { known.push(Clue(start, letter)) }
@@ -37,6 +43,12 @@ pub fn Night.of(start: Word, glimpsed: Letter? = none) -> Night? {
 pub fn Night.code(self) -> Text {
   glimpse = if @glimpsed is some(letter) { "-{Char(letter)}" } else { "" }
   @opening.hidden.text().lower_ascii() + glimpse
+}
+
+// Two nights never share a code, so one is never saved in the other's place.
+pub proof fn codes_differ(one: Night, other: Night) {
+  require one.code() == other.code()
+  claim one.opening.hidden == other.opening.hidden and one.glimpsed == other.glimpsed
 }
 
 pub fn Night.read(code: Str) -> Night? {

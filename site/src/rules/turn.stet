@@ -26,6 +26,13 @@ pub type Turn {
   }
   // The word that she carries off is the one that she caught.
   claim if @attempt.game.is_caught() { @spelling.word == @attempt.game.hidden }
+  // Only her strike ends a fall or changes the game, and only a sniff is counted as one.
+  claim every method except [strike] {
+    identical(@attempt.game, old @attempt.game)
+      and (old @falling is none or @falling == old @falling)
+  }
+  claim every method except [sniff] { @attempt.sniffs == old @attempt.sniffs }
+  claim every method { identical(@attempt.night, old @attempt.night) }
 
 pub fn Turn.new(take attempt: Attempt) -> Turn {
   claim identical(result.attempt, attempt) and result.falling is none
