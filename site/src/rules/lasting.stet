@@ -150,7 +150,6 @@ pub proof fn none_lasts_longer(game: Game, number: Int) {
     prove fits_all(clues, dive.carried) and fits_all(later_clues, next.carried)
     prove suspects.has(dive.carried) and left.has(next.carried)
     prove next.suspects >= 1
-    prove left.size > 1
     prove suspects.all_distinct(it => it)  // The search is slow without this.
     after_one_dive(suspects, dive.carried)
   }

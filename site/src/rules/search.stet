@@ -19,6 +19,7 @@ pub fn dives_remaining(suspects: [Word], carried: [Word]) -> Map<Word, Int> {
   var remaining = Map<Word, Int>()
   groups = carried.group_by(it => Clue(it, letter))
   for answer, group in groups {
+    // Every length so far is exact, and every word of a finished group has one.
     invariant are_exact(remaining, suspects)
     invariant every it in carried { _rest.has(Clue(it, letter)) or remaining.has(it) }
 
