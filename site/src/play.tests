@@ -84,7 +84,7 @@ test "if two tabs dive at once, both go on with the word that was struck first" 
   expect text_of(other, "#dives") == "1" and other.is_enabled("Stay in SNORE")
 }
 
-test "a review stays open while another tab tries the night again" {
+test "a review stays open while another tab tries again, and its Try again joins that try" {
   set_time_limit(2m)
   reviewing = open_game("/?night=frost-r")
   stay_for(reviewing, 4)
@@ -92,6 +92,9 @@ test "a review stays open while another tab tries the night again" {
   trying.click("Try again")
   hide_in(trying, "front")
   expect reviewing.is_visible("You lasted 4 dives") and trying.is_enabled("Stay in FRONT")
+  trying.close()
+  reviewing.click("Try again")
+  expect text_of(reviewing, "#dives") == "1" and reviewing.is_enabled("Stay in FRONT")
 }
 
 test "if the latest night is unknown, the first night is picked up where it was left" {
