@@ -110,8 +110,8 @@ listened to one.
   change or discard a saved game.
 - Tabs that have the same night open share one game. If two move at once, the first move stands.
   A review stays open while another tab tries its night again.
-- An unfinished game is picked up however its night is opened. Only **This night again** and **Try
-  again** give one up.
+- An unfinished game is picked up however its night is opened. Only **This night again** gives one
+  up.
 
 ## The code
 

@@ -29,7 +29,7 @@ pub view Review(opening: Game, finished: Game) {
         <button on.click={sharing.copy_result(@history[0].best())}>"Copy result"</button>
         <button
           on.click={
-            play.start_over()
+            play.begin(play.night)
             focus_game()
           }
         >
