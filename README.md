@@ -21,6 +21,19 @@ offers up to three words within reach, three times a night.
 night she has glimpsed one letter before her first dive. Games and best scores are kept in the
 browser, and **Copy result** gives a link that opens the same night.
 
+## Questions for the owner
+
+- Should there be a list of unfinished nights? A random night stays saved when you leave it for
+  another, but the only way back is to remember its word, or its link if it's moonlit.
+- Should the words come from a dictionary? Ordinary ones such as FLATS, BIDES and DICES are refused.
+  Adding even one can change the daily puzzles and the owl's letters, and so discard saved games.
+- Should a dive count as soon as she starts to fall? Today a reload or a change of night during
+  those 0.7 seconds takes it back.
+- Should one unreadable night in the saved games cost only that night? Today the page starts afresh
+  with no saved games or best scores, and keeps the old text aside under `journal.unread`.
+- Should the game that earned a best score be kept, so that the score can be checked? Today a
+  damaged best that's possible is believed.
+
 ## The rules that it keeps
 
 These are proved, for any list of words and any moves, in site/src/rules/.
@@ -70,21 +83,23 @@ Nights and saved games:
 - Saving a move never drops a dive or a sniff from a saved game that can be restored. Unless it
   would, what's saved has just the words and sniffs of the game that was handed over.
 - A best score only gives way to a finished game that's longer, or to any finished game if no game
-  could have reached it. So once a game is finished and saved, the night's best is a possible one.
+  could have reached it. So once a game is finished and saved, the night's best is no longer than
+  its longest possible game.
 
-The proofs take Stet's own library as given, and stop at the values that rules/ hands to the page.
-These are only tested:
+The proofs take Stet's own library as given. Those of the review and of saving a game rest on
+library claims that Stet assumes and doesn't prove. The proofs stop at the values that rules/ hands
+to the page. These are only tested:
 
 - That the page saves each move, follows another tab's, and only starts a night over when asked.
 - That an honest saved game is always restored. Generated games go through JSON and back.
-- Reading the list of words, picking nights, and reading their codes and links. Two dates' puzzles are
-  pinned.
+- Reading the list of words, picking nights, and reading their codes and links. Two dates' puzzles
+  are pinned.
 - Which reason is given when a word breaks several rules, which of the equally long escapes is
   picked, listing its words, and what each key does to the word.
 - All that the page shows and does, including the wording, the timing of a dive, and which values
   each view is given. Page tests read back the counts, the sentences, the keys and the review, and
   pixels of the tiles, the shadow's letter, the stars and the moon. They also interrupt dives, use
-  two tabs, damage the saved game and try two sizes of phone.
+  two tabs, damage the saved game and try six sizes of phone.
 
 The tests also compare the game with plain hangman, and the review's lengths with trying every game
 on a small list and with figures from a separate solver on the real one.
