@@ -21,18 +21,33 @@ offers up to three words within reach, three times a night.
 night she has glimpsed one letter before her first dive. Games and best scores are kept in the
 browser, and **Copy result** gives a link that opens the same night.
 
-## Questions for the owner
+## The logbook
 
-- Should there be a list of unfinished nights? A random night stays saved when you leave it for
-  another, but the only way back is to remember its word, or its link if it's moonlit.
-- Should the words come from a dictionary? Ordinary ones such as FLATS, BIDES and DICES are refused.
-  Adding even one can change the daily puzzles and the owl's letters, and so discard saved games.
-- Should a dive count as soon as she starts to fall? Today a reload or a change of night during
-  those 0.7 seconds takes it back.
-- Should one unreadable night in the saved games cost only that night? Today the page starts afresh
-  with no saved games or best scores, and keeps the old text aside under `journal.unread`.
-- Should the game that earned a best score be kept, so that the score can be checked? Today a
-  damaged best that's possible is believed.
+**Nights** lists every night on which a dive has been made, the latest dive first. Opening a night or
+sniffing neither adds nor moves it. Choosing one opens it as it was left.
+
+- The first score is that of the first game finished there, and the best is that of the longest, or
+  of the earlier one on a tie. A game that's given up counts for nothing.
+- Both games are kept, and choosing a score shows its review without disturbing any try.
+- The copied result of any finished game but a night's first is marked "(replay)".
+
+**Daily puzzles** has the 28 dates that end today, by your own calendar.
+
+- A date is kept if the last strike of a game of its puzzle falls on that very date, however the
+  night was opened, and even in a replay.
+- The streak is the run of kept dates that ends today, or yesterday if today isn't kept yet.
+
+Nothing that you do in any tab changes a first score, lowers an earned best or takes away a kept
+date, and looking through the logbook never costs a dive or a sniff. A reload or a change of night
+during her fall takes that dive back.
+
+Nights that were saved before there was a logbook are listed last, alphabetically, until their next
+dive. One that was already finished has "–" as its first score for good, and its further games are
+replays. Its best is a bare number, which stands until a game matches or beats it, unless no game
+could reach it.
+
+A saved night that can't be read costs only that night, and the old text is kept aside under
+`journal.unread`. A kept game that isn't legal and finished is dropped, with its score alone.
 
 ## The rules that it keeps
 
