@@ -4,11 +4,13 @@ import ./flight { Flight, fall_time, rise_time }
 import ./rules/attempt { Attempt }
 import ./rules/journal { Journal }
 import ./rules/night { Night }
+import ./rules/salvage { read_journal }
 import ./rules/turn { Turn }
 import ./rules/word { Letter, Place, Word }
 import ./sound
 
-live journal = storage.slot("journal", Journal {}, on.outside_change: catch_up())
+live journal =
+  storage.slot("journal", Journal {}, from_text: read_journal, on.outside_change: catch_up())
 
 var turn = Turn(Attempt(Night.read("snowy") else panic("it's a built-in word")))
 pub var last_flight: Flight? = none
@@ -85,7 +87,7 @@ pub fn resume_latest() {
 pub fn start_over() {
   again = @night
   switch_to(Attempt(again))
-  @journal.change(it => it.start_over(again))
+  change_journal(it => it.start_over(again))
 }
 
 fn switch_to(take chosen: Attempt) {
@@ -95,10 +97,20 @@ fn switch_to(take chosen: Attempt) {
 
 fn save() {
   progress = @attempt
-  @journal.change(it => it.record(progress))
+  change_journal(it => it.record(progress))
 
   // The move isn't saved if another tab got there first.
   catch_up()
+}
+
+// Every save goes through here. The slot only keeps the old text aside if none of it could be read.
+fn change_journal(make_change: pure fn(edit Journal)) {
+  unread = @journal.change(it => {
+    make_change(edit it)
+    it.unread.take()
+  })
+
+  if unread is some(text) { _ = Storage.set(:local, "journal.unread", text) }
 }
 
 // Follows the saved game if it has moved on. A review stays, since it can be read beside a new try.

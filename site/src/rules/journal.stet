@@ -10,11 +10,12 @@ import ./word { Word }
 // The latest try at one night. `sniffs` has the number of dives that had been made at each sniff,
 // and `best` is the longest of all the finished tries.
 pub data Entry { carried: List<Text> = [], sniffs: List<Int> = [], best: Int = 0 }
-Entry is Json
+pub Entry is Json
 
-// The nights are named by their codes.
-pub data Journal { latest: Text = "", nights: Map<Text, Entry> = Map() }
-pub Journal is Json
+// The nights are named by their codes. `unread` is the text that this was read from, if some of it
+// had to be left out.
+pub data Journal { latest: Text = "", nights: Map<Text, Entry> = Map(), unread: Text? = none }
+pub Journal is Json { skip unread }
 
 pub fn Journal.entry_for(self, night: Night) -> Entry { @nights.get(night.code()) else Entry {} }
 

@@ -1,0 +1,18 @@
+test "a journal that's whole has nothing to keep aside" {
+  journal = read_journal(`{"latest": "snowy", "nights": {"snowy": {"best": 8}}}`)
+  expect journal?.nights.keys() == ["snowy"] and journal?.unread is none
+}
+
+test "a night that can't be read costs only that night" {
+  damaged = each("null", "7", `"SNOWY"`, `{"carried": "SNOWY"}`, `{"sniffs": [1e99]}`)
+  text = `{"latest": "snowy", "nights": {"snowy": ` + damaged + `, "frost-r": {"sniffs": [0]}}}`
+  journal = read_journal(text) else panic("it's JSON")
+  expect journal.nights.entry_list().map(it => (it.key, it.value.sniffs)) == [("frost-r", [0])]
+  expect journal.latest == "snowy" and journal.unread == text
+}
+
+test "a latest night that can't be read costs no night" {
+  expect read_journal(`{"latest": 7, "nights": {"snowy": {}}}`)?.nights.keys() == ["snowy"]
+}
+
+expect read_journal(each("", "not JSON", "[]", `{"nights": {`)) is none
