@@ -26,12 +26,8 @@ view Page() {
       <Picture/>
       <Tally/>
     </div>
-    if play.is_over {
-      <Review
-        key={(play.night.code(), play.game.dives.size)}
-        opening={play.night.opening}
-        finished={play.game}
-      />
+    if play.is_over and play.finish is some(finish) {
+      <Review key={(finish.night.code(), finish.score())} finish={finish}/>
     } else {
       <Controls/>
     }

@@ -39,6 +39,12 @@ pub fn stay_for(tab: BrowserTab, dives: Int) {
   }
 }
 
+// The first line of what Copy result gives.
+pub fn copied_result(tab: BrowserTab, within: Str = "main >") -> Text {
+  tab.click(css("{within} .review button", text: "Copy result"))
+  (tab.copied() else "").cut('\n').0
+}
+
 pub fn pick(tab: BrowserTab, name: Str) {
   tab.click("New night")
   tab.click(css(".choice", showing: name))

@@ -2,6 +2,7 @@
 import storage
 import ./flight { Flight, fall_time, rise_time }
 import ./rules/attempt { Attempt }
+import ./rules/finish { Finish }
 import ./rules/journal { Journal }
 import ./rules/night { Night }
 import ./rules/salvage { read_journal }
@@ -13,6 +14,7 @@ live journal =
   storage.slot("journal", Journal {}, from_text: read_journal, on.outside_change: catch_up())
 
 var turn = Turn(Attempt(Night.read("snowy") else panic("it's a built-in word")))
+var is_replay = false
 pub var last_flight: Flight? = none
 
 // Each part has a name of its own, so that typing doesn't redo what only depends on the game.
@@ -31,7 +33,10 @@ pub live sniffs_left = @attempt.sniffs_left()
 pub live has_sniffed = @attempt.has_sniffed()
 pub live can_sniff = not @is_falling and @attempt.can_sniff()
 
-pub live best_score = @journal.value.entry_for(@night).best
+pub live finish = Finish.of(@attempt, @is_replay)
+
+live entry = @journal.value.entry_for(@night)
+pub live best_score = max(@entry.earned(@night), @entry.bare_best)
 
 // The review waits until she has flown up with the word.
 pub live is_over = @game.is_caught() and not let_her_dive.running
@@ -49,7 +54,10 @@ pub fn point_at(place: Place) { @turn.point_at(place) }
 pub fn put_back() { @turn.put_back() }
 
 pub fn sniff() {
-  if @turn.sniff() { save() }
+  if not @turn.sniff() { return }
+  sniffed = @attempt
+  change_journal(it => it.record(sniffed))
+  catch_up()
 }
 
 pub action let_her_dive() {
@@ -63,14 +71,16 @@ pub action let_her_dive() {
 
   @turn.strike()
   sound.strike(answer, @game.is_caught())
-  save()
+  struck = @attempt
+  @is_replay = change_journal(it => it.record_dive(struck))
+  catch_up()
   await sleep(rise_time)
 }
 
 // Picks a night up where it was left, or begins it.
 pub fn resume(chosen: Night) {
+  change_journal(it => it.latest = chosen.code())
   switch_to(@journal.value.entry_for(chosen).replay(chosen) else Attempt(chosen))
-  save()
 }
 
 // This is `resume`, except that a night that was played to its end begins again.
@@ -93,27 +103,18 @@ pub fn start_over() {
 fn switch_to(take chosen: Attempt) {
   let_her_dive.stop()
   (@turn, @last_flight) = (Turn(chosen), none)
-}
-
-fn save() {
-  progress = @attempt
-  change_journal(it => it.record(progress))
-
-  // The move isn't saved if another tab got there first.
-  catch_up()
+  @is_replay = @entry.latest_game().is_replay
 }
 
 // Every save goes through here. The slot only keeps the old text aside if none of it could be read.
-fn change_journal(make_change: pure fn(edit Journal)) {
-  unread = @journal.change(it => {
-    make_change(edit it)
-    it.unread.take()
-  })
-
+fn change_journal<R: Owned>(make_change: pure fn(edit Journal) -> R) -> R {
+  (outcome, unread) = @journal.change(it => (make_change(edit it), it.unread.take()))
   if unread is some(text) { _ = Storage.set(:local, "journal.unread", text) }
+  outcome
 }
 
-// Follows the saved game if it has moved on. A review stays, since it can be read beside a new try.
+// Follows the saved game if it has moved on, as it has if another tab got in before a move here. A
+// review stays, since it can be read beside a new try.
 fn catch_up() {
   if @game.is_caught() { return }
   if @journal.value.ahead_of(@attempt) is some(saved) { switch_to(saved) }

@@ -155,4 +155,7 @@ test "the game goes on when nothing can be saved" {
   tab.set_storage_full(true)
   hide_in(tab, "snore snore")
   expect text_of(tab, "#suspects") == "226"
+  pick(tab, "Tonight's puzzle")
+  hide_own_word(tab, "snowy")
+  expect text_of(tab, "#dives") == "2"
 }

@@ -3,6 +3,7 @@
 import widgets/tabs
 import ./keyboard { focus_game }
 import ./play
+import ./rules/finish { Finish }
 import ./rules/game { Game }
 import ./rules/hindsight { Crossroads, best_route, look_back }
 import ./rules/word { Word, capital }
@@ -13,20 +14,18 @@ import ./wording
 // A longer list of far-off words would bury the ones that were in reach.
 const most_listed = 24
 
-pub view Review(opening: Game, finished: Game) {
-  live history = look_back(finished)
-  var selected = finished.dives.size - 1
+pub view Review(finish: Finish) {
+  live history = look_back(finish.game)
+  var selected = finish.score() - 1
 
   <section class="review" aria-labelledby="result">
     <div class="summary">
       <hgroup>
-        <h2 id="result" tabindex="-1" autofocus>
-          "You lasted {wording.dives(finished.dives.size)}"
-        </h2>
-        <p>{wording.comparison(finished.dives.size, @history[0].best(), play.best_score)}</p>
+        <h2 id="result" tabindex="-1" autofocus>"You lasted {wording.dives(finish.score())}"</h2>
+        <p>{wording.comparison(finish.score(), @history[0].best(), play.best_score)}</p>
       </hgroup>
       <div class="row">
-        <button on.click={sharing.copy_result(@history[0].best())}>"Copy result"</button>
+        <button on.click={sharing.copy_result(finish, @history[0].best())}>"Copy result"</button>
         <button
           on.click={
             play.begin(play.night)
@@ -53,7 +52,7 @@ pub view Review(opening: Game, finished: Game) {
     <tabs.Panel id="history">
       <HidingPlaces number={@selected} crossroads={@history[@selected]}/>
     </tabs.Panel>
-    <LongestEscape opening={opening}/>
+    <LongestEscape opening={finish.night.opening}/>
   </section>
 }
 

@@ -3,14 +3,15 @@ import browser
 import router
 import widgets/toasts
 import ./play
+import ./rules/finish { Finish }
 import ./rules/night { Night }
 import ./wording
 
-pub action copy_result(longest: Int) {
+pub action copy_result(finish: Finish, longest: Int) {
   skip if running
 
-  link = "{window.location.origin}/?night={play.night.code()}"
-  if await Clipboard.write("{wording.result(play.night, play.game, longest)}\n{link}") {
+  link = "{window.location.origin}/?night={finish.night.code()}"
+  if await Clipboard.write("{wording.result(finish, longest)}\n{link}") {
     toasts.show("Copied, with a link to this night.", kind: :success)
   } else {
     toasts.show("This browser wouldn't copy it. The link is {link}", kind: :error, duration: 0s)

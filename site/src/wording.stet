@@ -1,5 +1,6 @@
 // The sentences that explain the game as it goes.
 import ./rules/clue { Clue }
+import ./rules/finish { Finish }
 import ./rules/game { Game, Refusal }
 import ./rules/hindsight { Crossroads }
 import ./rules/night { Night }
@@ -63,7 +64,7 @@ fn why_not(game: Game, next: Word, reason: Refusal) -> Text {
   }
 }
 
-// `own_best` is a bare number in the saved game, so it may be damaged, or from another list of
+// `own_best` may be a bare number from an old save, which may be damaged, or from another list of
 // words.
 pub fn comparison(lasted: Int, longest: Int, own_best: Int) -> Text {
   if lasted == longest {
@@ -76,10 +77,11 @@ pub fn comparison(lasted: Int, longest: Int, own_best: Int) -> Text {
 }
 
 // A finished game for a friend to read, with a square for each miss or hit.
-pub fn result(night: Night, game: Game, longest: Int) -> Text {
-  score = "{dives(game.dives.size)} from {night.opening.hidden.text()}"
-  squares = game.dives.map(it => if it.answer.is_hit() { "🟨" } else { "⬜" })
-  "Under the Owl: I lasted {score}, of a possible {longest}.\n{squares.join("")}🦉"
+pub fn result(finish: Finish, longest: Int) -> Text {
+  score = "{dives(finish.score())} from {finish.night.opening.hidden.text()}"
+  mark = if finish.is_replay { " (replay)" } else { "" }
+  squares = finish.game.dives.map(it => if it.answer.is_hit() { "🟨" } else { "⬜" })
+  "Under the Owl: I lasted {score}, of a possible {longest}.{mark}\n{squares.join("")}🦉"
 }
 
 // Says what happened at one dive, and what that choice of word cost.

@@ -1,4 +1,6 @@
+import ./attempt { Attempt }
 import ./game { Game }
+import ./journal { Journal }
 import ./lexicon { Lexicon }
 import ./night { Night }
 import ./word { Word }
@@ -14,6 +16,23 @@ pub fn game_of(words: Lexicon, start: Str) -> Game {
 }
 
 pub fn night_of(code: Str) -> Night { Night.read(code) else panic("{code} isn't a night") }
+
+// A question mark is a sniff.
+pub fn played(night: Night, steps: Str) -> Attempt {
+  var attempt = Attempt(night)
+  for step in steps.words() {
+    if step == "?" { expect attempt.sniff() } else { attempt.dive(spelled(step)) }
+  }
+
+  attempt
+}
+
+// Begins a night again, and saves a try at it as its last dive would. Returns whether that was a
+// replay.
+pub fn play_in(edit journal: Journal, code: Str, steps: Str) -> Bool {
+  journal.start_over(night_of(code))
+  journal.record_dive(played(night_of(code), steps))
+}
 
 // A family of words that are close together, with many repeated letters.
 pub fn small_lexicon() -> Lexicon {

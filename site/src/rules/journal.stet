@@ -2,15 +2,26 @@
 // them again, so no saved game can get around the rules.
 import json { Json }
 import ./attempt { Attempt }
+import ./finish { Kept }
+import ./game { Game }
 import ./hindsight { longest_possible }
-import ./lasting { can_last, played_games_can_last }
+import ./lasting { can_last }
 import ./night { Night }
 import ./word { Word }
 
-// The latest try at one night. `sniffs` has the number of dives that had been made at each sniff,
-// and `best` is the longest of all the finished tries.
-pub data Entry { carried: List<Text> = [], sniffs: List<Int> = [], best: Int = 0 }
-pub Entry is Json
+// One night. `carried` and `sniffs` are its latest try, where `sniffs` has the number of dives that
+// had been made at each sniff. Once that try is finished, `is_replay` says whether another game was
+// finished first. `bare_best` is a best score from before games were kept, or else 0.
+pub data Entry {
+  carried: List<Text> = [],
+  sniffs: List<Int> = [],
+  is_replay: Bool = false,
+  first_game: Kept? = none,
+  best_game: Kept? = none,
+  bare_best: Int = 0,
+}
+
+pub Entry is Json { bare_best as "best" }
 
 // The nights are named by their codes. `unread` is the text that this was read from, if some of it
 // had to be left out.
@@ -31,9 +42,12 @@ spec fn Entry.continues(self, earlier: Entry) -> Bool {
 
 // Whether `attempt` has just these words and sniffs.
 spec fn Entry.holds(self, attempt: Attempt) -> Bool {
-  @sniffs == attempt.sniffs
-    and @carried.size == attempt.game.dives.size
-    and every number, dive in attempt.game.dives { Word.read(@carried[number]) == dive.carried }
+  @sniffs == attempt.sniffs and @has_words_of(attempt.game)
+}
+
+pub spec fn Entry.has_words_of(self, game: Game) -> Bool {
+  @carried.size == game.dives.size
+    and every number, dive in game.dives { Word.read(@carried[number]) == dive.carried }
 }
 
 fn Entry.of(attempt: Attempt) -> Entry {
@@ -56,7 +70,44 @@ pub fn Journal.ahead_of(self, attempt: Attempt) -> Attempt? {
   if entry.leads_to(Entry.of(attempt)) { none } else { entry.replay(attempt.night) }
 }
 
-// Saves `attempt`, unless the saved game is ahead of it.
+// The latest try, as it would be kept. An old save doesn't say whether that was a replay, but it
+// must have been if the best is longer.
+pub fn Entry.latest_game(self) -> Kept {
+  Kept { carried: @carried, is_replay: @is_replay or @carried.size < @bare_best }
+}
+
+// A kept game that has been damaged still shows that the night was finished.
+pub fn Entry.was_finished(self, night: Night) -> Bool {
+  @first_game is not none
+    or @best_game is not none
+    or @bare_best > 0
+    or @latest_game().score(night) > 0
+}
+
+// The longest finished game that can be restored, and the earliest of those that tie. That's
+// `best_game`, unless it's been damaged or the save is an old one.
+pub fn Entry.longest_game(self, night: Night) -> Kept? {
+  var longest: Kept? = none, most = 0
+  for found in [@first_game, @best_game, some(@latest_game())] {
+    kept = found else continue
+    score = kept.score(night)
+    if score > most { (longest, most) = (kept, score) }
+  }
+
+  longest
+}
+
+// The best score that has a game to show for it, or 0.
+pub fn Entry.earned(self, night: Night) -> Int { @longest_game(night)?.score(night) else 0 }
+
+// Makes room for another try, without losing a best game that's only saved as the latest one.
+fn Entry.set_try(edit self, attempt: Attempt) {
+  if @longest_game(attempt.night) is some(longest) { @best_game = longest }
+  saved = Entry.of(attempt)
+  (@carried, @sniffs) = (saved.carried, saved.sniffs)
+}
+
+// Saves `attempt` as the latest try, unless the saved one is ahead of it.
 pub fn Journal.record(edit self, attempt: Attempt) {
   spec before = (old self).entry_for(attempt.night)
 
@@ -73,55 +124,50 @@ pub fn Journal.record(edit self, attempt: Attempt) {
     code == attempt.night.code() or @nights.get(code) == entry
   }
 
-  // A best score only gives way to a finished game, and to a shorter one only if it's impossible.
-  claim @entry_for(attempt.night).best
-    == if not attempt.game.is_caught() {
-      before.best
-    } else if can_last(attempt.night.opening, before.best) {
-      max(before.best, attempt.game.dives.size)
-    } else {
-      attempt.game.dives.size
-    }
-
-  // Once a game is finished, the best score is one that the night really allows.
-  claim if attempt.game.is_caught() {
-    can_last(attempt.night.opening, @entry_for(attempt.night).best)
-  }
-
   var entry = @entry_for(attempt.night)
-  if @ahead_of(attempt) is none { entry = Entry { ..Entry.of(attempt), best: entry.best } }
-  if attempt.game.is_caught() { entry.best = best_after(attempt, entry.best) }
+  if @ahead_of(attempt) is none { entry.set_try(attempt) }
   @latest = attempt.night.code()
   @nights[attempt.night.code()] = entry
 }
 
-// A saved best is a bare number, so it may be damaged, or from another list of words.
-fn best_after(finished: Attempt, saved_best: Int) -> Int {
-  require finished.game.is_caught()
-  claim can_last(finished.night.opening, result)
-  claim result
-    == if can_last(finished.night.opening, saved_best) {
-      max(saved_best, finished.game.dives.size)
-    } else {
-      finished.game.dives.size
-    }
+// This is `record` for an attempt that she has just struck at, and nothing else counts a game as
+// finished. It returns whether that game is a replay.
+pub fn Journal.record_dive(edit self, attempt: Attempt) -> Bool {
+  before = @entry_for(attempt.night)
+  @record(attempt)
+  if not attempt.game.is_caught() { return false }
 
-  proof played_games_can_last(finished.night.opening, finished.game)
-  score = finished.game.dives.size
-  if score < saved_best and saved_best <= longest_possible(finished.night.opening) {
-    saved_best
-  } else {
-    score
-  }
+  // Another tab may have made the same last dive, and the game that they share only counts once.
+  carried = Entry.of(attempt).carried
+  if before.carried == carried { return before.latest_game().is_replay }
+
+  finished = Kept { carried, is_replay: before.was_finished(attempt.night) }
+  var entry = @entry_for(attempt.night)
+  if entry.carried == carried { entry.is_replay = finished.is_replay }
+  if not finished.is_replay { entry.first_game = finished }
+  earned = before.earned(attempt.night)
+  if carried.size > earned { entry.best_game = finished }
+  if not stands(entry.bare_best, max(earned, carried.size), attempt.night) { entry.bare_best = 0 }
+  @nights[attempt.night.code()] = entry
+  finished.is_replay
 }
 
-// Gives up the saved try at a night, which nothing else does. Its best score stays.
+// A bare best may be damaged, or from another list of words.
+fn stands(bare_best: Int, earned: Int, night: Night) -> Bool {
+  claim result == (bare_best > earned and can_last(night.opening, bare_best))
+
+  earned < bare_best and bare_best <= longest_possible(night.opening)
+}
+
+// Gives up the saved try at a night, which nothing else does. Its scores stay.
 pub fn Journal.start_over(edit self, night: Night) {
-  claim @entry_for(night) == Entry { best: (old self).entry_for(night).best }
+  claim @entry_for(night).carried == [] and @entry_for(night).sniffs == []
   claim every code, entry in old @nights { code == night.code() or @nights.get(code) == entry }
 
+  var entry = @entry_for(night)
+  entry.set_try(Attempt(night))
   @latest = night.code()
-  @nights[night.code()] = Entry { best: @entry_for(night).best }
+  @nights[night.code()] = entry
 }
 
 // This is none if any of the words or sniffs would be refused.

@@ -1,14 +1,4 @@
-import ./helpers { night_of, spelled }
-
-// A question mark is a sniff.
-fn played(night: Night, steps: Str) -> Attempt {
-  var attempt = Attempt(night)
-  for step in steps.words() {
-    if step == "?" { expect attempt.sniff() } else { attempt.dive(spelled(step)) }
-  }
-
-  attempt
-}
+import ./helpers { night_of, play_in, played, spelled }
 
 test "each night's game is restored as it was left" {
   (snowy, frost) = (night_of("snowy"), night_of("frost-r"))
@@ -22,26 +12,91 @@ test "each night's game is restored as it was left" {
   expect journal.entry_for(night_of("frost")) == Entry {}
 }
 
+// Finished games of frost-r, by their lengths. The longest possible is 11.
+const four = "FROST FROST FROST FROST"
+const five = "FROST FROST FROST CROSS CROSS"
+const another_five = "FRONT FROST FROST CROSS CROSS"
+const six = "FROST FROST FROST GROSS GROSS GROSS"
+
+fn kept(words: Str, is_replay: Bool) -> Kept {
+  Kept { carried: words.words().list().map(it => "{it}"), is_replay }
+}
+
 test "the best score counts finished games alone, and outlasts a worse try" {
   night = night_of("frost-r")
   var journal = Journal {}
-  journal.record(played(night, "front front front front"))
-  expect journal.entry_for(night).best == 0
-  journal.start_over(night)
-  journal.record(played(night, "frost frost frost frost"))
+  _ = play_in(edit journal, "frost-r", "front front front front")
+  expect journal.entry_for(night).earned(night) == 0
+  _ = play_in(edit journal, "frost-r", four)
   journal.start_over(night)
   journal.record(Attempt(night))
-  expect journal.entry_for(night).best == 4
+  expect journal.entry_for(night).earned(night) == 4
 }
 
-// The longest possible game on this night has 11 dives.
-test "a finished game replaces a saved best that's lower or impossible, and no other" {
-  (saved, expected) = each((-1, 4), (3, 4), (5, 5), (11, 11), (12, 4), (Int.max_value(), 4))
+test "the first game stays, and the best is the earliest of the longest" {
+  var journal = Journal {}
+  replays = ["frost frost", four, five, another_five, four].map(it => {
+    play_in(edit journal, "frost-r", it)
+  })
+
+  expect replays == [false, false, true, true, true]
+  entry = journal.entry_for(night_of("frost-r"))
+  expect entry.first_game == kept(four, false) and entry.best_game == kept(five, true)
+}
+
+test "a last dive that two tabs both make is one game, and no replay" {
+  var journal = Journal {}
+  expect not play_in(edit journal, "frost-r", four)
+  before = copy journal
+  expect not journal.record_dive(played(night_of("frost-r"), four)) and journal == before
+}
+
+test "a game that a tab finishes behind another's back counts, and leaves that try alone" {
   night = night_of("frost-r")
   var journal = Journal {}
-  journal.nights["frost-r"] = Entry { best: saved }
-  journal.record(played(night, "frost frost frost frost"))
-  expect journal.entry_for(night).best == expected
+  _ = play_in(edit journal, "frost-r", "frost frost frost cross")
+  expect not journal.record_dive(played(night, four))
+  expect journal.entry_for(night).carried == ["FROST", "FROST", "FROST", "CROSS"]
+  expect journal.record_dive(played(night, five))
+  expect journal.entry_for(night).first_game == kept(four, false)
+}
+
+test "a finished game replaces a bare best that's no higher or impossible, and no other" {
+  (saved, expected) = each((-1, 0), (3, 0), (4, 0), (5, 5), (11, 11), (12, 0), (Int.max_value(), 0))
+  night = night_of("frost-r")
+  var journal = Journal {}
+  journal.nights["frost-r"] = Entry { bare_best: saved }
+  expect play_in(edit journal, "frost-r", four) == (saved > 0)
+  entry = journal.entry_for(night)
+  expect entry.bare_best == expected and entry.earned(night) == 4
+  expect (entry.first_game is none) == (saved > 0)
+}
+
+test "an old save's finished game is never its first, and outlasts a worse try if it's the best" {
+  night = night_of("frost-r")
+  var journal = Journal {}
+  journal.nights["frost-r"] = Entry { carried: kept(five, false).carried, bare_best: each(0, 5) }
+  expect play_in(edit journal, "frost-r", four)
+  entry = journal.entry_for(night)
+  expect entry.first_game is none and entry.best_game == kept(five, false) and entry.bare_best == 0
+}
+
+test "a damaged best game gives way to the longest that's left, which a new try doesn't lose" {
+  night = night_of("frost-r")
+  var journal = Journal {}
+  for steps in [four, six, five] { _ = play_in(edit journal, "frost-r", steps) }
+  damaged = each("", "FROST FROST FROST GROSS GROSS", "{six} GROSS", six.replace("GROSS", "QUEEN"))
+  journal.nights["frost-r"].best_game = kept(damaged, true)
+  expect journal.entry_for(night).earned(night) == 5
+  journal.start_over(night)
+  expect journal.entry_for(night).longest_game(night) == kept(five, true)
+}
+
+test "no later game takes the place of a damaged first game" {
+  var journal = Journal {}
+  journal.nights["frost-r"] = Entry { first_game: kept("QUEEN", false) }
+  expect play_in(edit journal, "frost-r", four)
+  expect journal.entry_for(night_of("frost-r")).first_game == kept("QUEEN", false)
 }
 
 test "a try that lacks a saved dive or sniff isn't saved, and is offered the one that is" {

@@ -1,5 +1,6 @@
 // Reads a saved journal that may be damaged, and loses only the parts that can't be read.
 import json
+import ./finish { Kept }
 import ./journal { Entry, Journal }
 
 // This is none if the text isn't a JSON object at all.
@@ -8,8 +9,21 @@ pub fn read_journal(text: Str) -> Journal? {
   saved = try json.parse_object(text)
   var journal = Journal { latest: saved.at("latest").as_text() else "", unread: text }
   for night in saved.at("nights").as_object() else json.no_members {
-    journal.nights[night.name] = json.try_decode<Entry>(night.value.json()) else continue
+    journal.nights[night.name] = read_entry(night.value) else continue
   }
 
   journal
+}
+
+// A kept game that can't be read is left with no words, like any other that can't be restored.
+fn read_entry(saved: json.Node) -> Entry? {
+  var fields = try json.Tree.read_json(saved.json())
+  for name in ["first_game", "best_game"] {
+    game = saved.at(name)
+    if game.has_value() and json.try_decode<Kept>(game.json()) is none {
+      _ = fields.put(name, json.from_members([("carried", :list([]))]))
+    }
+  }
+
+  json.try_decode<Entry>(fields.json())
 }

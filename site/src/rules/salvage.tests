@@ -11,6 +11,19 @@ test "a night that can't be read costs only that night" {
   expect journal.latest == "snowy" and journal.unread == text
 }
 
+test "a kept game that can't be read costs only that game" {
+  damaged = each("7", "\{}", `{"carried": ["FROST", 7]}`)
+  entry = `{"carried": ["FRONT"], "first_game": {"carried": ["FROST"]}, "best_game": `
+  journal = read_journal(`{"nights": {"frost-r": ` + entry + damaged + "}}}")
+  expect journal?.nights.values() == [
+    Entry {
+      carried: ["FRONT"],
+      first_game: Kept { carried: ["FROST"] },
+      best_game: Kept { carried: [] },
+    },
+  ]
+}
+
 test "a latest night that can't be read costs no night" {
   expect read_journal(`{"latest": 7, "nights": {"snowy": {}}}`)?.nights.keys() == ["snowy"]
 }
