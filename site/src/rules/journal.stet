@@ -11,11 +11,13 @@ import ./word { Word }
 
 // One night. `carried` and `sniffs` are its latest try, where `sniffs` has the number of dives that
 // had been made at each sniff. Once that try is finished, `is_replay` says whether another game was
-// finished first. `bare_best` is a best score from before games were kept, or else 0.
+// finished first. `had_dives` remembers the dives of a try that was given up. `bare_best` is a best
+// score from before games were kept, or else 0.
 pub data Entry {
   carried: List<Text> = [],
   sniffs: List<Int> = [],
   is_replay: Bool = false,
+  had_dives: Bool = false,
   first_game: Kept? = none,
   best_game: Kept? = none,
   bare_best: Int = 0,
@@ -23,9 +25,15 @@ pub data Entry {
 
 pub Entry is Json { bare_best as "best" }
 
-// The nights are named by their codes. `unread` is the text that this was read from, if some of it
-// had to be left out.
-pub data Journal { latest: Text = "", nights: Map<Text, Entry> = Map(), unread: Text? = none }
+// The nights are named by their codes, and `dived` has those in order of their latest dives, the
+// latest first. `unread` is the text that this was read from, if some of it had to be left out.
+pub data Journal {
+  latest: Text = "",
+  nights: Map<Text, Entry> = Map(),
+  dived: List<Text> = [],
+  unread: Text? = none,
+}
+
 pub Journal is Json { skip unread }
 
 pub fn Journal.entry_for(self, night: Night) -> Entry { @nights.get(night.code()) else Entry {} }
@@ -76,12 +84,16 @@ pub fn Entry.latest_game(self) -> Kept {
   Kept { carried: @carried, is_replay: @is_replay or @carried.size < @bare_best }
 }
 
-// A kept game that has been damaged still shows that the night was finished.
+// Whether a dive has ever been made on this night.
+pub fn Entry.was_played(self) -> Bool { @had_dives or not @carried.is_empty() or @has_scores() }
+
 pub fn Entry.was_finished(self, night: Night) -> Bool {
-  @first_game is not none
-    or @best_game is not none
-    or @bare_best > 0
-    or @latest_game().score(night) > 0
+  @has_scores() or @latest_game().score(night) > 0
+}
+
+// A kept game that has been damaged still shows that the night was finished.
+fn Entry.has_scores(self) -> Bool {
+  @first_game is not none or @best_game is not none or @bare_best > 0
 }
 
 // The longest finished game that can be restored, and the earliest of those that tie. That's
@@ -135,6 +147,9 @@ pub fn Journal.record(edit self, attempt: Attempt) {
 pub fn Journal.record_dive(edit self, attempt: Attempt) -> Bool {
   before = @entry_for(attempt.night)
   @record(attempt)
+  code = attempt.night.code()
+  @dived.retain(it => it != code)
+  @dived.insert(0, code)
   if not attempt.game.is_caught() { return false }
 
   // Another tab may have made the same last dive, and the game that they share only counts once.
@@ -148,7 +163,7 @@ pub fn Journal.record_dive(edit self, attempt: Attempt) -> Bool {
   earned = before.earned(attempt.night)
   if carried.size > earned { entry.best_game = finished }
   if not stands(entry.bare_best, max(earned, carried.size), attempt.night) { entry.bare_best = 0 }
-  @nights[attempt.night.code()] = entry
+  @nights[code] = entry
   finished.is_replay
 }
 
@@ -165,6 +180,7 @@ pub fn Journal.start_over(edit self, night: Night) {
   claim every code, entry in old @nights { code == night.code() or @nights.get(code) == entry }
 
   var entry = @entry_for(night)
+  entry.had_dives = entry.was_played()
   entry.set_try(Attempt(night))
   @latest = night.code()
   @nights[night.code()] = entry

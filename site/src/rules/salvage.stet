@@ -1,5 +1,5 @@
 // Reads a saved journal that may be damaged, and loses only the parts that can't be read.
-import json
+import json { Json }
 import ./finish { Kept }
 import ./journal { Entry, Journal }
 
@@ -12,7 +12,12 @@ pub fn read_journal(text: Str) -> Journal? {
     journal.nights[night.name] = read_entry(night.value) else continue
   }
 
+  journal.dived = readable_items<Text>(saved.at("dived"))
   journal
+}
+
+fn readable_items<T: Json + Owned>(list: json.Node) -> List<T> {
+  (list.as_list() else json.no_items).filter_map(it => json.try_decode<T>(it.json()))
 }
 
 // A kept game that can't be read is left with no words, like any other that can't be restored.

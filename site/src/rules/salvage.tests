@@ -28,4 +28,5 @@ test "a latest night that can't be read costs no night" {
   expect read_journal(`{"latest": 7, "nights": {"snowy": {}}}`)?.nights.keys() == ["snowy"]
 }
 
+expect read_journal(`{"dived": ["snowy", 7, "frost"]}`)?.dived == ["snowy", "frost"]
 expect read_journal(each("", "not JSON", "[]", `{"nights": {`)) is none
