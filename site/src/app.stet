@@ -4,6 +4,7 @@ import ./controls { Controls }
 import ./header { Header }
 import ./help { Help }
 import ./keyboard
+import ./logbook { Logbook }
 import ./play
 import ./review { Review }
 import ./scene/picture { Picture }
@@ -34,6 +35,7 @@ view Page() {
     match sheets.showing {
       some(:chooser) => <Chooser/>
       some(:help) => <Help/>
+      some(:logbook) => <Logbook/>
       none => {}
     }
     <toasts.ToastList/>

@@ -14,5 +14,6 @@ button { height: 40px }
 
 @container (width < 40rem) {
   h1 { font-size: 1.2rem }
+  button { padding-inline: clamp(6px, 2cqw, 12px) }
   span { display: none }
 }

@@ -17,6 +17,7 @@ pub view Header() {
       }
     />
     <Tool label="How to play" icon={icons.circle_question_mark} on.click={sheets.open(:help)}/>
+    <Tool label="Logbook" icon={icons.book_open} on.click={sheets.open(:logbook)}/>
     <Tool label="New night" icon={icons.moon_star} on.click={sheets.open(:chooser)}/>
   </header>
 }

@@ -24,6 +24,11 @@ pub view Help() {
       <strong>"Sniff"</strong>
       " finds a few words within reach."
     </p>
+    <p>
+      "The "
+      <strong>"Logbook"</strong>
+      " lists your nights, with the first and best game of each."
+    </p>
     <p class="keys wide-only">
       <span><kbd>"Enter"</kbd>" lets her dive"</span>
       <span><kbd>"Esc"</kbd>" puts the word back"</span>

@@ -50,6 +50,14 @@ pub fn pick(tab: BrowserTab, name: Str) {
   tab.click(css(".choice", showing: name))
 }
 
+// Opens the logbook, reads its nights and closes it again.
+pub fn nights_in(tab: BrowserTab) -> List<Text> {
+  tab.click("Logbook")
+  rows = tab.texts(css("tr[data-night]"))
+  tab.click("Close")
+  rows
+}
+
 pub fn hide_own_word(tab: BrowserTab, word: Str) {
   tab.click("New night")
   tab.type("Or hide your own word", word)

@@ -10,8 +10,10 @@ import ./rules/turn { Turn }
 import ./rules/word { Letter, Place, Word }
 import ./sound
 
-live journal =
+live slot =
   storage.slot("journal", Journal {}, from_text: read_journal, on.outside_change: catch_up())
+
+pub live journal = @slot.value
 
 var turn = Turn(Attempt(Night.read("snowy") else panic("it's a built-in word")))
 var is_replay = false
@@ -35,7 +37,7 @@ pub live can_sniff = not @is_falling and @attempt.can_sniff()
 
 pub live finish = Finish.of(@attempt, @is_replay)
 
-live entry = @journal.value.entry_for(@night)
+live entry = @journal.entry_for(@night)
 pub live best_score = max(@entry.earned(@night), @entry.bare_best)
 
 // The review waits until she has flown up with the word.
@@ -80,7 +82,7 @@ pub action let_her_dive() {
 // Picks a night up where it was left, or begins it.
 pub fn resume(chosen: Night) {
   change_journal(it => it.latest = chosen.code())
-  switch_to(@journal.value.entry_for(chosen).replay(chosen) else Attempt(chosen))
+  switch_to(@journal.entry_for(chosen).replay(chosen) else Attempt(chosen))
 }
 
 // This is `resume`, except that a night that was played to its end begins again.
@@ -89,8 +91,13 @@ pub fn begin(chosen: Night) {
   if @game.is_caught() { start_over() }
 }
 
+// This is `resume`, except that a dive goes on if she's falling on that very night.
+pub fn return_to(chosen: Night) {
+  if not @is_falling or chosen.code() != @night.code() { resume(chosen) }
+}
+
 pub fn resume_latest() {
-  if Night.read(@journal.value.latest) is some(latest) { resume(latest) } else { catch_up() }
+  if Night.read(@journal.latest) is some(latest) { resume(latest) } else { catch_up() }
 }
 
 // Gives up the game that's being shown, and goes back to before her first dive.
@@ -108,7 +115,7 @@ fn switch_to(take chosen: Attempt) {
 
 // Every save goes through here. The slot only keeps the old text aside if none of it could be read.
 fn change_journal<R: Owned>(make_change: pure fn(edit Journal) -> R) -> R {
-  (outcome, unread) = @journal.change(it => (make_change(edit it), it.unread.take()))
+  (outcome, unread) = @slot.change(it => (make_change(edit it), it.unread.take()))
   if unread is some(text) { _ = Storage.set(:local, "journal.unread", text) }
   outcome
 }
@@ -117,5 +124,5 @@ fn change_journal<R: Owned>(make_change: pure fn(edit Journal) -> R) -> R {
 // review stays, since it can be read beside a new try.
 fn catch_up() {
   if @game.is_caught() { return }
-  if @journal.value.ahead_of(@attempt) is some(saved) { switch_to(saved) }
+  if @journal.ahead_of(@attempt) is some(ahead) { switch_to(ahead) }
 }

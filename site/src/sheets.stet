@@ -3,7 +3,7 @@ import icons { Icon }
 import widgets/dialog
 import ./keyboard { focus_game }
 
-pub type SheetName = chooser | help
+pub type SheetName = chooser | help | logbook
 
 pub var showing: SheetName? = none
 
@@ -18,8 +18,8 @@ pub action close() {
   focus_game()
 }
 
-pub view Sheet(title: Str, children: view()) {
-  <dialog.Dialog class="frame" aria-label={title} on.close={close()}>
+pub view Sheet(title: Str, is_wide: Bool = false, children: view()) {
+  <dialog.Dialog class="frame" class.wide-frame={is_wide} aria-label={title} on.close={close()}>
     <header>
       <h2>{title}</h2>
       <button class="ghost icon" aria-label="Close" on.click={close()}>

@@ -12,6 +12,9 @@ pub fn words(count: Int) -> Text {
 
 pub fn dives(count: Int) -> Text { count.with_noun("dive", "dives") }
 
+// A dash stands for a score that isn't known.
+pub fn score(known: Int?) -> Text { known.map(it => "{it}") else "–" }
+
 // Names the places of a hit, as in "place 2" or "places 2, 3 and 5".
 pub fn places(hit: Clue) -> Text {
   var numbers = List<Text>()
@@ -78,10 +81,10 @@ pub fn comparison(lasted: Int, longest: Int, own_best: Int) -> Text {
 
 // A finished game for a friend to read, with a square for each miss or hit.
 pub fn result(finish: Finish, longest: Int) -> Text {
-  score = "{dives(finish.score())} from {finish.night.opening.hidden.text()}"
+  lasted = "{dives(finish.score())} from {finish.night.opening.hidden.text()}"
   mark = if finish.is_replay { " (replay)" } else { "" }
   squares = finish.game.dives.map(it => if it.answer.is_hit() { "🟨" } else { "⬜" })
-  "Under the Owl: I lasted {score}, of a possible {longest}.{mark}\n{squares.join("")}🦉"
+  "Under the Owl: I lasted {lasted}, of a possible {longest}.{mark}\n{squares.join("")}🦉"
 }
 
 // Says what happened at one dive, and what that choice of word cost.

@@ -1,0 +1,1 @@
+.part { display: grid; grid-template-columns: minmax(0, 1fr); gap: 14px }
