@@ -6,7 +6,7 @@ import ./help { Help }
 import ./keyboard
 import ./logbook { Logbook }
 import ./play
-import ./review { Review }
+import ./review { LatestReview }
 import ./scene/picture { Picture }
 import ./sharing
 import ./sheets
@@ -28,7 +28,7 @@ view Page() {
       <Tally/>
     </div>
     if play.is_over and play.finish is some(finish) {
-      <Review key={(finish.night.code(), finish.score())} finish={finish}/>
+      <LatestReview key={(finish.night.code(), finish.score())} finish={finish}/>
     } else {
       <Controls/>
     }

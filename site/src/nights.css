@@ -9,6 +9,7 @@
 .unlit { color: var(--mist) }
 .unfinished { color: var(--coral) }
 .figure { display: inline-block; min-width: 2.2rem; font-weight: 700; text-align: center }
+button.figure { position: relative; z-index: 1; padding: 0; font-size: inherit }
 .perfect { color: var(--mint); font-size: 0.85rem; white-space: nowrap }
 .perfect :global(svg) { display: inline; margin-right: 3px; vertical-align: -2px }
 

@@ -4,6 +4,8 @@ import icons { Icon }
 import extra/data_table { Query }
 import extra/data_table/pagination { Pagination }
 import ./play
+import ./review { Review }
+import ./rules/finish { Finish }
 import ./rules/logbook { Scores, dives_so_far, listed_nights, scores_of }
 import ./rules/night { Night }
 import ./rules/word { capital }
@@ -17,6 +19,7 @@ data Listed { code: Text }
 Listed is fields.Fields
 
 pub view Nights() {
+  var reviewed: Finish? = none
   var query = Query { page_size: nights_a_page }
   live listed = listed_nights(play.journal).map(code => Listed { code })
   live columns = [
@@ -34,7 +37,13 @@ pub view Nights() {
   } else {
     <data_table.Table table={@table} label="Nights" class="nights">
       view row(index, row) {
-        <NightRow key={row.id} table={@table} index={index} row={row}/>
+        <NightRow
+          key={row.id}
+          table={@table}
+          index={index}
+          row={row}
+          on.review={@reviewed = value}
+        />
       }
     </data_table.Table>
   }
@@ -47,10 +56,27 @@ pub view Nights() {
       on.change={@table.show(@query.with_page(value))}
     />
   }
+  if @reviewed is some(finish) { <KeptGame finish={finish} on.close={@reviewed = none}/> }
+}
+
+// It opens over the logbook, and has nothing to do with the game that's being played.
+view KeptGame(finish: Finish, on.close) {
+  live own_best = play.journal.entry_for(finish.night).best_score(finish.night)
+
+  <sheets.Frame title={wording.night_name(finish.night)} is_wide={true} on.close={on.close()}>
+    <Review id="kept" finish={finish} own_best={@own_best}>
+      <button class="primary" on.click={on.close()}>"Back to the logbook"</button>
+    </Review>
+  </sheets.Frame>
 }
 
 // A damaged code may not name a night, and then there's no row.
-view NightRow(table: data_table.table<Listed>, index: Size, row: data_table.Row<Listed>) {
+view NightRow(
+  table: data_table.table<Listed>,
+  index: Size,
+  row: data_table.Row<Listed>,
+  on.review: Finish,
+) {
   live named = Night.read(row.id)
   live entry = play.journal.nights.get(row.id)
   live dives = dives_so_far(try @entry, try @named)
@@ -60,7 +86,11 @@ view NightRow(table: data_table.table<Listed>, index: Size, row: data_table.Row<
     <data_table.TableRow table={table} index={index} row={row} data-night={night.code()}>
       view cell(_, field) {
         match field {
-          "code" => <button class="plain row-link" on.click={choose(night)}>
+          "code" => <button
+            class="plain row-link"
+            aria-label={wording.night_name(night)}
+            on.click={choose(night)}
+          >
             {night.opening.hidden.text()}
           </button>
           "glimpsed" => match night.glimpsed {
@@ -70,24 +100,46 @@ view NightRow(table: data_table.table<Listed>, index: Size, row: data_table.Row<
           "try" => if @dives is some(made) {
             <span class="unfinished">"unfinished, {wording.dives(made)}"</span>
           }
-          else => if @scores is some(scores) { <Score scores={scores} field={field}/> }
+          else => if @scores is some(scores) {
+            <Score scores={scores} field={field} on.review={on.review(value)}/>
+          }
         }
       }
     </data_table.TableRow>
   }
 }
 
-view Score(scores: Scores, field: Str) {
+view Score(scores: Scores, field: Str, on.review: Finish) {
   match field {
-    "first" => <Figure score={scores.first?.score()}/>
+    "first" => match scores.first {
+      some(finish) => <GameButton kind="First" finish={finish} on.click={on.review(finish)}/>
+      none => <Figure score={none}/>
+    }
     "best" => <span>
-      <Figure score={scores.best?.score()}/>
+      match scores.best {
+        some(:earned(finish)) => <GameButton
+          kind="Best"
+          finish={finish}
+          on.click={on.review(finish)}
+        />
+        else => <Figure score={scores.best?.score()}/>
+      }
       if scores.is_perfect() {
         " " <span class="perfect"><Icon name={icons.star}/>"perfect"</span>
       }
     </span>
     else => <Figure score={scores.longest}/>
   }
+}
+
+view GameButton(kind: Str, finish: Finish, ...button) {
+  <button
+    class="small figure"
+    aria-label="{kind} game of {wording.night_name(finish.night)}: {wording.dives(finish.score())}"
+    ...
+  >
+    "{finish.score()}"
+  </button>
 }
 
 view Figure(score: Int?) {

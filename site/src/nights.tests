@@ -8,7 +8,7 @@ with test_tabs
 
 fn choose_row(tab: BrowserTab, start: Str) {
   tab.click("Logbook")
-  tab.click(start)
+  tab.click(css(".row-link", text: start))
 }
 
 fn open_saved(journal: Str) -> BrowserTab {
@@ -38,6 +38,103 @@ test "a dive lists a night and moves it to the top, and opening it or sniffing d
   expect nights_in(tab) == ["FROST R unfinished, 3 dives", "SNOWY dark unfinished, 1 dive"]
 }
 
+const nine_dives = "frost frost frost frown frown frown frown frown frown"
+const nine_copied = "Under the Owl: I lasted 9 dives from FROST, of a possible 11. (replay)"
+
+// Games of 4, 9 and 6 dives.
+fn play_frost_three_times() -> BrowserTab {
+  tab = open_game("/?night=frost-r")
+  stay_for(tab, 4)
+  expect copied_result(tab) == "Under the Owl: I lasted 4 dives from FROST, of a possible 11."
+  tab.click("Try again")
+  hide_in(tab, nine_dives)
+  expect copied_result(tab) == nine_copied
+  tab.click("Try again")
+  hide_in(tab, "frost frost frost gross gross gross")
+  expect tab.is_visible("You lasted 6 dives")
+  tab
+}
+
+test "the first and best games are kept, and can be reviewed in the middle of another try" {
+  set_time_limit(4m)
+  tab = play_frost_three_times()
+  expect nights_in(tab) == ["FROST R 4 9 11"]
+  tab.reload()
+  expect nights_in(tab) == ["FROST R 4 9 11"]
+
+  tab.click("Try again")
+  tab.click("Sniff (3)")
+  stay_for(tab, 1)
+  tab.click("Logbook")
+  expect text_of(tab, "tr[data-night]") == "FROST R unfinished, 1 dive 4 9 11"
+  tab.click("Best game of FROST, R glimpsed: 9 dives")
+  tab.click(css("dialog .dives [role=tab]:nth-child(4)"))
+  expect tab.is_visible("You lasted 9 dives") and text_of(tab, "li[aria-current=true]") == "FROWN"
+  expect copied_result(tab, within: "dialog") == nine_copied
+  tab.click("Back to the logbook")
+  tab.click("First game of FROST, R glimpsed: 4 dives")
+  expect text_of(tab, ".summary hgroup")
+    == "You lasted 4 dives Your best is 9, and the longest possible was 11."
+  expect copied_result(tab, within: "dialog").ends_with("4 dives from FROST, of a possible 11.")
+  tab.click("Back to the logbook")
+
+  tab.click("FROST, R glimpsed")
+  expect text_of(tab, "#dives, #suspects") == "1 | 222" and tab.is_enabled("Sniff (2)")
+  hide_in(tab, "frost crust brunt bring bring briny briny drily drill drill")
+  expect nights_in(tab) == ["FROST R 4 11 perfect 11"]
+}
+
+test "an old save's nights have no first score, and a bare best until a game matches it" {
+  set_time_limit(2m)
+  tab = open_saved("""
+    \{"latest":"snowy","nights":\{"snowy":\{"carried":["SNOWY"],"sniffs":[],"best":0},
+    "frost-r":\{"carried":["FROST","FROST","FROST","FROST"],"sniffs":[],"best":9}}}
+    """)
+  tab.click("Logbook")
+  expect text_of(tab, "tr[data-night]") == "FROST R – 9 11 | SNOWY dark unfinished, 1 dive"
+  expect tab.count(css("button.figure")) == 0
+  tab.click("FROST, R glimpsed")
+  tab.click("Try again")
+  hide_in(tab, nine_dives)
+  expect copied_result(tab) == nine_copied
+  tab.click("Logbook")
+  expect text_of(tab, "[data-night=frost-r]") == "FROST R – 9 11"
+  tab.click("Best game of FROST, R glimpsed: 9 dives")
+  expect text_of(tab, "dialog .summary h2") == "You lasted 9 dives"
+}
+
+test "damage to a night loses just that night, and damage to a kept game just its score" {
+  set_time_limit(4m)
+  tab = play_frost_three_times()
+  hide_own_word(tab, "snowy")
+  stay_for(tab, 1)
+  saved = tab.stored(:local, "journal") else panic("it was saved")
+
+  unreadable = saved.replace(`["SNOWY"]`, "7")
+  tab.store(:local, "journal", unreadable)
+  tab.reload()
+  expect nights_in(tab) == ["FROST R 4 9 11"] and tab.stored(:local, "journal.unread") == unreadable
+
+  tab.store(:local, "journal", saved.replace("FROWN", "QUEEN"))
+  tab.reload()
+  expect nights_in(tab) == ["SNOWY dark unfinished, 1 dive", "FROST R 4 6 11"]
+  choose_row(tab, "FROST")
+  expect tab.is_visible("You lasted 6 dives")
+}
+
+test "a kept game can be reviewed while she falls, and the dive still counts" {
+  set_time_limit(2m)
+  tab = open_game("/?night=frost-r")
+  stay_for(tab, 4)
+  tab.click("Try again")
+  tab.press("enter")
+  tab.click("Logbook")
+  tab.click("First game of FROST, R glimpsed: 4 dives")
+  wait_for_dive()
+  tab.click("Back to the logbook")
+  expect text_of(tab, "tr[data-night]") == "FROST R unfinished, 1 dive 4 4 11"
+}
+
 test "a game that's given up counts for nothing" {
   set_time_limit(2m)
   tab = open_game("/?night=frost-r")
@@ -57,7 +154,7 @@ test "an open logbook follows another tab" {
   expect text_of(reading, "tr[data-night]") == "FROST R unfinished, 3 dives"
   stay_for(playing, 1)
   expect text_of(reading, "tr[data-night]") == "FROST R 4 4 11"
-  reading.click("FROST")
+  reading.click("FROST, R glimpsed")
   expect reading.is_visible("You lasted 4 dives")
 }
 
@@ -76,7 +173,7 @@ test "choosing a night doesn't write over a try that this tab hasn't heard of" {
   tab = open_saved(finished)
   tab.click("Logbook")
   tab.store(:local, "journal", `{"nights": {"frost-r": {"carried": ["FROST"]}}}`, is_heard: false)
-  tab.click("FROST")
+  tab.click("FROST, R glimpsed")
   tab.reload()
   expect text_of(tab, "#dives") == "1"
 }

@@ -28,3 +28,6 @@ dl li[aria-current="true"] { background: var(--frost); color: var(--night) }
 @media (width < 30rem) {
   dl > div { grid-template-columns: 1fr }
 }
+
+/* A dialog has its own padding, and is the color of a panel. */
+:global(dialog) .review { --panel: var(--night); padding: 0 }

@@ -14,31 +14,41 @@ import ./wording
 // A longer list of far-off words would bury the ones that were in reach.
 const most_listed = 24
 
-pub view Review(finish: Finish) {
+// The game that has just been played.
+pub view LatestReview(finish: Finish) {
+  <Review id="latest" finish={finish} own_best={play.best_score}>
+    <button
+      on.click={
+        play.begin(play.night)
+        focus_game()
+      }
+    >
+      "Try again"
+    </button>
+    <button class="primary" on.click={sheets.open(:chooser)}>"Another night"</button>
+  </Review>
+}
+
+// The logbook may show one over another, so each has an `id`. The children are more buttons.
+pub view Review(id: HtmlName, finish: Finish, own_best: Int, children: view()) {
   live history = look_back(finish.game)
   var selected = finish.score() - 1
 
-  <section class="review" aria-labelledby="result">
+  <section class="review" aria-labelledby="{id}-result">
     <div class="summary">
       <hgroup>
-        <h2 id="result" tabindex="-1" autofocus>"You lasted {wording.dives(finish.score())}"</h2>
-        <p>{wording.comparison(finish.score(), @history[0].best(), play.best_score)}</p>
+        <h2 id="{id}-result" tabindex="-1" autofocus>
+          "You lasted {wording.dives(finish.score())}"
+        </h2>
+        <p>{wording.comparison(finish.score(), @history[0].best(), own_best)}</p>
       </hgroup>
       <div class="row">
         <button on.click={sharing.copy_result(finish, @history[0].best())}>"Copy result"</button>
-        <button
-          on.click={
-            play.begin(play.night)
-            focus_game()
-          }
-        >
-          "Try again"
-        </button>
-        <button class="primary" on.click={sheets.open(:chooser)}>"Another night"</button>
+        children()
       </div>
     </div>
     <tabs.Tabs
-      id="history"
+      id="{id}-history"
       class="dives"
       aria-label="Dives"
       items={List.filled_by(@history.size, number => number)}
@@ -49,7 +59,7 @@ pub view Review(finish: Finish) {
         <DiveLabel number={number} crossroads={@history[number]}/>
       }
     </tabs.Tabs>
-    <tabs.Panel id="history">
+    <tabs.Panel id="{id}-history">
       <HidingPlaces number={@selected} crossroads={@history[@selected]}/>
     </tabs.Panel>
     <LongestEscape opening={finish.night.opening}/>

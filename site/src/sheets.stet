@@ -19,10 +19,15 @@ pub action close() {
 }
 
 pub view Sheet(title: Str, is_wide: Bool = false, children: view()) {
-  <dialog.Dialog class="frame" class.wide-frame={is_wide} aria-label={title} on.close={close()}>
+  <Frame title={title} is_wide={is_wide} on.close={close()}>children()</Frame>
+}
+
+// This is for a dialog that opens over another.
+pub view Frame(title: Str, is_wide: Bool, on.close, children: view()) {
+  <dialog.Dialog class="frame" class.wide-frame={is_wide} aria-label={title} on.close={on.close()}>
     <header>
       <h2>{title}</h2>
-      <button class="ghost icon" aria-label="Close" on.click={close()}>
+      <button class="ghost icon" aria-label="Close" on.click={on.close()}>
         <Icon name={icons.x}/>
       </button>
     </header>

@@ -15,6 +15,12 @@ pub fn dives(count: Int) -> Text { count.with_noun("dive", "dives") }
 // A dash stands for a score that isn't known.
 pub fn score(known: Int?) -> Text { known.map(it => "{it}") else "–" }
 
+// Nights that start from the same word differ in their glimpses.
+pub fn night_name(night: Night) -> Text {
+  start = night.opening.hidden.text()
+  if night.glimpsed is some(letter) { "{start}, {capital(letter)} glimpsed" } else { "{start}, dark" }
+}
+
 // Names the places of a hit, as in "place 2" or "places 2, 3 and 5".
 pub fn places(hit: Clue) -> Text {
   var numbers = List<Text>()

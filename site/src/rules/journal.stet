@@ -112,6 +112,9 @@ pub fn Entry.longest_game(self, night: Night) -> Kept? {
 // The best score that has a game to show for it, or 0.
 pub fn Entry.earned(self, night: Night) -> Int { @longest_game(night)?.score(night) else 0 }
 
+// A bare best in this may be one that no game could reach.
+pub fn Entry.best_score(self, night: Night) -> Int { max(@earned(night), @bare_best) }
+
 // Makes room for another try, without losing a best game that's only saved as the latest one.
 fn Entry.set_try(edit self, attempt: Attempt) {
   if @longest_game(attempt.night) is some(longest) { @best_game = longest }
