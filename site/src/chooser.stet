@@ -1,11 +1,10 @@
 // The dialog where the player picks which night to play.
 import icons { Icon }
-import locale
-import time
 import ./play
 import ./rules/night { Night }
 import ./rules/word { Word }
 import ./sheets { Sheet }
+import ./today { today }
 
 const seeds = 1_000_000_000
 
@@ -80,8 +79,7 @@ fn start_over() {
 }
 
 fn resume_tonight() {
-  now = Clock.now()
-  play.resume(Night.on(locale.local_date(now) else time.date(now)))
+  play.resume(Night.on(today()))
   sheets.close()
 }
 

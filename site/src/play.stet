@@ -9,6 +9,7 @@ import ./rules/salvage { read_journal }
 import ./rules/turn { Turn }
 import ./rules/word { Letter, Place, Word }
 import ./sound
+import ./today { today }
 
 live slot =
   storage.slot("journal", Journal {}, from_text: read_journal, on.outside_change: catch_up())
@@ -73,8 +74,8 @@ pub action let_her_dive() {
 
   @turn.strike()
   sound.strike(answer, @game.is_caught())
-  struck = @attempt
-  @is_replay = change_journal(it => it.record_dive(struck))
+  (struck, date) = (@attempt, today())
+  @is_replay = change_journal(it => it.record_dive(struck, date))
   catch_up()
   await sleep(rise_time)
 }

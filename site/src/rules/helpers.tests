@@ -1,3 +1,4 @@
+import time { Date }
 import ./attempt { Attempt }
 import ./game { Game }
 import ./journal { Journal }
@@ -17,6 +18,8 @@ pub fn game_of(words: Lexicon, start: Str) -> Game {
 
 pub fn night_of(code: Str) -> Night { Night.read(code) else panic("{code} isn't a night") }
 
+pub fn january(day: Int) -> Date { Date.of(2027, 1, day) else panic("{day} isn't in January") }
+
 // A question mark is a sniff.
 pub fn played(night: Night, steps: Str) -> Attempt {
   var attempt = Attempt(night)
@@ -31,7 +34,7 @@ pub fn played(night: Night, steps: Str) -> Attempt {
 // replay.
 pub fn play_in(edit journal: Journal, code: Str, steps: Str) -> Bool {
   journal.start_over(night_of(code))
-  journal.record_dive(played(night_of(code), steps))
+  journal.record_dive(played(night_of(code), steps), january(1))
 }
 
 // A family of words that are close together, with many repeated letters.

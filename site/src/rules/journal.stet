@@ -1,6 +1,7 @@
 // What's kept between visits. A game is saved as its words and sniffs, and is restored by playing
 // them again, so no saved game can get around the rules.
 import json { Json }
+import time { Date }
 import ./attempt { Attempt }
 import ./finish { Kept }
 import ./game { Game }
@@ -31,6 +32,7 @@ pub data Journal {
   latest: Text = "",
   nights: Map<Text, Entry> = Map(),
   dived: List<Text> = [],
+  kept_dates: Set<Date> = Set(),
   unread: Text? = none,
 }
 
@@ -147,13 +149,14 @@ pub fn Journal.record(edit self, attempt: Attempt) {
 
 // This is `record` for an attempt that she has just struck at, and nothing else counts a game as
 // finished. It returns whether that game is a replay.
-pub fn Journal.record_dive(edit self, attempt: Attempt) -> Bool {
+pub fn Journal.record_dive(edit self, attempt: Attempt, today: Date) -> Bool {
   before = @entry_for(attempt.night)
   @record(attempt)
   code = attempt.night.code()
   @dived.retain(it => it != code)
   @dived.insert(0, code)
   if not attempt.game.is_caught() { return false }
+  if Night.on(today).code() == code { @kept_dates.add(today) }
 
   // Another tab may have made the same last dive, and the game that they share only counts once.
   carried = Entry.of(attempt).carried

@@ -1,4 +1,4 @@
-import ./helpers { night_of, play_in, played, spelled }
+import ./helpers { january, night_of, play_in, played, spelled }
 
 test "each night's game is restored as it was left" {
   (snowy, frost) = (night_of("snowy"), night_of("frost-r"))
@@ -48,16 +48,17 @@ test "a last dive that two tabs both make is one game, and no replay" {
   var journal = Journal {}
   expect not play_in(edit journal, "frost-r", four)
   before = copy journal
-  expect not journal.record_dive(played(night_of("frost-r"), four)) and journal == before
+  expect not journal.record_dive(played(night_of("frost-r"), four), january(1))
+    and journal == before
 }
 
 test "a game that a tab finishes behind another's back counts, and leaves that try alone" {
   night = night_of("frost-r")
   var journal = Journal {}
   _ = play_in(edit journal, "frost-r", "frost frost frost cross")
-  expect not journal.record_dive(played(night, four))
+  expect not journal.record_dive(played(night, four), january(1))
   expect journal.entry_for(night).carried == ["FROST", "FROST", "FROST", "CROSS"]
-  expect journal.record_dive(played(night, five))
+  expect journal.record_dive(played(night, five), january(1))
   expect journal.entry_for(night).first_game == kept(four, false)
 }
 

@@ -1,5 +1,5 @@
 import ./finish { Kept }
-import ./helpers { night_of, play_in, played }
+import ./helpers { january, night_of, play_in, played }
 
 test "nights are listed by their latest dives, and a sniff or a fresh start moves none" {
   var journal = Journal {}
@@ -25,7 +25,7 @@ test "an old save's nights come last, alphabetically, until their next dive" {
   journal.start_over(night_of("expel"))
   _ = play_in(edit journal, "track", "track")
   expect listed_nights(journal) == ["track", "expel", "frost-r", "snowy"]
-  _ = journal.record_dive(played(night_of("snowy"), "snowy snowy"))
+  _ = journal.record_dive(played(night_of("snowy"), "snowy snowy"), january(1))
   expect listed_nights(journal) == ["snowy", "track", "expel", "frost-r"]
 }
 

@@ -1,5 +1,6 @@
 // Reads a saved journal that may be damaged, and loses only the parts that can't be read.
 import json { Json }
+import time { Date }
 import ./finish { Kept }
 import ./journal { Entry, Journal }
 
@@ -13,6 +14,7 @@ pub fn read_journal(text: Str) -> Journal? {
   }
 
   journal.dived = readable_items<Text>(saved.at("dived"))
+  journal.kept_dates = Set.of(readable_items<Date>(saved.at("kept_dates")))
   journal
 }
 

@@ -28,5 +28,10 @@ test "a latest night that can't be read costs no night" {
   expect read_journal(`{"latest": 7, "nights": {"snowy": {}}}`)?.nights.keys() == ["snowy"]
 }
 
+test "a kept date outlasts damage to its night, or to another date" {
+  journal = read_journal(`{"nights": {"risky-y": 7}, "kept_dates": ["2027-02-31", "2027-01-09"]}`)
+  expect journal?.kept_dates.map(it => "{it}") == ["2027-01-09"]
+}
+
 expect read_journal(`{"dived": ["snowy", 7, "frost"]}`)?.dived == ["snowy", "frost"]
 expect read_journal(each("", "not JSON", "[]", `{"nights": {`)) is none
