@@ -27,7 +27,8 @@ pub view Help() {
     <p>
       "The "
       <strong>"Logbook"</strong>
-      " lists your nights, with the first and best game of each."
+      " lists your nights, with the first and best game of each, and the daily puzzles. Finish "
+      "each puzzle on its own date to keep a streak going."
     </p>
     <p class="keys wide-only">
       <span><kbd>"Enter"</kbd>" lets her dive"</span>

@@ -8,6 +8,7 @@ test "reading the rules leaves a half-made move as it was" {
   spell(tab, "sh")
   tab.click("How to play")
   expect tab.has_text(role(:dialog), "Keep her guessing for as many dives as you can.")
+  expect tab.has_text(role(:dialog), "The Logbook lists your nights")
   tab.press("escape")
   spell(tab, "own")
   tab.press("enter")

@@ -18,7 +18,7 @@ const nights_a_page = 10
 data Listed { code: Text }
 Listed is fields.Fields
 
-pub view Nights() {
+pub view Nights(on.choose: Night) {
   var reviewed: Finish? = none
   var query = Query { page_size: nights_a_page }
   live listed = listed_nights(play.journal).map(code => Listed { code })
@@ -42,7 +42,7 @@ pub view Nights() {
           table={@table}
           index={index}
           row={row}
-          on.review={@reviewed = value}
+          on.choose={on.choose(value)} on.review={@reviewed = value}
         />
       }
     </data_table.Table>
@@ -75,6 +75,7 @@ view NightRow(
   table: data_table.table<Listed>,
   index: Size,
   row: data_table.Row<Listed>,
+  on.choose: Night,
   on.review: Finish,
 ) {
   live named = Night.read(row.id)
@@ -89,7 +90,7 @@ view NightRow(
           "code" => <button
             class="plain row-link"
             aria-label={wording.night_name(night)}
-            on.click={choose(night)}
+            on.click={on.choose(night)}
           >
             {night.opening.hidden.text()}
           </button>
@@ -144,9 +145,4 @@ view GameButton(kind: Str, finish: Finish, ...button) {
 
 view Figure(score: Int?) {
   <span class="figure">{wording.score(score)}</span>
-}
-
-fn choose(night: Night) {
-  play.return_to(night)
-  sheets.close()
 }

@@ -1,0 +1,26 @@
+.streaks { display: flex; flex-wrap: wrap; align-items: center; justify-content: space-between; gap: 6px 24px }
+dl { display: flex; gap: 28px; margin: 0 }
+dt, p { margin: 0; color: var(--mist); font-size: 0.9rem }
+dd { margin: 0; color: var(--gold); font: 700 1.9rem / 1.1 var(--font-heading); font-variant-numeric: lining-nums }
+p { max-width: 20rem }
+
+.dates { display: grid; grid-template-columns: repeat(7, minmax(0, 1fr)); gap: 6px; margin: 0; padding: 0; list-style: none }
+li { margin: 0 }
+
+.date { position: relative; display: grid; justify-items: center; gap: 1px; width: 100%; height: auto; padding: 8px 0; border-radius: var(--radius); background: var(--raised) }
+.date:hover { filter: brightness(1.2) }
+.date[aria-current="date"] { box-shadow: inset 0 0 0 2px var(--frost) }
+.date :global(svg) { position: absolute; top: 5px; right: 5px; width: 14px; height: 14px; fill: currentColor }
+strong { font: 700 1rem / 1.3 var(--font-heading); letter-spacing: 0.04em }
+small { color: var(--mist); font-size: 0.8rem }
+.unfinished { color: var(--coral) }
+.score { color: var(--mint); font-weight: 700 }
+.kept, .kept small { background: var(--gold); color: var(--night) }
+
+@media (width < 40rem) {
+  .dates { grid-template-columns: repeat(4, minmax(0, 1fr)); gap: 4px }
+  .date { padding: 5px 0 }
+  .date :global(svg) { top: 2px; right: 2px; width: 10px; height: 10px }
+  strong { font-size: 0.8rem; letter-spacing: 0 }
+  small { font-size: 0.72rem }
+}

@@ -1,0 +1,127 @@
+import clock { FakeClock }
+import test_tabs { BrowserTab, css, open_blank_tab, wait }
+import ./helpers { open_game, pick, stay_for, text_of }
+
+with test_tabs
+
+// This time of day in January 2027, in UTC.
+fn moment_at(day: Int, time_of_day: Str) -> Moment {
+  time.parse("2027-01-{day.zero_pad(2)}T{time_of_day}Z") else panic("it's a time")
+}
+
+fn clock_at(day: Int, time_of_day: Str) -> FakeClock {
+  FakeClock { ms: moment_at(day, time_of_day).ms() }
+}
+
+fn pass(tab: BrowserTab, span: Duration) {
+  tab.hide()
+  wait(span)
+  tab.show()
+}
+
+fn open_calendar(tab: BrowserTab) {
+  tab.click("Logbook")
+  tab.click("Daily puzzles")
+}
+
+// The streak, the longest streak and the last few dates.
+fn calendar_in(tab: BrowserTab, dates: Int) -> Text {
+  open_calendar(tab)
+  shown = text_of(tab, ".streaks dd, .dates li:nth-last-child(-n + {dates})")
+  tab.click("Close")
+  shown
+}
+
+test "dates that are kept make a streak, and one that's made up later doesn't"
+    with Clock = clock_at(7, "12:00:00") {
+  set_time_limit(4m)
+  tab = open_game()
+  for dives in [8, 5] {
+    pick(tab, "Tonight's puzzle")
+    stay_for(tab, dives)
+    pass(tab, 24h)
+  }
+
+  open_calendar(tab)
+  expect tab.count(css(".date")) == 28
+    and text_of(tab, ".dates li:first-child") == "Dec 13 AUGHT unplayed"
+  tab.click("Close")
+  expect calendar_in(tab, 3)
+    == "2 | 2 | Jan 7 MINER 8 dives kept | Jan 8 GATOR 5 dives kept | Jan 9 RISKY unplayed"
+  tab.visit("/?night=risky-y")
+  stay_for(tab, 10)
+  expect calendar_in(tab, 1) == "3 | 3 | Jan 9 RISKY 10 dives kept"
+
+  pass(tab, 48h)
+  expect calendar_in(tab, 2) == "0 | 3 | Jan 10 CHEST unplayed | Jan 11 TRACK unplayed"
+  open_calendar(tab)
+  tab.click(css(".date", showing: "Jan 10"))
+  stay_for(tab, 2)
+  expect calendar_in(tab, 2) == "0 | 3 | Jan 10 CHEST 2 dives | Jan 11 TRACK unplayed"
+  pick(tab, "Tonight's puzzle")
+  stay_for(tab, 7)
+  open_calendar(tab)
+  expect text_of(tab, ".streaks dd") == "1 | 3"
+  expect text_of(tab, ".kept strong") == "MINER | GATOR | RISKY | TRACK"
+}
+
+test "a date isn't kept by a last strike after it or before it, and is by a replay on it"
+    with Clock = clock_at(8, "23:59:00") {
+  set_time_limit(4m)
+  tab = open_game()
+  pick(tab, "Tonight's puzzle")
+  stay_for(tab, 4)
+
+  // She starts to fall before midnight, and strikes after it.
+  pass(tab, moment_at(9, "00:00:00") - Clock.now() - 300ms)
+  expect calendar_in(tab, 1) == "0 | 0 | Jan 8 GATOR unfinished"
+  stay_for(tab, 1)
+  expect calendar_in(tab, 2) == "0 | 0 | Jan 8 GATOR 5 dives | Jan 9 RISKY unplayed"
+  tab.visit("/?night=chest-s")
+  stay_for(tab, 2)
+  expect calendar_in(tab, 1) == "0 | 0 | Jan 9 RISKY unplayed"
+
+  pass(tab, 24h)
+  tab.reload()
+  expect calendar_in(tab, 1) == "0 | 0 | Jan 10 CHEST 2 dives"
+  tab.click("Try again")
+  stay_for(tab, 2)
+  expect calendar_in(tab, 1) == "1 | 1 | Jan 10 CHEST 2 dives kept"
+}
+
+test "an open calendar follows the player's own midnight, and another tab"
+    with Clock = clock_at(9, "14:59:50") {
+  set_time_limit(2m)
+  (reading, playing) = (open_in("Asia/Tokyo"), open_in("Asia/Tokyo"))
+  open_calendar(reading)
+  expect text_of(reading, "[aria-current=date]") == "Jan 9 RISKY unplayed"
+  wait(11s)
+  expect text_of(reading, "[aria-current=date]") == "Jan 10 CHEST unplayed"
+  pick(playing, "Tonight's puzzle")
+  stay_for(playing, 2)
+  expect text_of(reading, "#streak, [aria-current=date]") == "1 | Jan 10 CHEST 2 dives kept"
+}
+
+fn open_in(zone: Str) -> BrowserTab {
+  tab = open_blank_tab()
+  tab.set_time_zone(zone)
+  tab.visit("/")
+  tab.set_frame_rate(1)
+  tab
+}
+
+test "an old save's finished puzzle keeps no date until it's finished again"
+    with Clock = clock_at(10, "12:00:00") {
+  set_time_limit(2m)
+  tab = open_game()
+  tab.store(
+    :local,
+    "journal",
+    `{"nights": {"chest-s": {"carried": ["CHEST", "CHEST"], "best": 2}}}`,
+  )
+  pick(tab, "Tonight's puzzle")
+  expect calendar_in(tab, 1) == "0 | 0 | Jan 10 CHEST –"
+  tab.click("Try again")
+  stay_for(tab, 2)
+  expect calendar_in(tab, 1) == "1 | 1 | Jan 10 CHEST – kept"
+}

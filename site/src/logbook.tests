@@ -1,0 +1,82 @@
+import test_tabs { BrowserTab, css }
+import ./helpers { open_game, stay_for, text_of }
+import ./rules/lexicon { built_in }
+
+with test_tabs
+
+// FROST has a perfect game and a try under way, and there are 80 old nights after it.
+fn open_with_many_nights() -> BrowserTab {
+  perfect = "FROST FROST CRUST BRUNT BRING BRING BRINY BRINY DRILY DRILL DRILL".replace(" ", `","`)
+  game = `{"carried": ["` + perfect + `"]}`
+  frost = `"frost-r": {"carried": ["FROST"], "first_game": ` + game + "}"
+  others = built_in.words[..80].map(it => `"` + it.text().lower_ascii() + `": {"best": 2}`)
+  tab = open_game()
+  tab.store(
+    :local,
+    "journal",
+    `{"dived": ["frost-r"], "nights": {` + frost + ", " + others.join(", ") + "}}",
+  )
+  tab.reload()
+  tab
+}
+
+fn tab_to(tab: BrowserTab, target: Str) {
+  for _ in 0..8 {
+    if not tab.is_focused(target) { tab.press("tab") }
+  }
+
+  expect tab.is_focused(target)
+}
+
+test "the logbook can be used by keyboard alone, and its keys don't reach the game" {
+  set_time_limit(2m)
+  tab = open_with_many_nights()
+  tab_to(tab, "Logbook")
+  tab.press("enter")
+  best = "Best game of FROST, R glimpsed: 11 dives"
+  tab_to(tab, best)
+  tab.press("enter")
+  expect tab.is_focused(css("h2", text: "You lasted 11 dives"))
+  tab.press("x")
+  tab.press("escape")
+  expect tab.is_focused(best) and tab.count(css(".review")) == 0
+  tab.press("shift+tab")
+  tab.press("shift+tab")
+  tab.press("enter")
+  stay_for(tab, 1)
+  expect text_of(tab, "#dives") == "2" and tab.is_enabled("Stay in FROST")
+
+  tab_to(tab, "Logbook")
+  tab.press("enter")
+  tab_to(tab, "Nights")
+  tab.press("right")
+  oldest = ".dates li:first-child"
+  start = text_of(tab, "{oldest} strong")
+  tab_to(tab, css("{oldest} button"))
+  tab.press("enter")
+  expect tab.is_enabled("Stay in {start}")
+}
+
+// Nothing of the dialog is cut off, or has to be scrolled to sideways.
+fn fits(tab: BrowserTab, width: Int) -> Bool {
+  tab.bounding_boxes(css("dialog, dialog button"))
+      .all(it => it.x >= 0.0 and it.x + it.width <= F64(width))
+    and not tab.overflows_horizontally(css("dialog, .nights, .date"))
+}
+
+test "the header and each part of the logbook fit a narrow phone" {
+  set_time_limit(2m)
+  (width, height) = each((320, 640), (610, 340), (660, 640))
+  tab = open_with_many_nights()
+  tab.resize(width, height)
+  expect not tab.overflows_horizontally(css(".scene > header"))
+  tab.click("Logbook")
+  expect fits(tab, width)
+  tab.click("Best game of FROST, R glimpsed: 11 dives")
+  expect fits(tab, width)
+  tab.click("Back to the logbook")
+  for _ in 0..4 { tab.click("Next page") }
+  expect fits(tab, width)
+  tab.click("Daily puzzles")
+  expect fits(tab, width)
+}
