@@ -42,7 +42,8 @@ pub view Nights(on.choose: Night) {
           table={@table}
           index={index}
           row={row}
-          on.choose={on.choose(value)} on.review={@reviewed = value}
+          on.choose={on.choose(value)}
+          on.review={@reviewed = value}
         />
       }
     </data_table.Table>

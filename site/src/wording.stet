@@ -18,7 +18,11 @@ pub fn score(known: Int?) -> Text { known.map(it => "{it}") else "–" }
 // Nights that start from the same word differ in their glimpses.
 pub fn night_name(night: Night) -> Text {
   start = night.opening.hidden.text()
-  if night.glimpsed is some(letter) { "{start}, {capital(letter)} glimpsed" } else { "{start}, dark" }
+  if night.glimpsed is some(letter) {
+    "{start}, {capital(letter)} glimpsed"
+  } else {
+    "{start}, dark"
+  }
 }
 
 // Names the places of a hit, as in "place 2" or "places 2, 3 and 5".

@@ -150,9 +150,12 @@ pub fn Journal.record(edit self, attempt: Attempt) {
 // This is `record` for an attempt that she has just struck at, and nothing else counts a game as
 // finished. It returns whether that game is a replay.
 pub fn Journal.record_dive(edit self, attempt: Attempt, today: Date) -> Bool {
+  // A dive that another tab got in before is taken back, unless it ended the game.
+  if not attempt.game.is_caught() and @ahead_of(attempt) is not none { return false }
+
+  code = attempt.night.code()
   before = @entry_for(attempt.night)
   @record(attempt)
-  code = attempt.night.code()
   @dived.retain(it => it != code)
   @dived.insert(0, code)
   if not attempt.game.is_caught() { return false }

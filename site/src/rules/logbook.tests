@@ -1,5 +1,9 @@
+import json
+import ./attempt { Attempt }
 import ./finish { Kept }
+import ./game { Dive }
 import ./helpers { january, night_of, play_in, played }
+import ./word { Word }
 
 test "nights are listed by their latest dives, and a sniff or a fresh start moves none" {
   var journal = Journal {}
@@ -14,6 +18,14 @@ test "nights are listed by their latest dives, and a sniff or a fresh start move
   journal.record(played(night_of("snowy"), "snowy ?"))
   journal.start_over(night_of("frost"))
   expect listed_nights(journal) == ["frost-r", "frost", "snowy"]
+}
+
+test "a dive that's taken back, since another tab got in first, moves no night" {
+  var journal = Journal {}
+  _ = play_in(edit journal, "frost-r", "frost ?")
+  _ = play_in(edit journal, "snowy", "snowy")
+  _ = journal.record_dive(played(night_of("frost-r"), "frost frost"), january(1))
+  expect listed_nights(journal) == ["snowy", "frost-r"]
 }
 
 test "an old save's nights come last, alphabetically, until their next dive" {
@@ -50,4 +62,83 @@ test "a night whose games are all damaged has no scores to show" {
   entry = Entry { first_game: Kept { carried: four[..3] }, best_game: Kept { carried: ["QUEEN"] } }
   scores = scores_of(entry, night_of("frost-r")) else panic("it was finished")
   expect scores.first is none and scores.best is none and not scores.is_perfect()
+}
+
+// A tab only hears of the others' moves after one of its own, so its try may be far out of date.
+type Tab = u8 where it < 3
+type Move = dive(choice: u8) | play_out | sniff | start_over | open(is_chest: Bool) | next_day
+type Moves = List<(Tab, Move)> where it.size <= 24
+
+// The ticket's rules, on a plain list of all the games that have been finished.
+data Model { games: List<(Text, List<Dive>)> = [], dived: List<Text> = [], kept: Set<Int> = Set() }
+
+fn Model.games_of(self, code: Str) -> List<List<Dive>> {
+  @games.filter(it => it.0 == code).map(it => it.1)
+}
+
+fn catch_up(journal: Journal, edit attempt: Attempt) {
+  if journal.ahead_of(attempt) is some(saved) { attempt = saved }
+}
+
+fn strike(edit journal: Journal, edit model: Model, edit attempt: Attempt, next: Word, day: Int) {
+  code = attempt.night.code()
+  attempt.dive(next)
+  saved = journal.entry_for(attempt.night).replay(attempt.night) else panic("it's an honest save")
+  is_shared = saved.game.dives == attempt.game.dives
+  goes_on =
+    attempt.game.dives.starts_with(saved.game.dives) and attempt.sniffs.starts_with(saved.sniffs)
+  is_replay = journal.record_dive(attempt, january(day))
+  if goes_on or attempt.game.is_caught() {
+    model.dived = [code] + model.dived.filter(it => it != code)
+  }
+
+  if not attempt.game.is_caught() { return catch_up(journal, edit attempt) }
+  if code == "chest-s" and day == 10 { model.kept.add(day) }
+  if is_shared { return }
+  expect is_replay == not model.games_of(code).is_empty()
+  model.games.push((code, attempt.game.dives))
+}
+
+test "whatever three tabs do, the logbook agrees with a plain list of their games" (moves: Moves) {
+  set_time_limit(2m)
+  (chest, frost) = (night_of("chest-s"), night_of("frost-r"))
+  var journal = Journal {}, model = Model {}, tabs = List.filled(3, Attempt(chest)), day = 9
+  for (tab, move) in moves {
+    edit attempt = tabs[tab]
+    match move {
+      :dive(choice) => if not attempt.game.is_caught() {
+        open = attempt.game.hiding_places()
+        strike(edit journal, edit model, edit attempt, open[Int(choice) % open.size], day)
+      }
+      :play_out => while not attempt.game.is_caught() {
+        strike(edit journal, edit model, edit attempt, copy attempt.game.hidden, day)
+      }
+      :sniff => if attempt.sniff() {
+        journal.record(attempt)
+        catch_up(journal, edit attempt)
+      }
+      :start_over => {
+        journal.start_over(attempt.night)
+        attempt = Attempt(attempt.night)
+      }
+      :open(is_chest) => {
+        night = if is_chest { chest } else { frost }
+        attempt = journal.entry_for(night).replay(night) else Attempt(night)
+      }
+      :next_day => day = min(day + 1, 11)
+    }
+
+    journal = json.decode<Journal>(json.encode(journal))
+    expect listed_nights(journal) == model.dived
+    expect journal.kept_dates.keys() == model.kept.map(january)
+    for night in [chest, frost] {
+      (games, scores) = (model.games_of(night.code()), scores_of(journal.entry_for(night), night))
+      expect (scores is none) == games.is_empty()
+      longest = games.map(it => it.size).max() else continue
+      expect scores?.first?.game.dives == games[0] and scores?.first?.is_replay == false
+      at = games.find_where(it => it.size == longest) else panic("one is the longest")
+      some(:earned(best)) = scores?.best else panic("the best has no game")
+      expect best.game.dives == games[at] and best.is_replay == (at > 0)
+    }
+  }
 }
