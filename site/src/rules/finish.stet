@@ -1,9 +1,11 @@
 // A game that was played to its end, and the form in which one is kept for good.
 import json { Json }
 import ./attempt { Attempt }
-import ./game { Game }
-import ./journal { Entry }
+import ./clue { Clue, fits_all }
+import ./game { Dive, Game, is_fair }
+import ./lasting { can_last, played_games_can_last }
 import ./night { Night }
+import ./word { Word }
 
 // It's a replay if another game of the night had been finished before it.
 pub type Finish { pub readonly night: Night, pub readonly game: Game, pub readonly is_replay: Bool }
@@ -27,16 +29,73 @@ pub fn Finish.score(self) -> Int { @game.dives.size }
 pub data Kept { carried: List<Text>, is_replay: Bool = false }
 pub Kept is Json
 
-// This is none unless the words make a legal, finished game of that night.
-pub fn Kept.replay(self, night: Night) -> Finish? {
-  claim if result is some(finish) {
-    identical(finish.night, night)
-      and finish.is_replay == @is_replay
-      and Entry { carried: @carried }.has_words_of(finish.game)
-  }
+pub spec fn spells(carried: [Text], game: Game) -> Bool {
+  carried.size == game.dives.size
+    and every number, dive in game.dives { Word.read(carried[number]) == dive.carried }
+}
 
-  Finish.of(try Entry { carried: @carried }.replay(night), @is_replay)
+pub fn Kept.replay(self, night: Night) -> Finish? {
+  Finish { night, game: try finished_game(@carried, night), is_replay: @is_replay }
 }
 
 // This is 0 for a game that can't be restored.
-pub fn Kept.score(self, night: Night) -> Int { @replay(night)?.score() else 0 }
+pub fn Kept.score(self, night: Night) -> Int { length_of(@carried, night) }
+
+fn length_of(carried: [Text], night: Night) -> Int {
+  claim result == if finished_game(carried, night) is none { 0 } else { carried.size }
+  claim finished_game(carried, night) is none or (result > 0 and can_last(night.opening, result))
+
+  game = finished_game(carried, night) else return 0
+  proof played_games_can_last(night.opening, game)
+  game.dives.size
+}
+
+// This is none unless the words make a legal, finished game of that night.
+fn finished_game(carried: [Text], night: Night) -> Game? {
+  claim if result is some(game) { is_finish_of(game, night, carried) }
+
+  // Any game that was really finished is restored.
+  claim every whole: Game {
+    if is_finish_of(whole, night, carried) { result is not none }
+  }
+
+  var game = copy night.opening
+  for made, spelling in carried {
+    invariant game.follows(night.opening) and spells(carried[..made], game)
+    invariant every whole: Game {
+      if is_finish_of(whole, night, carried) { whole.follows(game) }
+    }
+
+    prove every whole: Game {
+      if is_finish_of(whole, night, carried) { is_next_dive(whole.dives[made], game) }
+    } by {
+      if is_finish_of(whole, night, carried) { goes_on(whole, game) }
+    }
+
+    game.dive(try Word.read(spelling)) catch _ { return none }
+  }
+
+  if game.is_caught() { game } else { none }
+}
+
+spec fn is_finish_of(game: Game, night: Night, carried: [Text]) -> Bool {
+  game.follows(night.opening) and game.is_caught() and spells(carried, game)
+}
+
+// Whether `game` would accept this dive's word, and record just this dive.
+spec fn is_next_dive(dive: Dive, game: Game) -> Bool {
+  not game.is_caught()
+    and game.allows(dive.carried)
+    and dive.answer == Clue(dive.carried, game.owl.target)
+    and dive.suspects == game.owl.count_after(dive.answer)
+}
+
+// The owl is predictable, so the words of a game always lead to the same dives.
+proof fn goes_on(whole: Game, part: Game) {
+  require whole.follows(part), part.dives.size < whole.dives.size
+  claim is_next_dive(whole.dives[part.dives.size], part)
+
+  made = part.dives.size
+  prove whole.clues_before(made) == part.owl.clues and whole.word_before(made) == part.hidden
+  prove is_fair(whole.dives[made], part.hidden, part.owl.lexicon.words, part.owl.clues)
+}

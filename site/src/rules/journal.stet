@@ -3,8 +3,7 @@
 import json { Json }
 import time { Date }
 import ./attempt { Attempt }
-import ./finish { Kept }
-import ./game { Game }
+import ./finish { Kept, spells }
 import ./hindsight { longest_possible }
 import ./lasting { can_last }
 import ./night { Night }
@@ -52,12 +51,7 @@ spec fn Entry.continues(self, earlier: Entry) -> Bool {
 
 // Whether `attempt` has just these words and sniffs.
 spec fn Entry.holds(self, attempt: Attempt) -> Bool {
-  @sniffs == attempt.sniffs and @has_words_of(attempt.game)
-}
-
-pub spec fn Entry.has_words_of(self, game: Game) -> Bool {
-  @carried.size == game.dives.size
-    and every number, dive in game.dives { Word.read(@carried[number]) == dive.carried }
+  @sniffs == attempt.sniffs and spells(@carried, attempt.game)
 }
 
 fn Entry.of(attempt: Attempt) -> Entry {
@@ -101,45 +95,82 @@ fn Entry.has_scores(self) -> Bool {
 // The longest finished game that can be restored, and the earliest of those that tie. That's
 // `best_game`, unless it's been damaged or the save is an old one.
 pub fn Entry.longest_game(self, night: Night) -> Kept? {
-  var longest: Kept? = none, most = 0
-  for found in [@first_game, @best_game, some(@latest_game())] {
-    kept = found else continue
-    score = kept.score(night)
-    if score > most { (longest, most) = (kept, score) }
-  }
+  spec most =
+    max(score_of(@first_game, night), max(score_of(@best_game, night), @latest_game().score(night)))
+  claim result
+    == if most == 0 {
+      none
+    } else if score_of(@first_game, night) == most {
+      @first_game
+    } else if score_of(@best_game, night) == most {
+      @best_game
+    } else {
+      some(@latest_game())
+    }
 
-  longest
+  longer(longer(longer(none, @first_game, night), @best_game, night), @latest_game(), night)
 }
 
+fn longer(earlier: Kept?, later: Kept?, night: Night) -> Kept? {
+  if score_of(later, night) > score_of(earlier, night) { later } else { earlier }
+}
+
+fn score_of(kept: Kept?, night: Night) -> Int { kept?.score(night) else 0 }
+
 // The best score that has a game to show for it, or 0.
-pub fn Entry.earned(self, night: Night) -> Int { @longest_game(night)?.score(night) else 0 }
+pub fn Entry.earned(self, night: Night) -> Int { score_of(@longest_game(night), night) }
 
 // A bare best in this may be one that no game could reach.
 pub fn Entry.best_score(self, night: Night) -> Int { max(@earned(night), @bare_best) }
 
 // Makes room for another try, without losing a best game that's only saved as the latest one.
 fn Entry.set_try(edit self, attempt: Attempt) {
+  claim @holds(attempt) and @keeps_scores_of(old self, attempt.night)
+  claim self == Entry {
+    ..old self,
+    carried: Entry.of(attempt).carried,
+    sniffs: @sniffs,
+    best_game: @best_game,
+  }
+
   if @longest_game(attempt.night) is some(longest) { @best_game = longest }
   saved = Entry.of(attempt)
   (@carried, @sniffs) = (saved.carried, saved.sniffs)
 }
 
+// The first game is settled once a game has been finished, and an earned best never falls.
+spec fn Entry.keeps_scores_of(self, earlier: Entry, night: Night) -> Bool {
+  @earned(night) >= earlier.earned(night)
+    and if earlier.was_finished(night) {
+      @was_finished(night) and @first_game == earlier.first_game
+    }
+}
+
+spec fn Journal.keeps_nights_of(self, earlier: Journal, changed: Night) -> Bool {
+  every code, entry in earlier.nights { code == changed.code() or @nights.get(code) == entry }
+}
+
+// No dive or sniff is lost from a try that could be restored. Unless one would be, `attempt` is
+// what's saved.
+spec fn Entry.has_taken(self, attempt: Attempt, before: Entry) -> Bool {
+  (before.replay(attempt.night) is none or @continues(before))
+    and if before.replay(attempt.night) is none or Entry.of(attempt).continues(before) {
+      @holds(attempt)
+    }
+}
+
 // Saves `attempt` as the latest try, unless the saved one is ahead of it.
 pub fn Journal.record(edit self, attempt: Attempt) {
-  spec before = (old self).entry_for(attempt.night)
-
-  // Whichever attempt is saved, no dive or sniff is lost from a game that could be restored.
-  claim before.replay(attempt.night) is none or @entry_for(attempt.night).continues(before)
-
-  // Unless it would lose one, the attempt is what's saved.
-  claim if before.replay(attempt.night) is none or Entry.of(attempt).continues(before) {
-    @entry_for(attempt.night).holds(attempt)
-  }
-
-  // No other night is touched.
-  claim every code, entry in old @nights {
-    code == attempt.night.code() or @nights.get(code) == entry
-  }
+  spec night = attempt.night
+  spec before = (old self).entry_for(night)
+  claim @entry_for(night).has_taken(attempt, before)
+  claim @entry_for(night).keeps_scores_of(before, night)
+  claim @keeps_nights_of(old self, night)
+  claim @entry_for(night).first_game == before.first_game
+    and @entry_for(night).bare_best == before.bare_best
+  claim @entry_for(night).carried == before.carried
+    or @entry_for(night).carried == Entry.of(attempt).carried
+  claim @dived == old @dived and identical(@kept_dates, old @kept_dates)
 
   var entry = @entry_for(attempt.night)
   if @ahead_of(attempt) is none { entry.set_try(attempt) }
@@ -150,6 +181,33 @@ pub fn Journal.record(edit self, attempt: Attempt) {
 // This is `record` for an attempt that she has just struck at, and nothing else counts a game as
 // finished. It returns whether that game is a replay.
 pub fn Journal.record_dive(edit self, attempt: Attempt, today: Date) -> Bool {
+  spec night = attempt.night
+  spec was = (old self).entry_for(night)
+  claim @entry_for(night).has_taken(attempt, was)
+  claim @entry_for(night).keeps_scores_of(was, night)
+  claim @keeps_nights_of(old self, night)
+
+  // A date is kept by finishing its puzzle on it, and in no other way.
+  claim every date: Date {
+    @kept_dates.has(date)
+      == (old @kept_dates.has(date)
+        or (date == today and attempt.game.is_caught() and Night.on(today).code() == night.code()))
+  }
+
+  // The night goes to the top, and the others stay in order.
+  claim @dived
+    == if attempt.game.is_caught() or (old self).ahead_of(attempt) is none {
+      [night.code()] + old @dived.filter(it => it != night.code())
+    } else {
+      old @dived
+    }
+
+  claim if attempt.game.is_caught() and was.carried != Entry.of(attempt).carried {
+    result == was.was_finished(night) and @entry_for(night).has_counted(attempt, was)
+  } else {
+    @entry_for(night).first_game == was.first_game and @entry_for(night).bare_best == was.bare_best
+  }
+
   // A dive that another tab got in before is taken back, unless it ended the game.
   if not attempt.game.is_caught() and @ahead_of(attempt) is not none { return false }
 
@@ -162,18 +220,47 @@ pub fn Journal.record_dive(edit self, attempt: Attempt, today: Date) -> Bool {
   if Night.on(today).code() == code { @kept_dates.add(today) }
 
   // Another tab may have made the same last dive, and the game that they share only counts once.
-  carried = Entry.of(attempt).carried
-  if before.carried == carried { return before.latest_game().is_replay }
+  if before.carried == Entry.of(attempt).carried { return before.latest_game().is_replay }
 
-  finished = Kept { carried, is_replay: before.was_finished(attempt.night) }
   var entry = @entry_for(attempt.night)
-  if entry.carried == carried { entry.is_replay = finished.is_replay }
-  if not finished.is_replay { entry.first_game = finished }
-  earned = before.earned(attempt.night)
-  if carried.size > earned { entry.best_game = finished }
-  if not stands(entry.bare_best, max(earned, carried.size), attempt.night) { entry.bare_best = 0 }
+  is_replay = entry.count(attempt, before)
   @nights[code] = entry
-  finished.is_replay
+  is_replay
+}
+
+// Whether the scores are what they should be, once `finished` has been added to those of `before`.
+spec fn Entry.has_counted(self, finished: Attempt, before: Entry) -> Bool {
+  (night, score) = (finished.night, finished.game.dives.size)
+  game = Kept { carried: Entry.of(finished).carried, is_replay: before.was_finished(night) }
+  best = max(score, before.earned(night))
+  @first_game == (if before.was_finished(night) { before.first_game } else { some(game) })
+    and @best_game
+      == (if score > before.earned(night) { some(game) } else { before.longest_game(night) })
+    and @earned(night) == best
+    and @bare_best
+      == if before.bare_best > best and can_last(night.opening, before.bare_best) {
+        before.bare_best
+      } else {
+        0
+      }
+}
+
+// Scores a finished game against the night as it was before that was saved.
+fn Entry.count(edit self, finished: Attempt, before: Entry) -> Bool {
+  spec night = finished.night
+  proved require finished.game.is_caught()
+  proved require @first_game == before.first_game and @bare_best == before.bare_best
+  proved require @carried == before.carried or @carried == Entry.of(finished).carried
+  claim result == before.was_finished(night) and @has_counted(finished, before)
+  claim @keeps_scores_of(before, night) and @carried == old @carried and @sniffs == old @sniffs
+
+  is_replay = before.was_finished(finished.night)
+  game = some(Kept { carried: Entry.of(finished).carried, is_replay })
+  if @carried == game?.carried { @is_replay = is_replay }
+  if not is_replay { @first_game = game }
+  @best_game = longer(before.longest_game(finished.night), game, finished.night)
+  if not stands(@bare_best, score_of(@best_game, finished.night), finished.night) { @bare_best = 0 }
+  is_replay
 }
 
 // A bare best may be damaged, or from another list of words.
@@ -185,8 +272,18 @@ fn stands(bare_best: Int, earned: Int, night: Night) -> Bool {
 
 // Gives up the saved try at a night, which nothing else does. Its scores stay.
 pub fn Journal.start_over(edit self, night: Night) {
+  spec before = (old self).entry_for(night)
   claim @entry_for(night).carried == [] and @entry_for(night).sniffs == []
-  claim every code, entry in old @nights { code == night.code() or @nights.get(code) == entry }
+  claim @entry_for(night).keeps_scores_of(before, night)
+  claim @keeps_nights_of(old self, night)
+
+  // A game that's given up counts for nothing, and the night keeps its place.
+  claim @entry_for(night).earned(night) == before.earned(night)
+    and @entry_for(night).was_finished(night) == before.was_finished(night)
+  claim @entry_for(night).first_game == before.first_game
+    and @entry_for(night).bare_best == before.bare_best
+  claim @entry_for(night).was_played() == before.was_played()
+  claim @dived == old @dived and identical(@kept_dates, old @kept_dates)
 
   var entry = @entry_for(night)
   entry.had_dives = entry.was_played()

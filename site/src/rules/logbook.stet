@@ -2,6 +2,7 @@
 import ./finish { Finish }
 import ./hindsight { longest_possible }
 import ./journal { Entry, Journal }
+import ./lasting { can_last, is_most_near }
 import ./night { Night }
 
 // A bare best is from an old save, which has no game to show for it.
@@ -21,6 +22,9 @@ pub fn Scores.is_perfect(self) -> Bool { @best?.score() == @longest }
 
 // This is none until a game has been finished, so that the longest isn't given away.
 pub fn scores_of(entry: Entry, night: Night) -> Scores? {
+  claim (result is not none) == entry.was_finished(night)
+  claim if result is some(scores) { are_true(scores, entry, night) }
+
   if not entry.was_finished(night) { return none }
   longest = longest_possible(night.opening)
   earned = entry.longest_game(night)?.replay(night)
@@ -33,6 +37,21 @@ pub fn scores_of(entry: Entry, night: Night) -> Scores? {
   Scores { first: entry.first_game?.replay(night), best, longest }
 }
 
+// A Finish is a legal, finished game, so each score but a bare one has such a game of this night.
+spec fn are_true(scores: Scores, entry: Entry, night: Night) -> Bool {
+  bare_stands = entry.bare_best > entry.earned(night) and can_last(night.opening, entry.bare_best)
+  is_most_near(night.opening.owl.suspects, night.opening.hidden, scores.longest)
+    and (scores.best?.score() else 0) <= scores.longest
+    and scores.first?.score() == entry.first_game?.replay(night)?.score()
+    and (if scores.first is some(finish) { identical(finish.night, night) })
+    and match scores.best {
+      some(:earned(finish)) =>
+        identical(finish.night, night) and finish.score() == entry.earned(night) and not bare_stands
+      some(:bare(score)) => score == entry.bare_best and bare_stands
+      none => entry.earned(night) == 0 and not bare_stands
+    }
+}
+
 // The dives of the try that's under way, if one is.
 pub fn dives_so_far(entry: Entry, night: Night) -> Int? {
   game = (try entry.replay(night)).game
@@ -42,6 +61,8 @@ pub fn dives_so_far(entry: Entry, night: Night) -> Int? {
 // The codes of the nights on which a dive has been made, the latest dive first. Those that have had
 // none since the order was first saved come last, alphabetically.
 pub fn listed_nights(journal: Journal) -> List<Text> {
+  claim is_permutation(result, journal.nights.keys().filter(it => journal.nights[it].was_played()))
+
   ranks = Map.of(List.filled_by(journal.dived.size, at => at), at => (journal.dived[at], at))
   played = journal.nights.keys().filter(code => journal.nights[code].was_played())
   played.sorted_by(code => (ranks.get(code) else journal.dived.size, code[..]))
