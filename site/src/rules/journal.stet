@@ -11,7 +11,7 @@ import ./word { Word }
 
 // One night. `carried` and `sniffs` are its latest try, where `sniffs` has the number of dives that
 // had been made at each sniff. Once that try is finished, `is_replay` says whether another game was
-// finished first. `had_dives` remembers the dives of a try that was given up. `bare_best` is a best
+// finished first. `had_dives` remembers the dives of a try that's gone. `bare_best` is a best
 // score from before games were kept, or else 0.
 pub data Entry {
   carried: List<Text> = [],
@@ -126,13 +126,18 @@ pub fn Entry.best_score(self, night: Night) -> Int { max(@earned(night), @bare_b
 // Makes room for another try, without losing a best game that's only saved as the latest one.
 fn Entry.set_try(edit self, attempt: Attempt) {
   claim @holds(attempt) and @keeps_scores_of(old self, attempt.night)
+  claim @was_played() == ((old self).was_played() or not attempt.game.dives.is_empty())
+  claim @earned(attempt.night)
+    == max((old self).earned(attempt.night), @latest_game().score(attempt.night))
   claim self == Entry {
     ..old self,
     carried: Entry.of(attempt).carried,
     sniffs: @sniffs,
+    had_dives: @had_dives,
     best_game: @best_game,
   }
 
+  if attempt.game.dives.is_empty() { @had_dives = @was_played() }
   if @longest_game(attempt.night) is some(longest) { @best_game = longest }
   saved = Entry.of(attempt)
   (@carried, @sniffs) = (saved.carried, saved.sniffs)
@@ -170,6 +175,7 @@ pub fn Journal.record(edit self, attempt: Attempt) {
     and @entry_for(night).bare_best == before.bare_best
   claim @entry_for(night).carried == before.carried
     or @entry_for(night).carried == Entry.of(attempt).carried
+  claim if before.was_played() { @entry_for(night).was_played() }
   claim @dived == old @dived and identical(@kept_dates, old @kept_dates)
 
   var entry = @entry_for(attempt.night)
@@ -286,7 +292,6 @@ pub fn Journal.start_over(edit self, night: Night) {
   claim @dived == old @dived and identical(@kept_dates, old @kept_dates)
 
   var entry = @entry_for(night)
-  entry.had_dives = entry.was_played()
   entry.set_try(Attempt(night))
   @latest = night.code()
   @nights[night.code()] = entry

@@ -28,6 +28,13 @@ test "a dive that's taken back, since another tab got in first, moves no night" 
   expect listed_nights(journal) == ["snowy", "frost-r"]
 }
 
+test "a night whose try is damaged stays listed when a sniff is saved over it" {
+  var journal = Journal {}
+  journal.nights["snowy"] = Entry { carried: ["QQQQQ"] }
+  journal.record(played(night_of("snowy"), "?"))
+  expect listed_nights(journal) == ["snowy"]
+}
+
 test "an old save's nights come last, alphabetically, until their next dive" {
   var journal = Journal {}
   journal.nights["snowy"] = Entry { carried: ["SNOWY"] }
