@@ -107,7 +107,7 @@ def check(page, site):
     with_all = page.time_save(site)
     opening = page.time_click("[aria-label=Logbook]", until="button.figure")
     scores = page.run("document.querySelectorAll('button.figure').length")
-    last_page = page.time_click("[aria-label='Page 50']", until=f"[data-night={starts[-1]}]")
+    last_page = page.time_click("[aria-label='Page 50']", until=f"[aria-label^={starts[-1].upper()}]")
     calendar = page.time_click(".parts [role=tab]:last-child", until=".date")
 
     print(f"Logbook {opening:.0f} ms, its last page {last_page:.0f} ms, calendar {calendar:.0f} ms")

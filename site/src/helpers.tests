@@ -53,7 +53,7 @@ pub fn pick(tab: BrowserTab, name: Str) {
 // Opens the logbook, reads its nights and closes it again.
 pub fn nights_in(tab: BrowserTab) -> List<Text> {
   tab.click("Logbook")
-  rows = tab.texts(css("tr[data-night]"))
+  rows = tab.texts(css("tbody tr"))
   tab.click("Close")
   rows
 }

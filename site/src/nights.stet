@@ -85,7 +85,7 @@ view NightRow(
   live scores = scores_of(try @entry, try @named)
 
   if @named is some(night) and night.code() == row.id {
-    <data_table.TableRow table={table} index={index} row={row} data-night={night.code()}>
+    <data_table.TableRow table={table} index={index} row={row}>
       view cell(_, field) {
         match field {
           "code" => <button

@@ -66,7 +66,7 @@ test "the first and best games are kept, and can be reviewed in the middle of an
   tab.click("Sniff (3)")
   stay_for(tab, 1)
   tab.click("Logbook")
-  expect text_of(tab, "tr[data-night]") == "FROST R unfinished, 1 dive 4 9 11"
+  expect text_of(tab, "tbody tr") == "FROST R unfinished, 1 dive 4 9 11"
   tab.click("Best game of FROST, R glimpsed: 9 dives")
   tab.click(css("dialog .dives [role=tab]:nth-child(4)"))
   expect tab.is_visible("You lasted 9 dives") and text_of(tab, "li[aria-current=true]") == "FROWN"
@@ -91,14 +91,14 @@ test "an old save's nights have no first score, and a bare best until a game mat
     "frost-r":\{"carried":["FROST","FROST","FROST","FROST"],"sniffs":[],"best":9}}}
     """)
   tab.click("Logbook")
-  expect text_of(tab, "tr[data-night]") == "FROST R – 9 11 | SNOWY dark unfinished, 1 dive"
+  expect text_of(tab, "tbody tr") == "FROST R – 9 11 | SNOWY dark unfinished, 1 dive"
   expect tab.count(css("button.figure")) == 0
   tab.click("FROST, R glimpsed")
   tab.click("Try again")
   hide_in(tab, nine_dives)
   expect copied_result(tab) == nine_copied
   tab.click("Logbook")
-  expect text_of(tab, "[data-night=frost-r]") == "FROST R – 9 11"
+  expect text_of(tab, "tbody tr") == "FROST R – 9 11 | SNOWY dark unfinished, 1 dive"
   tab.click("Best game of FROST, R glimpsed: 9 dives")
   expect text_of(tab, "dialog .summary h2") == "You lasted 9 dives"
 }
@@ -132,7 +132,7 @@ test "a kept game can be reviewed while she falls, and the dive still counts" {
   tab.click("First game of FROST, R glimpsed: 4 dives")
   wait_for_dive()
   tab.click("Back to the logbook")
-  expect text_of(tab, "tr[data-night]") == "FROST R unfinished, 1 dive 4 4 11"
+  expect text_of(tab, "tbody tr") == "FROST R unfinished, 1 dive 4 4 11"
 }
 
 test "a game that's given up counts for nothing" {
@@ -151,9 +151,9 @@ test "an open logbook follows another tab" {
   (reading, playing) = (open_game(), open_game("/?night=frost-r"))
   reading.click("Logbook")
   stay_for(playing, 3)
-  expect text_of(reading, "tr[data-night]") == "FROST R unfinished, 3 dives"
+  expect text_of(reading, "tbody tr") == "FROST R unfinished, 3 dives"
   stay_for(playing, 1)
-  expect text_of(reading, "tr[data-night]") == "FROST R 4 4 11"
+  expect text_of(reading, "tbody tr") == "FROST R 4 4 11"
   reading.click("FROST, R glimpsed")
   expect reading.is_visible("You lasted 4 dives")
 }
@@ -195,5 +195,5 @@ test "the nights that don't fit one page are on the next" {
   expect text_of(tab, ".row-link")
     == "AUGHT | BREAD | CHEST | EXPEL | FROST | GATOR | MINER | MOMMY | RISKY | SNOWY"
   tab.click("Next page")
-  expect text_of(tab, "tr[data-night]") == "TRACK dark unfinished, 1 dive"
+  expect text_of(tab, "tbody tr") == "TRACK dark unfinished, 1 dive"
 }
