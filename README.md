@@ -18,13 +18,14 @@ learn, or why the word isn't allowed. Enter lets her dive, and Escape puts the w
 offers up to three words within reach, three times a night.
 
 **New night** has a daily puzzle, random words, and a place for a word of your own. On a moonlit
-night she has glimpsed one letter before her first dive. Games and best scores are kept in the
+night she has glimpsed one letter before her first dive. Games and scores are kept in the
 browser, and **Copy result** gives a link that opens the same night.
 
 ## The logbook
 
-**Nights** lists every night on which a dive has been made, the latest dive first. Opening a night or
-sniffing neither adds nor moves it. Choosing one opens it as it was left.
+**Nights** lists every night on which a dive has been made, the latest dive first. Opening a night
+or sniffing neither adds nor moves it. Choosing one opens it as it was left. There are ten to a
+page, since each row's longest possible game is searched for as it's shown.
 
 - The first score is that of the first game finished there, and the best is that of the longest, or
   of the earlier one on a tie. A game that's given up counts for nothing.
@@ -97,16 +98,35 @@ Nights and saved games:
   rules above. Saving leaves the other nights alone.
 - Saving a move never drops a dive or a sniff from a saved game that can be restored. Unless it
   would, what's saved has just the words and sniffs of the game that was handed over.
-- A best score only gives way to a finished game that's longer, or to any finished game if no game
-  could have reached it. So once a game is finished and saved, the night's best is no longer than
-  its longest possible game.
 
-The proofs take Stet's own library as given. Those of the review and of saving a game rest on
-library claims that Stet assumes and doesn't prove. The proofs stop at the values that rules/ hands
-to the page. These are only tested:
+The logbook:
+
+- Each first or best score, except an old bare best, is the length of a legal, finished game of that
+  night, and comes with that game. A finished game is always restored from its words.
+- No dive, sniff or fresh start that's saved changes a night's first game once a game has been
+  finished there, lowers an earned best, or takes away a kept date. That holds however out of date
+  the tab is that saves it.
+- A finished game is a replay just if one was finished before it, and otherwise it's the first. It
+  becomes the best just if it's longer than the earned best. If the saved try already has the same
+  words, it's the same game and isn't counted again. A game that's given up changes no score.
+- A bare best is shown just while it's longer than every kept game, and some game could reach it.
+  The longest possible is exact, and no best that's shown is longer.
+- A date is kept just when a game of its puzzle is finished with that date as today. The streak is
+  the whole run that ends today or yesterday, the longest streak is the longest run, and the
+  calendar has the 28 dates that end today.
+- A saved dive moves its night to the top of the saved order, and a sniff or a fresh start moves
+  none. Picking out and sorting the nights to list is only tested.
+
+The proofs take Stet's own library as given. Those of the review, the logbook and saving a game rest
+on library claims that Stet assumes and doesn't prove. The proofs stop at the values that rules/
+hands to the page. These are only tested:
 
 - That the page saves each move, follows another tab's, and only starts a night over when asked.
-- That an honest saved game is always restored. Generated games go through JSON and back.
+- That the page takes today's date at the strike, marks a replay's result, and loses no dive or
+  sniff while you look through the logbook.
+- That an honest try is always restored, and that all of this survives being saved. Generated games
+  go through JSON and back.
+- Reading a damaged save, the dives that a row gives as unfinished, and what a date shows.
 - Reading the list of words, picking nights, and reading their codes and links. Two dates' puzzles
   are pinned.
 - Which reason is given when a word breaks several rules, which of the equally long escapes is
@@ -117,11 +137,17 @@ to the page. These are only tested:
   two tabs, damage the saved game and try six sizes of phone.
 
 The tests also compare the game with plain hangman, and the review's lengths with trying every game
-on a small list and with figures from a separate solver on the real one.
+on a small list and with figures from a separate solver on the real one. They compare the logbook
+with a plain list of games while three tabs play. test/full_logbook.py times the built page with 500
+finished nights: the logbook opened in about 0.4 seconds, and a save took about 5 ms more.
 
 These are checked as it runs: a saved game with a word or a sniff that would be refused gives way to
-a fresh one, and a saved best score isn't shown if it's longer than the longest possible game. Any
-other best score is taken on trust, since the game that earned it isn't kept.
+a fresh one, and a kept game is played again before its score is shown. An old bare best that's
+possible, the kept dates and whether a game was a replay are taken on trust.
+
+The browser has no lock on its storage, so if two tabs save within a few milliseconds, one save may
+be lost. A tab that's still running the page from before the logbook drops the kept games and dates
+when it saves, so reload such tabs.
 
 The rest of the drawing was only looked at. The tests check when a sound is played, but nobody has
 listened to one.
@@ -138,19 +164,30 @@ listened to one.
 - The 4,345 words in site/src/rules/words.txt were written out for this game, not taken from a
   dictionary, so some real words are missing. Changing the list changes the daily puzzles, and may
   change or discard a saved game.
-- Tabs that have the same night open share one game. If two move at once, the first move stands.
-  A review stays open while another tab tries its night again.
+- Tabs that have the same night open share one game. If two move at once, the first move stands. A
+  review stays open while another tab tries its night again.
 - An unfinished game is picked up however its night is opened. Only **This night again** gives one
   up.
+- A try is under way from its first dive. A night whose only try was given up stays in Nights, and
+  its date shows as unplayed.
+- If the best game is damaged, the longest that's left is the best, which may be the latest. If the
+  first is, its score is "–" for good. Neither that nor an unreadable night takes away a kept date.
+- An old save's finished game becomes the kept best if it matches the bare one, and its result is
+  marked as a replay only if the bare best is longer. It keeps no date, but a replay on the date
+  does.
+- If the night that she's falling on is chosen in the logbook, that isn't a change of night, so the
+  dive counts.
 
 ## The code
 
 In site/src/, rules/ has the game, with no vars or views. A Game is the word and the owl, an Attempt
 adds its night and sniffs, and a Turn adds the word being spelled and her fall. Each keeps its rules
-as claims on its type. play.stet has the Turn in progress, scene/ paints the canvas, and most of the
-other files are the views around it.
+as claims on its type. A Journal is what's saved, and rules/logbook.stet and rules/calendar.stet
+work out what the logbook shows from it. play.stet has the Turn in progress, scene/ paints the
+canvas, and most of the other files are the views around it.
 
-It uses Stet's look, icons, dialog, tabs and toasts. It leaves widgets/shortcuts, since the letter
-keys are the game's input and not commands; combobox, which would give away the list of words;
-tooltips, since the buttons show their names wherever there's room; and data_table, since the hiding
-places are groups of words with nothing to sort or filter.
+It uses Stet's look, icons, dialog, tabs, toasts, and data_table with its pagination for the nights.
+It leaves widgets/shortcuts, since the letter keys are the game's input and not commands; combobox,
+which would give away the list of words; and tooltips, since the buttons show their names wherever
+there's room. The hiding places and the calendar aren't data tables, since they're groups of words
+and a grid of dates, with no columns.

@@ -84,6 +84,9 @@ pub fn Entry.latest_game(self) -> Kept {
 pub fn Entry.was_played(self) -> Bool { @had_dives or not @carried.is_empty() or @has_scores() }
 
 pub fn Entry.was_finished(self, night: Night) -> Bool {
+  claim result
+    == (@earned(night) > 0 or @bare_best > 0 or @first_game is not none or @best_game is not none)
+
   @has_scores() or @latest_game().score(night) > 0
 }
 
