@@ -21,18 +21,28 @@ offers up to three words within reach, three times a night.
 night she has glimpsed one letter before her first dive. Games and scores are kept in the
 browser, and **Copy result** gives a link that opens the same night.
 
+**Play on from here**, in any review, puts you in that night just before the selected dive. The
+earlier dives stand, the lemmings carry the word that they had then, and she knows nothing that she
+learned later.
+
+- It's a new try, with three sniffs, and is saved like any other. Its earlier dives count in its
+  score, its review and its copied result.
+- Once it's finished it's a replay, which can earn the best score or keep a date.
+- From dive 1 it's the same as **Try again**.
+
 ## The logbook
 
-**Nights** lists every night on which a dive has been made, the latest dive first. Opening a night
-or sniffing neither adds nor moves it. Choosing one opens it as it was left. There are ten to a
-page, since each row's longest possible game is searched for as it's shown.
+**Nights** lists every night on which a dive has been made, the latest dive first. Opening a night,
+sniffing or playing on neither adds nor moves it. Choosing one opens it as it was left. There are
+ten to a page, since each row's longest possible game is searched for as it's shown.
 
 - The first score is that of the first game finished there, and the best is that of the longest, or
   of the earlier one on a tie. A game that's given up counts for nothing.
 - Both games are kept, and choosing a score shows its review without disturbing any try.
 - The copied result of any finished game but a night's first is marked "(replay)".
 
-**Daily puzzles** has the 28 dates that end today, by your own calendar.
+**Daily puzzles** has the 28 dates that end today, by your own calendar, and opens with today's in
+view.
 
 - A date is kept if the last strike of a game of its puzzle falls on that very date, however the
   night was opened, and even in a replay.
@@ -166,8 +176,13 @@ listened to one.
   change or discard a saved game.
 - Tabs that have the same night open share one game. If two move at once, the first move stands. A
   review stays open while another tab tries its night again.
-- An unfinished game is picked up however its night is opened. Only **This night again** gives one
-  up.
+- An unfinished game is picked up however its night is opened. It's only given up if you say so: by
+  **This night again**, or by agreeing when **Play on from here** asks.
+- A night has one try at a time. So playing on asks first if that would cost an unfinished try a
+  dive or a sniff, even another tab's, or a dive that she's falling on. From dive 1 it picks that
+  try up, as **Try again** does.
+- If a night's save has been lost since its review was opened, playing on keeps the reviewed game as
+  its best, so that the new game is still a replay.
 - A try is under way from its first dive. A night whose only try was given up stays in Nights, and
   its date shows as unplayed.
 - If the best game is damaged, the longest that's left is the best, which may be the latest. If the
