@@ -25,6 +25,19 @@ pub fn Finish.of(attempt: Attempt, is_replay: Bool) -> Finish? {
 
 pub fn Finish.score(self) -> Int { @game.dives.size }
 
+// A new try that stands just before dive `number` of this game, counting from 0. The earlier dives
+// are made again from the night's opening, so nothing that she learned later can reach it.
+pub fn Finish.try_before(self, number: Int) -> Attempt {
+  require 0 <= number < @game.dives.size
+
+  var attempt = Attempt(@night)
+  for dive in @game.dives[..number] {
+    attempt.dive(dive.carried) catch _ { panic("it was allowed the first time") }
+  }
+
+  attempt
+}
+
 // Only the words are saved, and never a score, so no score can be had without the game for it.
 pub data Kept { carried: List<Text>, is_replay: Bool = false }
 pub Kept is Json
