@@ -47,6 +47,10 @@ pub spec fn spells(carried: [Text], game: Game) -> Bool {
     and every number, dive in game.dives { Word.read(carried[number]) == dive.carried }
 }
 
+pub fn Finish.kept(self) -> Kept {
+  Kept { carried: @game.dives.map(it => it.carried.text()), is_replay: @is_replay }
+}
+
 pub fn Kept.replay(self, night: Night) -> Finish? {
   Finish { night, game: try finished_game(@carried, night), is_replay: @is_replay }
 }

@@ -3,7 +3,7 @@
 import json { Json }
 import time { Date }
 import ./attempt { Attempt }
-import ./finish { Kept, spells }
+import ./finish { Finish, Kept, spells }
 import ./hindsight { longest_possible }
 import ./lasting { can_last }
 import ./night { Night }
@@ -279,7 +279,7 @@ fn stands(bare_best: Int, earned: Int, night: Night) -> Bool {
   earned < bare_best and bare_best <= longest_possible(night.opening)
 }
 
-// Gives up the saved try at a night, which nothing else does. Its scores stay.
+// Gives up the saved try at a night, which nothing else does to an unfinished one. Its scores stay.
 pub fn Journal.start_over(edit self, night: Night) {
   spec before = (old self).entry_for(night)
   claim @entry_for(night).carried == [] and @entry_for(night).sniffs == []
@@ -298,6 +298,23 @@ pub fn Journal.start_over(edit self, night: Night) {
   entry.set_try(Attempt(night))
   @latest = night.code()
   @nights[night.code()] = entry
+}
+
+// Saves a new try that stands just before dive `number` of `reviewed`. It returns false, and saves
+// nothing, if that would cost an unfinished try a dive or a sniff.
+pub fn Journal.play_on(edit self, reviewed: Finish, number: Int) -> Bool {
+  require 0 <= number < reviewed.game.dives.size
+
+  attempt = reviewed.try_before(number)
+  if @ahead_of(attempt) is some(saved) and not saved.game.is_caught() { return false }
+
+  // The new game has to be a replay, even if the save was lost while the review was open.
+  var entry = @entry_for(attempt.night)
+  if not entry.was_finished(attempt.night) { entry.best_game = reviewed.kept() }
+  entry.set_try(attempt)
+  @latest = attempt.night.code()
+  @nights[attempt.night.code()] = entry
+  true
 }
 
 // This is none if any of the words or sniffs would be refused.

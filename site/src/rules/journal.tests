@@ -120,6 +120,47 @@ test "a try is saved over one that leads to it, or that can't be restored" {
   expect journal.ahead_of(attempt) is none
 }
 
+fn finish_of(words: Str) -> Finish {
+  kept(words, false).replay(night_of("frost-r")) else panic("it's a whole game")
+}
+
+test "playing on is refused just if it would cost an unfinished try a dive or a sniff" {
+  (steps, is_saved) = each(
+    ("", true),
+    ("frost", true),
+    ("frost frost", true),
+    ("? {five}", true),
+    ("?", false),
+    ("front", false),
+    ("frost frost ?", false),
+    ("frost frost frost", false),
+  )
+  night = night_of("frost-r")
+  var journal = Journal {}
+  _ = play_in(edit journal, "frost-r", four)
+  _ = play_in(edit journal, "frost-r", steps)
+  _ = play_in(edit journal, "snowy", "snowy")
+  before = copy journal
+  expect journal.play_on(finish_of(four), 2) == is_saved
+  if is_saved {
+    entry = journal.entry_for(night)
+    expect entry.carried == ["FROST", "FROST"] and entry.sniffs == []
+    expect journal.latest == "frost-r" and journal.dived == ["snowy", "frost-r"]
+  } else {
+    expect journal == before
+  }
+}
+
+test "a game that's played on is a replay, even from an old save's game or a lost one" {
+  night = night_of("frost-r")
+  var journal = Journal {}
+  journal.nights["frost-r"] = each(Entry {}, Entry { carried: kept(five, false).carried })
+  expect journal.play_on(finish_of(five), 3)
+  expect journal.record_dive(played(night, four), january(1))
+  entry = journal.entry_for(night)
+  expect entry.first_game is none and entry.best_game == kept(five, false)
+}
+
 test "a saved game that breaks a rule isn't restored" {
   second = each("frost", "shoes", "showz", "show")
   expect Entry { carried: ["showy", second] }.replay(night_of("snowy")) is none

@@ -73,7 +73,16 @@ test "a night whose games are all damaged has no scores to show" {
 
 // A tab only hears of the others' moves after one of its own, so its try may be far out of date.
 type Tab = u8 where it < 3
-type Move = dive(choice: u8) | play_out | sniff | start_over | open(is_chest: Bool) | next_day
+
+type Move =
+  | dive(choice: u8)
+  | play_out
+  | sniff
+  | start_over
+  | open(is_chest: Bool)
+  | next_day
+  | play_on(game: u8, dive: u8)
+
 type Moves = List<(Tab, Move)> where it.size <= 24
 
 // The ticket's rules, on a plain list of all the games that have been finished.
@@ -106,6 +115,22 @@ fn strike(edit journal: Journal, edit model: Model, edit attempt: Attempt, next:
   model.games.push((code, attempt.game.dives))
 }
 
+// Plays on from a dive of any game that has been finished, unless a try under way would lose by it.
+fn play_on(edit journal: Journal, model: Model, edit attempt: Attempt, game: Int, dive: Int) {
+  if model.games.is_empty() { return }
+  (code, dives) = model.games[game % model.games.size]
+  (night, earlier) = (night_of(code), dives[..dive % dives.size])
+  whole = played(night, dives.map(it => it.carried.text()).join(" "))
+  reviewed = Finish.of(whole, false) else panic("it was finished")
+  saved = journal.entry_for(night).replay(night) else panic("it's an honest save")
+  is_free =
+    saved.game.is_caught() or (earlier.starts_with(saved.game.dives) and saved.sniffs.is_empty())
+  expect journal.play_on(reviewed, earlier.size) == is_free
+  attempt = journal.entry_for(night).replay(night) else panic("it's an honest save")
+  expect attempt.game.dives[..] == if is_free { earlier } else { saved.game.dives[..] }
+  expect attempt.sniffs == if is_free { [] } else { saved.sniffs }
+}
+
 test "whatever three tabs do, the logbook agrees with a plain list of their games" (moves: Moves) {
   set_time_limit(2m)
   (chest, frost) = (night_of("chest-s"), night_of("frost-r"))
@@ -132,6 +157,7 @@ test "whatever three tabs do, the logbook agrees with a plain list of their game
         night = if is_chest { chest } else { frost }
         attempt = journal.entry_for(night).replay(night) else Attempt(night)
       }
+      :play_on(game, dive) => play_on(edit journal, model, edit attempt, Int(game), Int(dive))
       :next_day => day = min(day + 1, 11)
     }
 
