@@ -1,3 +1,4 @@
+import widgets/dialog
 import widgets/toasts
 import ./chooser { Chooser }
 import ./controls { Controls }
@@ -38,6 +39,7 @@ view Page() {
       some(:logbook) => <Logbook/>
       none => {}
     }
+    <dialog.ConfirmDialog/>
     <toasts.ToastList/>
   </main>
 }

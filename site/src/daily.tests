@@ -1,6 +1,6 @@
 import clock { FakeClock }
 import test_tabs { BrowserTab, css, open_blank_tab, wait }
-import ./helpers { open_game, pick, stay_for, text_of }
+import ./helpers { open_game, pick, play_on_from, stay_for, text_of }
 
 with test_tabs
 
@@ -86,6 +86,18 @@ test "a date isn't kept by a last strike after it or before it, and is by a repl
   expect calendar_in(tab, 1) == "0 | 0 | Jan 10 CHEST 2 dives"
   tab.click("Try again")
   stay_for(tab, 2)
+  expect calendar_in(tab, 1) == "1 | 1 | Jan 10 CHEST 2 dives kept"
+}
+
+test "playing on keeps no date, and finishing that game does" with Clock = clock_at(9, "12:00:00") {
+  set_time_limit(2m)
+  tab = open_game("/?night=chest-s")
+  stay_for(tab, 2)
+  pass(tab, 24h)
+  play_on_from(tab, 2)
+  expect text_of(tab, "#dives, #suspects") == "1 | 8"
+  expect calendar_in(tab, 1) == "0 | 0 | Jan 10 CHEST 2 dives"
+  stay_for(tab, 1)
   expect calendar_in(tab, 1) == "1 | 1 | Jan 10 CHEST 2 dives kept"
 }
 

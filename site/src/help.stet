@@ -25,6 +25,11 @@ pub view Help() {
       " finds a few words within reach."
     </p>
     <p>
+      "To try another word at any dive of a finished game, pick that dive in its review and press "
+      <strong>"Play on from here"</strong>
+      ". The earlier dives stand, and the new game counts as a replay."
+    </p>
+    <p>
       "The "
       <strong>"Logbook"</strong>
       " lists your nights, with the first and best game of each, and the daily puzzles. Finish "

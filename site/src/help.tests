@@ -9,6 +9,7 @@ test "reading the rules leaves a half-made move as it was" {
   tab.click("How to play")
   expect tab.has_text(role(:dialog), "Keep her guessing for as many dives as you can.")
   expect tab.has_text(role(:dialog), "The Logbook lists your nights")
+  expect tab.has_text(role(:dialog), "pick that dive in its review and press Play on from here.")
   tab.press("escape")
   spell(tab, "own")
   tab.press("enter")

@@ -63,3 +63,8 @@ pub fn hide_own_word(tab: BrowserTab, word: Str) {
   tab.type("Or hide your own word", word)
   tab.press("enter")
 }
+
+pub fn play_on_from(tab: BrowserTab, dive: Int, within: Str = "main >") {
+  tab.click(css("{within} .review [role=tab]:nth-child({dive})"))
+  tab.click(css("{within} .review button", text: "Play on from here"))
+}

@@ -94,7 +94,28 @@ pub fn begin(chosen: Night) {
 
 // This is `resume`, except that a dive goes on if she's falling on that very night.
 pub fn return_to(chosen: Night) {
-  if not @is_falling or chosen.code() != @night.code() { resume(chosen) }
+  if not is_falling_on(chosen) { resume(chosen) }
+}
+
+fn is_falling_on(chosen: Night) -> Bool { @is_falling and chosen.code() == @night.code() }
+
+// Goes to just before dive `number` of `reviewed`, counting from 0. Unless `gives_up` is set, it
+// does nothing and returns false if that would cost an unfinished try a dive or a sniff.
+pub fn play_on(reviewed: Finish, number: Int, gives_up: Bool = false) -> Bool {
+  // The first dive is Try again, which picks up an unfinished try.
+  if number == 0 {
+    if not is_falling_on(reviewed.night) { begin(reviewed.night) }
+    return true
+  }
+
+  if is_falling_on(reviewed.night) and not gives_up { return false }
+  is_saved = change_journal(it => {
+    if gives_up { it.start_over(reviewed.night) }
+    it.play_on(reviewed, number)
+  })
+
+  if is_saved { switch_to(reviewed.try_before(number)) }
+  is_saved
 }
 
 pub fn resume_latest() {

@@ -13,6 +13,8 @@ b { display: grid; place-items: center; width: 34px; height: 34px; border-radius
 small { height: 1.25rem; color: var(--mint); font-size: 0.8rem; font-weight: 700; line-height: 1.15rem }
 .lost { color: var(--coral) }
 
+.play-on { margin-top: 10px }
+
 dl { display: grid; gap: 8px; margin: 12px 0 0 }
 dl > div { display: grid; grid-template-columns: 8.5rem 1fr; align-items: baseline; gap: 6px 12px; padding: 9px 12px; border-radius: var(--radius); background: var(--panel) }
 dt { color: var(--mist); font-size: 0.9rem }

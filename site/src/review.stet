@@ -1,5 +1,6 @@
 // What's under the picture once the word is caught: the score, and the hiding places that were
 // open.
+import widgets/dialog
 import widgets/tabs
 import ./keyboard { focus_game }
 import ./play
@@ -60,10 +61,33 @@ pub view Review(id: HtmlName, finish: Finish, own_best: Int, children: view()) {
       }
     </tabs.Tabs>
     <tabs.Panel id="{id}-history">
-      <HidingPlaces number={@selected} crossroads={@history[@selected]}/>
+      <HidingPlaces
+        number={@selected}
+        crossroads={@history[@selected]}
+        on.play_on={play_on(finish, @selected)}
+      />
     </tabs.Panel>
     <LongestEscape opening={finish.night.opening}/>
   </section>
+}
+
+// A night has one try at a time, and one that's unfinished is only given up if the player says so.
+action play_on(finish: Finish, number: Int) {
+  skip if running
+
+  if not play.play_on(finish, number) {
+    is_agreed = await dialog.confirm(
+      "Give up your unfinished try?",
+      detail: "You have one on this night, and playing on from dive {number + 1} takes its place.",
+      accept: "Give it up",
+      decline: "Keep it",
+      is_destructive: true,
+    )
+    if not is_agreed { return }
+    _ = play.play_on(finish, number, gives_up: true)
+  }
+
+  sheets.close()
 }
 
 // The search takes a moment, so it waits until it's wanted.
@@ -86,9 +110,10 @@ view DiveLabel(number: Int, crossroads: Crossroads) {
   </small>
 }
 
-view HidingPlaces(number: Int, crossroads: Crossroads) {
+view HidingPlaces(number: Int, crossroads: Crossroads, on.play_on) {
   <h3>"Hiding places that were open before dive {number + 1}"</h3>
   <p class="account">{wording.account(crossroads)}</p>
+  <button class="play-on" on.click={on.play_on()}>"Play on from here"</button>
   <dl>
     for lasts, group in crossroads.places_by_length() {
       <div class.best={lasts == crossroads.best()}>

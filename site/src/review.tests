@@ -1,5 +1,8 @@
-import test_tabs { css, role }
-import ./helpers { hide_in, open_game, pick, stay_for, text_of }
+import test_tabs { BrowserTab, css, role }
+import ./helpers {
+  copied_result, hide_in, hide_own_word, nights_in, open_game, pick, play_on_from, stay_for,
+  text_of, wait_for_dive,
+}
 
 with test_tabs
 
@@ -96,4 +99,168 @@ test "going from one finished night to a shorter one shows the last dive of the 
   expect text_of(tab, ".review h3") != last_dive
   pick(tab, "Tonight's puzzle")
   expect text_of(tab, ".review h3") == last_dive
+}
+
+fn caught_in_frost() -> BrowserTab {
+  tab = open_game("/?night=frost-r")
+  stay_for(tab, 4)
+  tab
+}
+
+// The word, the dives, her suspects and the key under her shadow.
+fn standing(tab: BrowserTab) -> Text {
+  text_of(tab, ".actions .primary") + " | " + text_of(tab, "#dives, #suspects, .key.shadowed")
+}
+
+fn expect_frost_before_dive_4(tab: BrowserTab) {
+  expect standing(tab) == "Stay in FROST | 3 | 50 | S" and tab.is_enabled("Sniff (3)")
+  expect text_of(tab, "#reach") == "12 within reach"
+  expect text_of(tab, ".key.found") == "R | O" and text_of(tab, ".key.missed") == "E | A"
+  expect tab.attribute(css("canvas"), "aria-label")
+    == "Five lemmings carry FROST under the snow. The owl's shadow is over S."
+}
+
+test "playing on goes back to just before a dive, and the game counts from its first" {
+  set_time_limit(4m)
+  tab = caught_in_frost()
+  play_on_from(tab, 4)
+  expect_frost_before_dive_4(tab)
+  tab.reload()
+  expect_frost_before_dive_4(tab)
+  expect nights_in(tab) == ["FROST R unfinished, 3 dives 4 4 11"]
+
+  hide_in(tab, "frown")
+  stay_for(tab, 5)
+  expect tab.count(css(".dives [role=tab]")) == 9
+  for dive in 1..=4 {
+    tab.click(css(".dives [role=tab]:nth-child({dive})"))
+    expect text_of(tab, "li[aria-current=true]") == if dive < 4 { "FROST" } else { "FROWN" }
+  }
+
+  expect copied_result(tab)
+    == "Under the Owl: I lasted 9 dives from FROST, of a possible 11. (replay)"
+  expect (tab.copied() else "").lines()[1] == "⬜⬜🟨⬜🟨⬜⬜⬜⬜🦉"
+  expect nights_in(tab) == ["FROST R 4 9 11"]
+
+  play_on_from(tab, 5)
+  expect standing(tab) == "Stay in FROWN | 4 | 33 | N"
+  hide_in(tab, "growl")
+  stay_for(tab, 5)
+  expect tab.is_visible("You lasted 10 dives") and nights_in(tab) == ["FROST R 4 10 11"]
+  play_on_from(tab, 4)
+  expect_frost_before_dive_4(tab)
+}
+
+test "playing on from dive 1 begins the night again" {
+  set_time_limit(2m)
+  tab = caught_in_frost()
+  play_on_from(tab, 1)
+  expect standing(tab) == "Stay in FROST | 0 | 357 | E" and text_of(tab, ".key.found") == "R"
+  expect nights_in(tab) == ["FROST R 4 4 11"]
+}
+
+test "playing on gives three sniffs, and is a replay even if it ends just as the first game did" {
+  set_time_limit(2m)
+  tab = open_game("/?night=frost-r")
+  for left in reverse 1..=3 {
+    tab.click("Sniff ({left})")
+    stay_for(tab, 1)
+  }
+
+  stay_for(tab, 1)
+  play_on_from(tab, 4)
+  expect tab.is_enabled("Sniff (3)")
+  stay_for(tab, 1)
+  result = "Under the Owl: I lasted 4 dives from FROST, of a possible 11."
+  expect copied_result(tab) == "{result} (replay)"
+  tab.click("Logbook")
+  tab.click(first_of_frost)
+  expect copied_result(tab, within: "dialog") == result
+}
+
+const first_of_frost = "First game of FROST, R glimpsed: 4 dives"
+
+fn play_on_in_logbook(tab: BrowserTab, dive: Int) {
+  tab.click("Logbook")
+  tab.click(first_of_frost)
+  play_on_from(tab, dive, within: "dialog")
+}
+
+test "playing on from a kept game closes the logbook, and moves no night" {
+  set_time_limit(4m)
+  tab = caught_in_frost()
+  play_on_from(tab, 4)
+  hide_in(tab, "frown")
+  stay_for(tab, 5)
+  hide_own_word(tab, "snowy")
+  stay_for(tab, 1)
+  play_on_in_logbook(tab, 3)
+  expect tab.count(css("dialog")) == 0 and standing(tab) == "Stay in FROST | 2 | 136 | O"
+  expect nights_in(tab) == ["SNOWY dark unfinished, 1 dive", "FROST R unfinished, 2 dives 4 9 11"]
+  hide_in(tab, "crust brunt bring bring briny briny drily drill drill")
+  expect nights_in(tab) == ["FROST R 4 11 perfect 11", "SNOWY dark unfinished, 1 dive"]
+}
+
+test "an unfinished try is picked up from dive 1, and otherwise only given up when you agree" {
+  set_time_limit(2m)
+  tab = caught_in_frost()
+  tab.click("Try again")
+  hide_in(tab, "front")
+  tab.click("Sniff (3)")
+  play_on_in_logbook(tab, 4)
+  expect tab.is_visible("Give up your unfinished try?")
+  tab.click("Keep it")
+  play_on_from(tab, 1, within: "dialog")
+  expect standing(tab) == "Stay in FRONT | 1 | 222 | A" and tab.is_visible("Sniff (2)")
+
+  play_on_in_logbook(tab, 4)
+  tab.click("Give it up")
+  expect_frost_before_dive_4(tab)
+  helpers.spell(tab, "frown")
+  expect tab.is_enabled("Hide in FROWN")
+  tab.reload()
+  expect_frost_before_dive_4(tab)
+}
+
+test "playing on asks about another tab's try, and that tab follows if it's given up" {
+  set_time_limit(2m)
+  reviewing = caught_in_frost()
+  trying = open_game()
+  trying.click("Try again")
+  hide_in(trying, "front")
+  play_on_from(reviewing, 4)
+  reviewing.press("escape")
+  expect reviewing.is_visible("You lasted 4 dives") and trying.is_enabled("Stay in FRONT")
+  play_on_from(reviewing, 4)
+  reviewing.click("Give it up")
+  expect_frost_before_dive_4(reviewing)
+  expect_frost_before_dive_4(trying)
+}
+
+test "playing on asks about a try that this tab hasn't heard of" {
+  set_time_limit(2m)
+  tab = caught_in_frost()
+  unheard = `{"nights": {"frost-r": {"carried": ["FRONT"]}}}`
+  tab.store(:local, "journal", unheard, is_heard: false)
+  play_on_from(tab, 4)
+  tab.click("Keep it")
+  expect nights_in(tab) == ["FROST R unfinished, 1 dive"]
+}
+
+test "a dive that she's falling on counts unless it's given up, and then it never lands" {
+  set_time_limit(2m)
+  (dive, answer, expected) = each<(Int, Text?, Text)>(
+    (1, none, "Stay in FRONT | 1 | 222 | A"),
+    (4, "Keep it", "Stay in FRONT | 1 | 222 | A"),
+    (4, "Give it up", "Stay in FROST | 3 | 50 | S"),
+  )
+  tab = caught_in_frost()
+  tab.click("Try again")
+  helpers.spell(tab, "front")
+  tab.press("enter")
+  play_on_in_logbook(tab, dive)
+  if answer is some(button) { tab.click(button) }
+  wait_for_dive()
+  tab.reload()
+  expect standing(tab) == expected
 }
