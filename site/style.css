@@ -20,4 +20,8 @@
 
 main:focus { outline: none }
 
+dialog { border-color: var(--raised); background: var(--panel) }
+[role="alertdialog"] p { color: var(--mist) }
+
 button:not(.primary, .ghost, .plain, .key, [role="tab"]) { border-color: transparent; background: var(--raised) }
+button.danger { color: var(--coral) }

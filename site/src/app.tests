@@ -30,6 +30,25 @@ test "the dive button isn't cut off on a narrow phone" {
   expect is_on_screen(tab, ".actions .primary", 320, 640)
 }
 
+test "on a phone, playing on by keyboard shows the whole game and takes a word straight away" {
+  set_time_limit(2m)
+  (width, height, key) = each((320, 640, "enter"), (610, 340, "space"))
+  tab = open_game("/?night=frost-r")
+  tab.resize(width, height)
+  stay_for(tab, 4)
+  for _ in 0..8 {
+    if not tab.is_focused("Play on from here") { tab.press("tab") }
+  }
+
+  expect is_on_screen(tab, ".play-on", width, height)
+  tab.press(key)
+  spell(tab, "frown")
+  expect tab.is_enabled("Hide in FROWN") and tab.texts(css("#dives")) == ["3"]
+  for part in ["canvas", ".keyboard", ".actions .primary"] {
+    expect is_on_screen(tab, part, width, height)
+  }
+}
+
 // 610 is about the narrowest screen that has the keys beside the picture.
 test "at each size of phone, the controls fit and the keys stay put, whatever is spelled" {
   set_time_limit(2m)

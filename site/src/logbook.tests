@@ -1,5 +1,5 @@
 import test_tabs { BrowserTab, css }
-import ./helpers { open_game, stay_for, text_of }
+import ./helpers { hide_in, open_game, play_on_from, stay_for, text_of }
 import ./rules/lexicon { built_in }
 
 with test_tabs
@@ -55,6 +55,35 @@ test "the logbook can be used by keyboard alone, and its keys don't reach the ga
   tab_to(tab, css("{oldest} button"))
   tab.press("enter")
   expect tab.is_enabled("Stay in {start}")
+}
+
+test "a kept game can be played on by keyboard alone, and a word typed straight away" {
+  set_time_limit(2m)
+  tab = open_with_many_nights()
+  tab_to(tab, "Logbook")
+  tab.press("enter")
+  tab_to(tab, "Best game of FROST, R glimpsed: 11 dives")
+  tab.press("enter")
+  tab_to(tab, css(".dives [aria-selected=true]"))
+  tab.press("left")
+  tab_to(tab, "Play on from here")
+  tab.press("enter")
+  hide_in(tab, "drill")
+  expect text_of(tab, "#dives") == "10" and tab.is_enabled("Stay in DRILL")
+
+  // That try is now under way, so the next one asks, and a second Enter keeps it.
+  tab.resize(320, 640)
+  tab.click("Logbook")
+  tab.click("Best game of FROST, R glimpsed: 11 dives")
+  play_on_from(tab, 2, within: "dialog")
+  expect tab.is_focused("Keep it") and fits(tab, 320)
+  tab.press("enter")
+  expect tab.is_focused("Play on from here") and text_of(tab, "#dives") == "10"
+  tab.press("enter")
+  tab_to(tab, "Give it up")
+  tab.press("enter")
+  hide_in(tab, "front")
+  expect text_of(tab, "#dives") == "2" and tab.is_enabled("Stay in FRONT")
 }
 
 // Nothing of the dialog is cut off, or has to be scrolled to sideways.

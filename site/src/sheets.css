@@ -1,4 +1,4 @@
-.frame { display: grid; grid-template-columns: minmax(0, 1fr); gap: 14px; width: min(100vw - 24px, 30rem); border-color: var(--raised); background: var(--panel) }
+.frame { display: grid; grid-template-columns: minmax(0, 1fr); gap: 14px; width: min(100vw - 24px, 30rem) }
 .frame > :global(*) { margin: 0 }
 
 /* Its height changes with what it shows, so it hangs from the top and its tabs stay put. */
