@@ -4,8 +4,12 @@ dt, p { margin: 0; color: var(--mist); font-size: 0.9rem }
 dd { margin: 0; color: var(--gold); font: 700 1.9rem / 1.1 var(--font-heading); font-variant-numeric: lining-nums }
 p { max-width: 20rem }
 
-.dates { display: grid; grid-template-columns: repeat(7, minmax(0, 1fr)); gap: 6px; margin: 0; padding: 0; list-style: none }
-li { margin: 0 }
+.dates { display: grid; grid-template-columns: repeat(7, minmax(0, 1fr)); gap: 6px; list-style: none }
+li { margin: 0; scroll-margin: 4px }
+
+/* The dates scroll by themselves, so that showing today doesn't hide what's above them. The padding is for a focus ring. */
+.dates { --above: 13.5rem; max-height: max(92dvh - var(--above), 5rem); margin: -4px; padding: 4px; overflow-y: auto }
+@media (width < 37rem) { .dates { --above: 18rem } }
 
 .date { position: relative; display: grid; justify-items: center; gap: 1px; width: 100%; height: auto; padding: 8px 0; border-radius: var(--radius); background: var(--raised) }
 .date:hover { filter: brightness(1.2) }

@@ -12,6 +12,8 @@ pub view DailyPuzzles(on.choose: Night) {
   var last = today()
   live kept = play.journal.kept_dates
 
+  task show_today { Window.scroll_into_view("today") }
+
   // The logbook may be left open past midnight.
   task follow_date {
     loop {
@@ -29,7 +31,7 @@ pub view DailyPuzzles(on.choose: Night) {
   </div>
   <ol class="dates">
     for date in recent_dates(@last) key date.day_number() {
-      <li>
+      <li id={if date == @last { "today" } else { none }}>
         <Puzzle
           date={date}
           is_today={date == @last}

@@ -101,6 +101,24 @@ test "playing on keeps no date, and finishing that game does" with Clock = clock
   expect calendar_in(tab, 1) == "1 | 1 | Jan 10 CHEST 2 dives kept"
 }
 
+// Whether all of `inner` is between the top and the bottom of `outer`, to the nearest pixel.
+fn is_within(tab: BrowserTab, inner: Str, outer: Str) -> Bool {
+  (part, whole) = (tab.bounding_box(inner), tab.bounding_box(outer))
+  part.y > whole.y - 1.0 and part.y + part.height < whole.y + whole.height + 1.0
+}
+
+test "on a phone, the calendar opens with today in view, and the streak and Close too" {
+  set_time_limit(2m)
+  (width, height) = each((320, 640), (320, 480), (610, 340), (740, 340))
+  tab = open_game()
+  tab.resize(width, height)
+  open_calendar(tab)
+  expect is_within(tab, css("[aria-current=date]"), css(".dates"))
+  for part in [css("[aria-current=date]"), css("#streak"), "Close"] {
+    expect is_within(tab, part, css("dialog"))
+  }
+}
+
 test "an open calendar follows the player's own midnight, and another tab"
     with Clock = clock_at(9, "14:59:50") {
   set_time_limit(2m)
