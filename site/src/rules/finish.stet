@@ -29,10 +29,36 @@ pub fn Finish.score(self) -> Int { @game.dives.size }
 // are made again from the night's opening, so nothing that she learned later can reach it.
 pub fn Finish.try_before(self, number: Int) -> Attempt {
   require 0 <= number < @game.dives.size
+  claim never panics except [prelude.Slice.sum]
+  claim identical(result.night, @night) and result.sniffs == [] and not result.game.is_caught()
+  claim result.game.dives == @game.dives[..number]
+    and result.game.hidden == @game.word_before(number)
+
+  // She knows just what she knew then, so her count and her shadow are as they were.
+  claim result.game.owl.clues == @game.clues_before(number)
+  claim result.game.owl.suspects.size
+    == if number == 0 { @night.opening.owl.suspects.size } else { @game.dives[number - 1].suspects }
+  claim result.game.owl.target == @game.dives[number].answer.letter
+
+  // Nothing gives away a letter that she tested in that dive or after it.
+  claim every later in @game.dives[number..] {
+    every given in result.game.owl.clues { given.letter != later.answer.letter }
+  }
 
   var attempt = Attempt(@night)
-  for dive in @game.dives[..number] {
+  for made, dive in @game.dives[..number] {
+    invariant identical(attempt.night, @night) and attempt.sniffs == []
+    invariant @game.follows(attempt.game) and attempt.game.dives.size == made
+
+    proof goes_on(@game, attempt.game)
     attempt.dive(dive.carried) catch _ { panic("it was allowed the first time") }
+  }
+
+  proof goes_on(@game, attempt.game)
+  prove every later in number..@game.dives.size {
+    every given in attempt.game.owl.clues { given.letter != @game.dives[later].answer.letter }
+  } by {
+    tests_a_new_letter(@game, later)
   }
 
   attempt
@@ -48,6 +74,8 @@ pub spec fn spells(carried: [Text], game: Game) -> Bool {
 }
 
 pub fn Finish.kept(self) -> Kept {
+  claim spells(result.carried, @game) and result.is_replay == @is_replay
+
   Kept { carried: @game.dives.map(it => it.carried.text()), is_replay: @is_replay }
 }
 
@@ -69,24 +97,24 @@ fn length_of(carried: [Text], night: Night) -> Int {
 
 // This is none unless the words make a legal, finished game of that night.
 fn finished_game(carried: [Text], night: Night) -> Game? {
-  claim if result is some(game) { is_finish_of(game, night, carried) }
+  claim if result is some(game) { is_game_of(game, night, carried) and game.is_caught() }
 
-  // Any game that was really finished is restored.
+  // Any game that was really finished is restored, and none that's still under way.
   claim every whole: Game {
-    if is_finish_of(whole, night, carried) { result is not none }
+    if is_game_of(whole, night, carried) { (result is not none) == whole.is_caught() }
   }
 
   var game = copy night.opening
   for made, spelling in carried {
     invariant game.follows(night.opening) and spells(carried[..made], game)
     invariant every whole: Game {
-      if is_finish_of(whole, night, carried) { whole.follows(game) }
+      if is_game_of(whole, night, carried) { whole.follows(game) }
     }
 
     prove every whole: Game {
-      if is_finish_of(whole, night, carried) { is_next_dive(whole.dives[made], game) }
+      if is_game_of(whole, night, carried) { is_next_dive(whole.dives[made], game) }
     } by {
-      if is_finish_of(whole, night, carried) { goes_on(whole, game) }
+      if is_game_of(whole, night, carried) { goes_on(whole, game) }
     }
 
     game.dive(try Word.read(spelling)) catch _ { return none }
@@ -95,8 +123,8 @@ fn finished_game(carried: [Text], night: Night) -> Game? {
   if game.is_caught() { game } else { none }
 }
 
-spec fn is_finish_of(game: Game, night: Night, carried: [Text]) -> Bool {
-  game.follows(night.opening) and game.is_caught() and spells(carried, game)
+spec fn is_game_of(game: Game, night: Night, carried: [Text]) -> Bool {
+  game.follows(night.opening) and spells(carried, game)
 }
 
 // Whether `game` would accept this dive's word, and record just this dive.
@@ -115,4 +143,16 @@ proof fn goes_on(whole: Game, part: Game) {
   made = part.dives.size
   prove whole.clues_before(made) == part.owl.clues and whole.word_before(made) == part.hidden
   prove is_fair(whole.dives[made], part.hidden, part.owl.lexicon.words, part.owl.clues)
+}
+
+// Testing a letter again would rule nothing out, and every dive rules something out.
+proof fn tests_a_new_letter(game: Game, number: Int) {
+  require 0 <= number < game.dives.size
+  claim every given in game.clues_before(number) {
+    given.letter != game.dives[number].answer.letter
+  }
+
+  (dive, clues) = (game.dives[number], game.clues_before(number))
+  prove is_fair(dive, game.word_before(number), game.owl.lexicon.words, clues)
+  prove not clues.has(dive.answer)
 }

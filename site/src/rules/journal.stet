@@ -304,6 +304,27 @@ pub fn Journal.start_over(edit self, night: Night) {
 // nothing, if that would cost an unfinished try a dive or a sniff.
 pub fn Journal.play_on(edit self, reviewed: Finish, number: Int) -> Bool {
   require 0 <= number < reviewed.game.dives.size
+  spec night = reviewed.night
+  spec before = (old self).entry_for(night)
+  spec is_under_way = before.replay(night) is some(saved) and not saved.game.is_caught()
+  claim result == (not is_under_way or Entry.of(reviewed.try_before(number)).continues(before))
+  claim if result {
+    @entry_for(night).holds(reviewed.try_before(number)) and @latest == night.code()
+  } else {
+    identical(self, old self)
+  }
+
+  // The night counts as finished, so this try will be a replay.
+  claim if result { @entry_for(night).was_finished(night) }
+
+  // It costs no unfinished try a dive or a sniff, and it's no dive, so no score or date comes of
+  // it.
+  claim if is_under_way { @entry_for(night).continues(before) }
+  claim @entry_for(night).keeps_scores_of(before, night) and @keeps_nights_of(old self, night)
+  claim if before.was_finished(night) { @entry_for(night).earned(night) == before.earned(night) }
+  claim @entry_for(night).first_game == before.first_game
+    and @entry_for(night).bare_best == before.bare_best
+  claim @dived == old @dived and identical(@kept_dates, old @kept_dates)
 
   attempt = reviewed.try_before(number)
   if @ahead_of(attempt) is some(saved) and not saved.game.is_caught() { return false }
