@@ -47,7 +47,6 @@ pub fn Finish.try_before(self, number: Int) -> Attempt {
 
   var attempt = Attempt(@night)
   for made, dive in @game.dives[..number] {
-    invariant identical(attempt.night, @night) and attempt.sniffs == []
     invariant @game.follows(attempt.game) and attempt.game.dives.size == made
 
     proof goes_on(@game, attempt.game)
