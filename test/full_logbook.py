@@ -109,11 +109,17 @@ def check(page, site):
     scores = page.run("document.querySelectorAll('button.figure').length")
     last_page = page.time_click("[aria-label='Page 50']", until=f"[aria-label^={starts[-1].upper()}]")
     calendar = page.time_click(".parts [role=tab]:last-child", until=".date")
+    page.time_click(".parts [role=tab]:first-child", until="button.figure")
+    page.time_click("button.figure", until=".play-on")
+    playing_on = page.time_click(".play-on", until="main:not(:has(dialog)) .keyboard")
+    dives = page.run("document.querySelector('#dives').textContent")
 
     print(f"Logbook {opening:.0f} ms, its last page {last_page:.0f} ms, calendar {calendar:.0f} ms")
     print(f"A sniff: {with_none:.0f} ms with no nights, and {with_all:.0f} ms with 500")
+    print(f"Playing on after {dives} dives: {playing_on:.0f} ms")
+    assert int(dives) == len(nights[starts[0]]["carried"]) - 1
     assert scores == 20, "each of the ten rows has two games"
-    assert max(opening, last_page, calendar) < 2000
+    assert max(opening, last_page, calendar, playing_on) < 2000
     assert with_all < with_none + 100
 
 
