@@ -11,6 +11,11 @@ then see which hiding places were open at each one, and how long each could have
 It's written in Stet, whose pages are experimental. It needs Node 22.15 or later to build, and has
 been tried only in Chromium.
 
+## An open question
+
+Should **Play on from here** ask before it takes the place of an unfinished try on that night? Its
+ticket doesn't say, and no try is lost unless you say so, so it asks.
+
 ## Playing
 
 Type a word, or press a lemming and then a letter. The line above the keys says what she would
@@ -109,6 +114,17 @@ Nights and saved games:
 - Saving a move never drops a dive or a sniff from a saved game that can be restored. Unless it
   would, what's saved has just the words and sniffs of the game that was handed over.
 
+Playing on:
+
+- A try that plays on has just the dives before the chosen one, the word that was carried up to it,
+  and no sniffs spent. It's a legal game of its night from the first dive, and isn't over.
+- She has just the answers that she had then, so her count and her shadow are as they were. She
+  knows nothing of a letter that she tested in that dive or after it.
+- It's saved with just those words, unless that would cost an unfinished try a dive or a sniff, and
+  then nothing is saved. Once it's saved the night counts as finished, so the game will be a replay.
+- Saving it changes no first game, kept date or other night, and moves no night in the saved order.
+  On a night that was saved as finished, the earned best stays the same.
+
 The logbook:
 
 - Each first or best score, except an old bare best, is the length of a legal, finished game of that
@@ -134,6 +150,8 @@ hands to the page. These are only tested:
 - That the page saves each move, follows another tab's, and only starts a night over when asked.
 - That the page takes today's date at the strike, marks a replay's result, and loses no dive or
   sniff while you look through the logbook.
+- That **Play on from here** takes the selected dive, is **Try again** from dive 1, and only gives
+  up an unfinished try when you agree.
 - That an honest try is always restored, and that all of this survives being saved. Generated games
   go through JSON and back.
 - Reading a damaged save, the dives that a row gives as unfinished, and what a date shows.
@@ -148,8 +166,9 @@ hands to the page. These are only tested:
 
 The tests also compare the game with plain hangman, and the review's lengths with trying every game
 on a small list and with figures from a separate solver on the real one. They compare the logbook
-with a plain list of games while three tabs play. test/full_logbook.py times the built page with 500
-finished nights: the logbook opened in about 0.4 seconds, and a save took about 5 ms more.
+with a plain list of games while three tabs play, and play on. test/full_logbook.py times the built
+page with 500 finished nights: the logbook opened in about 0.4 seconds, and a save took about 5 ms
+more.
 
 These are checked as it runs: a saved game with a word or a sniff that would be refused gives way to
 a fresh one, and a kept game is played again before its score is shown. An old bare best that's
@@ -175,7 +194,8 @@ listened to one.
   dictionary, so some real words are missing. Changing the list changes the daily puzzles, and may
   change or discard a saved game.
 - Tabs that have the same night open share one game. If two move at once, the first move stands. A
-  review stays open while another tab tries its night again.
+  review stays open while another tab tries its night again. If a try is given up in one tab, a move
+  in another that still shows it brings it back, unless the new try has already gone another way.
 - An unfinished game is picked up however its night is opened. It's only given up if you say so: by
   **This night again**, or by agreeing when **Play on from here** asks.
 - A night has one try at a time. So playing on asks first if that would cost an unfinished try a
