@@ -33,7 +33,8 @@ learned later.
 - It's a new try, with three sniffs, and is saved like any other. Its earlier dives count in its
   score, its review and its copied result.
 - Once it's finished it's a replay, which can earn the best score or keep a date.
-- From dive 1 it's the same as **Try again**.
+- From dive 1 it's the same as **Try again**. So if the night has an unfinished try, it opens that
+  try where it was left, and she knows all that she learned in it.
 
 ## The logbook
 
@@ -83,8 +84,8 @@ The game:
   words on average, or the first in the alphabet of those that tie. She never tests a letter twice.
 - She tests the letter that she had picked before you moved, and is told the truth about it. The
   count that was forecast is the one that she's left with.
-- Every dive rules out at least one word, so every game ends. It ends just when her one suspect is
-  the hidden word.
+- Every dive rules out at least one word, so every game ends. It ends exactly when her one suspect
+  is the hidden word.
 - Each dive is recorded with the word that was carried, her answer and her true count, and the
   earlier dives stay as they were.
 - She only falls on a word that may be carried. It can't be edited until she strikes, and the dive
@@ -94,8 +95,8 @@ Hiding places and the review:
 
 - The hiding places before a dive are all of the words that a move could reach, once each, and no
   others. The figure "within reach" counts all but the one that you have.
-- A sniff offers three different ones, or all if there are fewer, and none that's left out would
-  leave her more suspects. A try at a night has at most three sniffs, and at most one for each dive.
+- A sniff offers the three other hiding places that would leave her the most suspects, or all of
+  them if there are fewer. A try at a night has at most three sniffs, and at most one for each dive.
   None is spent while she falls, or where there's nothing to find.
 - For each dive, the review has exactly the hiding places that were open then, in groups with the
   longest first. Her other suspects are out of reach.
@@ -111,35 +112,38 @@ Nights and saved games:
   away, and no two nights have the same code.
 - A saved game that's restored has just the words and sniffs that were saved, and keeps all of the
   rules above. Saving leaves the other nights alone.
-- Saving a move never drops a dive or a sniff from a saved game that can be restored. Unless it
-  would, what's saved has just the words and sniffs of the game that was handed over.
+- A move is saved with just the words and sniffs of its try, unless that would drop a dive or a
+  sniff from the saved try. Then the saved try stays.
+- That protects a saved try only if it can be restored, here and in playing on. That every honestly
+  played try can be restored is only tested.
 
-Playing on:
+Playing on from dive 2 or later (dive 1 is **Try again**, which these rules don't cover):
 
 - A try that plays on has just the dives before the chosen one, the word that was carried up to it,
   and no sniffs spent. It's a legal game of its night from the first dive, and isn't over.
 - She has just the answers that she had then, so her count and her shadow are as they were. She
   knows nothing of a letter that she tested in that dive or after it.
-- It's saved with just those words, unless that would cost an unfinished try a dive or a sniff, and
-  then nothing is saved. Once it's saved the night counts as finished, so the game will be a replay.
+- It's saved with just those words, and will be a replay when it's finished. If saving it would cost
+  an unfinished try a dive or a sniff, nothing is saved.
 - Saving it changes no first game, kept date or other night, and moves no night in the saved order.
-  On a night that was saved as finished, the earned best stays the same.
+  The best score that you had earned stays the same, unless the night's save had been lost.
 
-The logbook:
+The logbook, where a bare best is a score from an old save that has no game to show for it:
 
-- Each first or best score, except an old bare best, is the length of a legal, finished game of that
-  night, and comes with that game. A finished game is always restored from its words.
+- Each first or best score, except a bare best, is the length of a legal, finished game of that
+  night, and comes with a game of that length. That it's the very game you played is only tested.
+  A kept game that's legal and finished can always be restored from its words.
 - No dive, sniff or fresh start that's saved changes a night's first game once a game has been
-  finished there, lowers an earned best, or takes away a kept date. That holds however out of date
-  the tab is that saves it.
-- A finished game is a replay just if one was finished before it, and otherwise it's the first. It
-  becomes the best just if it's longer than the earned best. If the saved try already has the same
-  words, it's the same game and isn't counted again. A game that's given up changes no score.
-- A bare best is shown just while it's longer than every kept game, and some game could reach it.
-  The longest possible is exact, and no best that's shown is longer.
-- A date is kept just when a game of its puzzle is finished with that date as today. The streak is
-  the whole run that ends today or yesterday, the longest streak is the longest run, and the
-  calendar has the 28 dates that end today.
+  finished there, lowers an earned best, or takes away a kept date. That holds even for a tab that
+  has missed other tabs' moves, but see below for old versions of the page and two saves at once.
+- The first game to be finished on a night is its first, and every later one is a replay. A game
+  becomes the best exactly when it's longer than the earned best. If another tab has just saved the
+  same game, it isn't counted twice. A game that's given up changes no score.
+- Nights shows a bare best exactly when it's longer than every kept game and some game could reach
+  it. The longest possible is exact, and no best in Nights is longer.
+- A date is kept exactly when a game of its puzzle is finished on that date. The streak is the whole
+  run that ends today or yesterday, the longest streak is the longest run, and the calendar has the
+  28 dates that end today.
 - A saved dive moves its night to the top of the saved order, and a sniff or a fresh start moves
   none. Picking out and sorting the nights to list is only tested.
 
@@ -152,8 +156,8 @@ hands to the page. These are only tested:
   sniff while you look through the logbook.
 - That **Play on from here** takes the selected dive, is **Try again** from dive 1, and only gives
   up an unfinished try when you agree.
-- That an honest try is always restored, and that all of this survives being saved. Generated games
-  go through JSON and back.
+- That games and scores are read back from the browser as they were saved. Generated games go
+  through JSON and back.
 - Reading a damaged save, the dives that a row gives as unfinished, and what a date shows.
 - Reading the list of words, picking nights, and reading their codes and links. Two dates' puzzles
   are pinned.
