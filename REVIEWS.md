@@ -55,3 +55,48 @@ All of it was on the built page in Chromium, and gave nothing but the above.
   cleared or cut short under an open review. Odd and broken links.
 - Perfect 16-dive games on the ten dark nights with the most words in reach. The logbook opened in
   0.6 seconds, and a review or playing on took under 0.2.
+
+## 9 January 2027, again, at 533f9f6
+
+**No new bug.** This review looked where the one above didn't. The code hasn't changed since then,
+so that one's bug is still open.
+
+### For the owner to decide
+
+Each of these was seen, and none is counted as a bug.
+
+1. **Two saves at once can lose a finished game, with no message.** This is README.md's limit, which
+   the ticket lets stand. A script made the last dive of `chest-s` in one tab and a dive of
+   `frost-r` in another at the same moment. Six times of six, the first tab said "You lasted 2
+   dives", but the save had 1 dive and no first score. With the dives 30 ms apart, nothing was lost.
+2. **Tonight's puzzle takes a dive back even if it's the night that she's falling on.** On today's
+   puzzle, press Enter, and choose New night and Tonight's puzzle within her 0.7-second fall. It
+   shows 0 dives. README.md gives only a reload or a change of night as doing that, and lets the
+   dive count if the same night is chosen in the logbook.
+3. **A reload can change a tab's night.** Make a dive on `frost-r`, open `?night=chest-s` in a second
+   tab, and reload the first. It shows CHEST. FROST is still in the logbook, as it was left.
+4. **Large text pushes keys off a phone's screen.** At 360 pixels wide, with the browser's font at 24
+   pixels, the P key is all but out of sight, and the page scrolls sideways. It does at 320 with
+   a font of 20, too. At 360 with a font of 20, the keys fit.
+5. **With forced colors, as in a high-contrast theme, some marks are lost.** Found keys and the key
+   under her shadow look untested, and the review's list doesn't mark the word that you hid in. The
+   picture and the sentences still give those facts.
+
+### What was tried
+
+All of it was on the built page in Chromium, and gave nothing but the above.
+
+- 98 random games, mostly from words with a repeated letter, against a separate solver: the exact
+  sentence for 588 typed words, allowed or not, what a sniff offers, that the longest escape is
+  legal and longest, and the copied result with its squares and link.
+- Pressing each lemming by mouse or touch, on five sizes of screen at four pixel ratios. Double
+  taps on a key, and on a night or a date that lies over the Stay button, which made no dive.
+- Where typing goes after a toast, a disabled button or a dialog. The logbook by keyboard, its 13
+  pages of 121 nights, and another tab's moves while it or a kept game is open.
+- Today's puzzle in nine languages and ten time zones, some with other calendars, and a change of
+  zone while the page is open. Going Back to a page that had missed another tab's games.
+- A save made by playing the page from before the logbook (7f26a32), then opened and played on in
+  this one. That page, built with today's toolchain and left open in a tab, did better than
+  README.md warns: it said that it couldn't save, and the kept games and dates stayed.
+- A refused clipboard, reduced motion, that tones are started when the sound is on, and memory over
+  36 openings of the logbook and a review.
