@@ -1,5 +1,8 @@
-import test_tabs
-import ./helpers { hide_in, hide_own_word, open_game, pick, stay_for, text_of, wait_for_dive }
+import test_tabs { BrowserTab }
+import ./helpers {
+  hide_in, hide_own_word, nights_in, open_game, pick, play_on_from, stay_for, text_of,
+  wait_for_dive,
+}
 
 with test_tabs
 
@@ -158,4 +161,94 @@ test "the game goes on when nothing can be saved" {
   pick(tab, "Tonight's puzzle")
   hide_own_word(tab, "snowy")
   expect text_of(tab, "#dives") == "2"
+}
+
+// Two tabs that both show frost-r, one dive from its end.
+fn three_dives_in_two_tabs() -> (BrowserTab, BrowserTab) {
+  one = open_game("/?night=frost-r")
+  stay_for(one, 3)
+  other = open_game("/?night=frost-r")
+  expect figures(other) == "3 | 50"
+  (one, other)
+}
+
+// The dives and her suspects.
+fn figures(tab: BrowserTab) -> Text { text_of(tab, "#dives, #suspects") }
+
+test "a try that's given up in one tab ends in the other, and both go on with the new one" {
+  set_time_limit(2m)
+  (one, other) = three_dives_in_two_tabs()
+  pick(one, "This night again")
+  expect figures(one) == "0 | 357" and figures(other) == "0 | 357"
+  stay_for(other, 1)
+  expect figures(one) == "1 | 222" and figures(other) == "1 | 222"
+  expect nights_in(one) == ["FROST R unfinished, 1 dive"]
+}
+
+test "a dive that she's falling on is taken back when another tab gives the try up" {
+  set_time_limit(2m)
+  (one, other) = three_dives_in_two_tabs()
+  other.press("enter")
+  pick(one, "This night again")
+  wait_for_dive()
+  for tab in [one, other] {
+    expect figures(tab) == "0 | 357"
+    tab.reload()
+    expect figures(tab) == "0 | 357"
+  }
+
+  expect nights_in(other) == ["FROST R"]
+}
+
+test "a try that's given up by playing on ends in the other tab too" {
+  set_time_limit(2m)
+  reviewing = open_game("/?night=frost-r")
+  stay_for(reviewing, 4)
+  trying = open_game("/?night=frost-r")
+  trying.click("Try again")
+  hide_in(trying, "frost frost crust")
+  expect figures(trying) == "3 | 72" and reviewing.is_visible("You lasted 4 dives")
+  play_on_from(reviewing, 2)
+  reviewing.click("Give it up")
+  for tab in [reviewing, trying] {
+    expect figures(tab) == "1 | 222" and tab.is_enabled("Stay in FROST")
+  }
+
+  trying.click("Sniff (3)")
+  for tab in [reviewing, trying] {
+    expect figures(tab) == "1 | 222" and tab.is_visible("Sniff (2)")
+  }
+
+  expect nights_in(trying) == ["FROST R unfinished, 1 dive 4 4 11"]
+}
+
+test "a tab that never heard that its try was given up can't save it, or finish it" {
+  set_time_limit(2m)
+  tab = open_game("/?night=frost-r")
+  stay_for(tab, 3)
+  under_way = tab.stored(:local, "journal")
+  pick(tab, "This night again")
+  given_up = tab.stored(:local, "journal")
+  tab.store(:local, "journal", under_way)
+  tab.reload()
+  tab.store(:local, "journal", given_up, is_heard: false)
+  expect figures(tab) == "3 | 50"
+
+  tab.click(each("Sniff (3)", "Stay in FROST"))
+  wait_for_dive()
+  expect figures(tab) == "0 | 357" and tab.is_enabled("Sniff (3)")
+  expect tab.stored(:local, "journal") == given_up
+}
+
+test "a try outlasts the loss of the save, and still ends in both tabs when it's given up" {
+  set_time_limit(2m)
+  (one, other) = (open_game("/?night=frost-r"), open_game("/?night=frost-r"))
+  pick(one, "This night again")
+  stay_for(one, 1)
+  one.store(:local, "journal", none)
+  stay_for(one, 1)
+  expect figures(one) == "2 | 136" and figures(other) == "2 | 136"
+  one.store(:local, "journal", none)
+  pick(one, "This night again")
+  expect figures(one) == "0 | 357" and figures(other) == "0 | 357"
 }
