@@ -85,8 +85,20 @@ type Move =
 
 type Moves = List<(Tab, Move)> where it.size <= 24
 
-// The ticket's rules, on a plain list of all the games that have been finished.
-data Model { games: List<(Text, List<Dive>)> = [], dived: List<Text> = [], kept: Set<Int> = Set() }
+// The tickets' rules, on a plain list of all the games that have been finished. `ended` has the
+// tabs that still show a try whose place has been taken by another.
+data Model {
+  games: List<(Text, List<Dive>)> = [],
+  dived: List<Text> = [],
+  kept: Set<Int> = Set(),
+  ended: Set<Int> = Set(),
+}
+
+fn Model.end_tries(edit self, night: Night, tabs: [Attempt]) {
+  for tab, shown in tabs {
+    if shown.night.code() == night.code() { @ended.add(tab) }
+  }
+}
 
 fn Model.games_of(self, code: Str) -> List<List<Dive>> {
   @games.filter(it => it.0 == code).map(it => it.1)
@@ -115,8 +127,30 @@ fn strike(edit journal: Journal, edit model: Model, edit attempt: Attempt, next:
   model.games.push((code, attempt.game.dives))
 }
 
+// A sniff, a dive or a whole game in a try that has ended saves nothing, and leads to the new try.
+fn move_too_late(journal: Journal, edit attempt: Attempt, move: Move, day: Int) {
+  var after = copy journal
+  if move is :sniff and attempt.sniff() { after.record(attempt) }
+  while move is not :sniff and not attempt.game.is_caught() {
+    attempt.dive(copy attempt.game.hidden)
+    _ = after.record_dive(attempt, january(day))
+    if move is :dive(_) { break }
+  }
+
+  expect Journal { ..after, latest: journal.latest } == journal
+  catch_up(journal, edit attempt)
+  expect attempt == journal.entry_for(attempt.night).replay(attempt.night)
+}
+
 // Plays on from a dive of any game that has been finished, unless a try under way would lose by it.
-fn play_on(edit journal: Journal, model: Model, edit attempt: Attempt, game: Int, dive: Int) {
+fn play_on(
+  edit journal: Journal,
+  edit model: Model,
+  edit tabs: List<Attempt>,
+  tab: Tab,
+  game: Int,
+  dive: Int,
+) {
   if model.games.is_empty() { return }
   (code, dives) = model.games[game % model.games.size]
   (night, earlier) = (night_of(code), dives[..dive % dives.size])
@@ -129,6 +163,9 @@ fn play_on(edit journal: Journal, model: Model, edit attempt: Attempt, game: Int
   attempt = journal.entry_for(night).replay(night) else panic("it's an honest save")
   expect attempt.game.dives[..] == if is_free { earlier } else { saved.game.dives[..] }
   expect attempt.sniffs == if is_free { [] } else { saved.sniffs }
+  if saved.game.is_caught() { model.end_tries(night, tabs) }
+  tabs[tab] = attempt
+  _ = model.ended.swap_remove(tab)
 }
 
 test "whatever three tabs do, the logbook agrees with a plain list of their games" (moves: Moves) {
@@ -138,6 +175,10 @@ test "whatever three tabs do, the logbook agrees with a plain list of their game
   for (tab, move) in moves {
     edit attempt = tabs[tab]
     match move {
+      :dive(_) | :play_out | :sniff if model.ended.has(tab) => if not attempt.game.is_caught() {
+        move_too_late(journal, edit attempt, move, day)
+        _ = model.ended.swap_remove(tab)
+      }
       :dive(choice) => if not attempt.game.is_caught() {
         open = attempt.game.hiding_places()
         strike(edit journal, edit model, edit attempt, open[Int(choice) % open.size], day)
@@ -152,12 +193,15 @@ test "whatever three tabs do, the logbook agrees with a plain list of their game
       :start_over => {
         journal.start_over(attempt.night)
         attempt = Attempt(attempt.night)
+        model.end_tries(tabs[tab].night, tabs)
+        _ = model.ended.swap_remove(tab)
       }
       :open(is_chest) => {
         night = if is_chest { chest } else { frost }
         attempt = journal.entry_for(night).replay(night) else Attempt(night)
+        _ = model.ended.swap_remove(tab)
       }
-      :play_on(game, dive) => play_on(edit journal, model, edit attempt, Int(game), Int(dive))
+      :play_on(game, dive) => play_on(edit journal, edit model, edit tabs, tab, game, dive)
       :next_day => day = min(day + 1, 11)
     }
 
