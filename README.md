@@ -112,8 +112,10 @@ Nights and saved games:
   away, and no two nights have the same code.
 - A saved game that's restored has just the words and sniffs that were saved, and keeps all of the
   rules above. Saving leaves the other nights alone.
-- A move is saved with just the words and sniffs of its try, unless that would drop a dive or a
-  sniff from the saved try. Then the saved try stays.
+- A move is saved with just the words and sniffs of its try, unless that try has been replaced, or
+  that would drop a dive or a sniff from the saved try. Then the saved try stays.
+- A try that's given up is replaced, and no later dive, sniff, fresh start or playing on undoes
+  that. A dive or a sniff in it saves nothing at all, so it earns no score and keeps no date.
 - That protects a saved try only if it can be restored, here and in playing on. That every honestly
   played try can be restored is only tested.
 
@@ -141,9 +143,9 @@ The logbook, where a bare best is a score from an old save that has no game to s
   same game, it isn't counted twice. A game that's given up changes no score.
 - Nights shows a bare best exactly when it's longer than every kept game and some game could reach
   it. The longest possible is exact, and no best in Nights is longer.
-- A date is kept exactly when a game of its puzzle is finished on that date. The streak is the whole
-  run that ends today or yesterday, the longest streak is the longest run, and the calendar has the
-  28 dates that end today.
+- A date is kept exactly when a game of its puzzle is finished on that date, in a try that hasn't
+  been replaced. The streak is the whole run that ends today or yesterday, the longest streak is the
+  longest run, and the calendar has the 28 dates that end today.
 - A saved dive moves its night to the top of the saved order, and a sniff or a fresh start moves
   none. Picking out and sorting the nights to list is only tested.
 
@@ -152,6 +154,7 @@ on library claims that Stet assumes and doesn't prove. The proofs stop at the va
 hands to the page. These are only tested:
 
 - That the page saves each move, follows another tab's, and only starts a night over when asked.
+  That it leaves a try that another tab has given up, and takes back a dive that she was falling on.
 - That the page takes today's date at the strike, marks a replay's result, and loses no dive or
   sniff while you look through the logbook.
 - That **Play on from here** takes the selected dive, is **Try again** from dive 1, and only gives
@@ -198,8 +201,10 @@ listened to one.
   dictionary, so some real words are missing. Changing the list changes the daily puzzles, and may
   change or discard a saved game.
 - Tabs that have the same night open share one game. If two move at once, the first move stands. A
-  review stays open while another tab tries its night again. If a try is given up in one tab, a move
-  in another that still shows it brings it back, unless the new try has already gone another way.
+  review stays open while another tab tries its night again.
+- Giving up a try ends it in every tab. A tab that was showing it follows to the new try, and a dive
+  that she was falling on there is taken back. A tab that missed the news follows at its next move,
+  which doesn't count.
 - An unfinished game is picked up however its night is opened. It's only given up if you say so: by
   **This night again**, or by agreeing when **Play on from here** asks.
 - A night has one try at a time. So playing on asks first if that would cost an unfinished try a

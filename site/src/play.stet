@@ -76,6 +76,9 @@ pub action let_her_dive() {
   sound.strike(answer, @game.is_caught())
   (struck, date) = (@attempt, today())
   @is_replay = change_journal(it => it.record_dive(struck, date))
+
+  // Even a last strike leaves no review, if this tab had missed that its try was given up.
+  if @entry.has_replaced(struck) { switch_to(@entry.latest_try(@night)) }
   catch_up()
   await sleep(rise_time)
 }
@@ -83,7 +86,7 @@ pub action let_her_dive() {
 // Picks a night up where it was left, or begins it.
 pub fn resume(chosen: Night) {
   change_journal(it => it.latest = chosen.code())
-  switch_to(@journal.entry_for(chosen).replay(chosen) else Attempt(chosen))
+  switch_to(@journal.entry_for(chosen).latest_try(chosen))
 }
 
 // This is `resume`, except that a night that was played to its end begins again.
@@ -109,12 +112,14 @@ pub fn play_on(reviewed: Finish, number: Int, gives_up: Bool = false) -> Bool {
   }
 
   if is_falling_on(reviewed.night) and not gives_up { return false }
+  seen = @attempt.try_number
   is_saved = change_journal(it => {
-    if gives_up { it.start_over(reviewed.night) }
+    if gives_up { it.start_over(reviewed.night, seen) }
     it.play_on(reviewed, number)
   })
 
-  if is_saved { switch_to(reviewed.try_before(number)) }
+  try_number = @journal.entry_for(reviewed.night).try_number
+  if is_saved { switch_to(reviewed.try_before(number, try_number)) }
   is_saved
 }
 
@@ -122,11 +127,11 @@ pub fn resume_latest() {
   if Night.read(@journal.latest) is some(latest) { resume(latest) } else { catch_up() }
 }
 
-// Gives up the game that's being shown, and goes back to before her first dive.
+// Gives up the game that's being shown, in every tab, and goes back to before her first dive.
 pub fn start_over() {
-  again = @night
-  switch_to(Attempt(again))
-  change_journal(it => it.start_over(again))
+  (again, seen) = (@night, @attempt.try_number)
+  change_journal(it => it.start_over(again, seen))
+  switch_to(@entry.latest_try(again))
 }
 
 fn switch_to(take chosen: Attempt) {
@@ -142,8 +147,8 @@ fn change_journal<R: Owned>(make_change: pure fn(edit Journal) -> R) -> R {
   outcome
 }
 
-// Follows the saved game if it has moved on, as it has if another tab got in before a move here. A
-// review stays, since it can be read beside a new try.
+// Follows the saved game if it has moved on, as it has if another tab got in before a move here, or
+// gave this try up. A review stays, since it can be read beside a new try.
 fn catch_up() {
   if @game.is_caught() { return }
   if @journal.ahead_of(@attempt) is some(ahead) { switch_to(ahead) }

@@ -6,9 +6,11 @@ import ./word { Word }
 
 const sniffs_a_night = 3
 
-// For each sniff so far, `sniffs` has the number of dives that had been made by then.
+// A later try at the same night has a higher `try_number`. For each sniff so far, `sniffs` has the
+// number of dives that had been made by then.
 pub type Attempt {
   pub readonly night: Night,
+  pub readonly try_number: Int,
   pub readonly game: Game,
   pub readonly sniffs: List<Int>,
 }
@@ -21,17 +23,19 @@ pub type Attempt {
   }
   // No sniff is spent where there's nothing to find.
   claim if @sniffs.has(@game.dives.size) { has_way_out(@game) }
+  claim every method { @try_number == old @try_number }
 
 spec fn has_way_out(game: Game) -> Bool {
   game.owl.lexicon.words.count(it => game.allows(it) and it != game.hidden) > 0
 }
 
-pub fn Attempt.new(take night: Night) -> Attempt {
+pub fn Attempt.new(take night: Night, try_number: Int = 0) -> Attempt {
   claim identical(result.night, night)
+    and result.try_number == try_number
     and identical(result.game, night.opening)
     and result.sniffs == []
 
-  Attempt { game: night.opening, night, sniffs: [] }
+  Attempt { game: night.opening, night, try_number, sniffs: [] }
 }
 
 pub fn Attempt.sniffs_left(self) -> Int {

@@ -27,6 +27,13 @@ test "only a last strike on a puzzle's own date keeps that date" {
   expect journal.kept_dates.keys() == if is_kept { [january(9)] } else { [] }
 }
 
+test "a try that was given up keeps no date" {
+  var journal = Journal {}
+  journal.start_over(night_of("risky-y"))
+  _ = journal.record_dive(played(night_of("risky-y"), "risky ".repeat(10)), january(9))
+  expect journal.kept_dates.is_empty()
+}
+
 test "the same word with another glimpse isn't the puzzle" {
   var journal = Journal {}, attempt = played(night_of(each("risky", "risky-r")), "")
   while not attempt.game.is_caught() { attempt.dive(attempt.night.opening.hidden) }

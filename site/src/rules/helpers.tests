@@ -21,8 +21,8 @@ pub fn night_of(code: Str) -> Night { Night.read(code) else panic("{code} isn't 
 pub fn january(day: Int) -> Date { Date.of(2027, 1, day) else panic("{day} isn't in January") }
 
 // A question mark is a sniff.
-pub fn played(night: Night, steps: Str) -> Attempt {
-  var attempt = Attempt(night)
+pub fn played(night: Night, steps: Str, try_number: Int = 0) -> Attempt {
+  var attempt = Attempt(night, try_number)
   for step in steps.words() {
     if step == "?" { expect attempt.sniff() } else { attempt.dive(spelled(step)) }
   }
@@ -30,11 +30,16 @@ pub fn played(night: Night, steps: Str) -> Attempt {
   attempt
 }
 
+// The night's latest try, as a tab that had made these steps in it would have it.
+pub fn latest_in(journal: Journal, code: Str, steps: Str) -> Attempt {
+  played(night_of(code), steps, journal.entry_for(night_of(code)).try_number)
+}
+
 // Begins a night again, and saves a try at it as its last dive would. Returns whether that was a
 // replay.
 pub fn play_in(edit journal: Journal, code: Str, steps: Str) -> Bool {
   journal.start_over(night_of(code))
-  journal.record_dive(played(night_of(code), steps), january(1))
+  journal.record_dive(latest_in(journal, code, steps), january(1))
 }
 
 // A family of words that are close together, with many repeated letters.

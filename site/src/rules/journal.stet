@@ -9,11 +9,12 @@ import ./lasting { can_last }
 import ./night { Night }
 import ./word { Word }
 
-// One night. `carried` and `sniffs` are its latest try, where `sniffs` has the number of dives that
-// had been made at each sniff. Once that try is finished, `is_replay` says whether another game was
-// finished first. `had_dives` remembers the dives of a try that's gone. `bare_best` is a best
-// score from before games were kept, or else 0.
+// One night. `try_number`, `carried` and `sniffs` are its latest try, where `sniffs` has the number
+// of dives that had been made at each sniff. Once that try is finished, `is_replay` says whether
+// another game was finished first. `had_dives` remembers the dives of a try that's gone.
+// `bare_best` is a best score from before games were kept, or else 0.
 pub data Entry {
+  try_number: Int = 0,
   carried: List<Text> = [],
   sniffs: List<Int> = [],
   is_replay: Bool = false,
@@ -49,15 +50,16 @@ spec fn Entry.continues(self, earlier: Entry) -> Bool {
     and @sniffs[..earlier.sniffs.size] == earlier.sniffs
 }
 
-// Whether `attempt` has just these words and sniffs.
+// Whether `attempt` is this try, and has just these words and sniffs.
 spec fn Entry.holds(self, attempt: Attempt) -> Bool {
-  @sniffs == attempt.sniffs and spells(@carried, attempt.game)
+  @try_number == attempt.try_number and @sniffs == attempt.sniffs and spells(@carried, attempt.game)
 }
 
 fn Entry.of(attempt: Attempt) -> Entry {
   claim result.holds(attempt)
 
-  Entry { carried: attempt.game.dives.map(it => it.carried.text()), sniffs: attempt.sniffs }
+  carried = attempt.game.dives.map(it => it.carried.text())
+  Entry { try_number: attempt.try_number, carried, sniffs: attempt.sniffs }
 }
 
 fn Entry.leads_to(self, later: Entry) -> Bool {
@@ -67,10 +69,19 @@ fn Entry.leads_to(self, later: Entry) -> Bool {
     and later.sniffs.starts_with(@sniffs)
 }
 
-// The saved try at this night, if it has a dive or a sniff that `attempt` lacks. Another tab may
-// have made it.
+// Whether a later try has taken the place of `attempt`, as it has if that was given up. Their words
+// can't tell, since a new try may look just like the beginning of an old one.
+pub fn Entry.has_replaced(self, attempt: Attempt) -> Bool { @try_number > attempt.try_number }
+
+// The saved try at this night, if it has replaced `attempt`, or has a dive or a sniff that
+// `attempt` lacks. Another tab may have made it.
 pub fn Journal.ahead_of(self, attempt: Attempt) -> Attempt? {
+  claim if @entry_for(attempt.night).has_replaced(attempt) {
+    result is some(ahead) and ahead.try_number == @entry_for(attempt.night).try_number
+  }
+
   entry = @entry_for(attempt.night)
+  if entry.has_replaced(attempt) { return entry.latest_try(attempt.night) }
   if entry.leads_to(Entry.of(attempt)) { none } else { entry.replay(attempt.night) }
 }
 
@@ -134,6 +145,7 @@ fn Entry.set_try(edit self, attempt: Attempt) {
     == max((old self).earned(attempt.night), @latest_game().score(attempt.night))
   claim self == Entry {
     ..old self,
+    try_number: @try_number,
     carried: Entry.of(attempt).carried,
     sniffs: @sniffs,
     had_dives: @had_dives,
@@ -143,7 +155,7 @@ fn Entry.set_try(edit self, attempt: Attempt) {
   if attempt.game.dives.is_empty() { @had_dives = @was_played() }
   if @longest_game(attempt.night) is some(longest) { @best_game = longest }
   saved = Entry.of(attempt)
-  (@carried, @sniffs) = (saved.carried, saved.sniffs)
+  (@try_number, @carried, @sniffs) = (saved.try_number, saved.carried, saved.sniffs)
 }
 
 // The first game is settled once a game has been finished, and an earned best never falls.
@@ -154,23 +166,25 @@ spec fn Entry.keeps_scores_of(self, earlier: Entry, night: Night) -> Bool {
     }
 }
 
+// The other nights are as they were, and on this one a try that has been replaced stays replaced.
 spec fn Journal.keeps_nights_of(self, earlier: Journal, changed: Night) -> Bool {
-  every code, entry in earlier.nights { code == changed.code() or @nights.get(code) == entry }
+  @entry_for(changed).try_number >= earlier.entry_for(changed).try_number
+    and every code, entry in earlier.nights { code == changed.code() or @nights.get(code) == entry }
 }
 
-// No dive or sniff is lost from a try that could be restored. Unless one would be, `attempt` is
-// what's saved.
+// No dive or sniff is lost from a try that could be restored. Unless one would be, or `attempt` has
+// been replaced, that's what is saved.
 spec fn Entry.has_taken(self, attempt: Attempt, before: Entry) -> Bool {
+  loses_nothing = before.replay(attempt.night) is none or Entry.of(attempt).continues(before)
   (before.replay(attempt.night) is none or @continues(before))
-    and if before.replay(attempt.night) is none or Entry.of(attempt).continues(before) {
-      @holds(attempt)
-    }
+    and if loses_nothing and not before.has_replaced(attempt) { @holds(attempt) }
 }
 
 // Saves `attempt` as the latest try, unless the saved one is ahead of it.
 pub fn Journal.record(edit self, attempt: Attempt) {
   spec night = attempt.night
   spec before = (old self).entry_for(night)
+  claim if before.has_replaced(attempt) { identical(self, old self) }
   claim @entry_for(night).has_taken(attempt, before)
   claim @entry_for(night).keeps_scores_of(before, night)
   claim @keeps_nights_of(old self, night)
@@ -182,6 +196,7 @@ pub fn Journal.record(edit self, attempt: Attempt) {
   claim @dived == old @dived and identical(@kept_dates, old @kept_dates)
 
   var entry = @entry_for(attempt.night)
+  if entry.has_replaced(attempt) { return }
   if @ahead_of(attempt) is none { entry.set_try(attempt) }
   @latest = attempt.night.code()
   @nights[attempt.night.code()] = entry
@@ -192,6 +207,11 @@ pub fn Journal.record(edit self, attempt: Attempt) {
 pub fn Journal.record_dive(edit self, attempt: Attempt, today: Date) -> Bool {
   spec night = attempt.night
   spec was = (old self).entry_for(night)
+  spec ends_game = attempt.game.is_caught() and not was.has_replaced(attempt)
+
+  // A try that was given up never comes back, and earns no score and no date.
+  claim if was.has_replaced(attempt) { identical(self, old self) }
+
   claim @entry_for(night).has_taken(attempt, was)
   claim @entry_for(night).keeps_scores_of(was, night)
   claim @keeps_nights_of(old self, night)
@@ -200,28 +220,30 @@ pub fn Journal.record_dive(edit self, attempt: Attempt, today: Date) -> Bool {
   claim every date: Date {
     @kept_dates.has(date)
       == (old @kept_dates.has(date)
-        or (date == today and attempt.game.is_caught() and Night.on(today).code() == night.code()))
+        or (date == today and ends_game and Night.on(today).code() == night.code()))
   }
 
   // The night goes to the top, and the others stay in order.
   claim @dived
-    == if attempt.game.is_caught() or (old self).ahead_of(attempt) is none {
+    == if ends_game or (not was.has_replaced(attempt) and (old self).ahead_of(attempt) is none) {
       [night.code()] + old @dived.filter(it => it != night.code())
     } else {
       old @dived
     }
 
-  claim if attempt.game.is_caught() and was.carried != Entry.of(attempt).carried {
+  claim if ends_game and was.carried != Entry.of(attempt).carried {
     result == was.was_finished(night) and @entry_for(night).has_counted(attempt, was)
   } else {
     @entry_for(night).first_game == was.first_game and @entry_for(night).bare_best == was.bare_best
   }
 
+  before = @entry_for(attempt.night)
+  if before.has_replaced(attempt) { return false }
+
   // A dive that another tab got in before is taken back, unless it ended the game.
   if not attempt.game.is_caught() and @ahead_of(attempt) is not none { return false }
 
   code = attempt.night.code()
-  before = @entry_for(attempt.night)
   @record(attempt)
   @dived.retain(it => it != code)
   @dived.insert(0, code)
@@ -262,6 +284,7 @@ fn Entry.count(edit self, finished: Attempt, before: Entry) -> Bool {
   proved require @carried == before.carried or @carried == Entry.of(finished).carried
   claim result == before.was_finished(night) and @has_counted(finished, before)
   claim @keeps_scores_of(before, night) and @carried == old @carried and @sniffs == old @sniffs
+  claim @try_number == old @try_number
 
   is_replay = before.was_finished(finished.night)
   game = some(Kept { carried: Entry.of(finished).carried, is_replay })
@@ -280,8 +303,13 @@ fn stands(bare_best: Int, earned: Int, night: Night) -> Bool {
 }
 
 // Gives up the saved try at a night, which nothing else does to an unfinished one. Its scores stay.
-pub fn Journal.start_over(edit self, night: Night) {
+// `seen` is the number of the try that this tab shows, in case the save has been lost since.
+pub fn Journal.start_over(edit self, night: Night, seen: Int = 0) {
   spec before = (old self).entry_for(night)
+  claim every shown: Attempt {
+    if before.holds(shown) or shown.try_number <= seen { @entry_for(night).has_replaced(shown) }
+  }
+
   claim @entry_for(night).carried == [] and @entry_for(night).sniffs == []
   claim @entry_for(night).keeps_scores_of(before, night)
   claim @keeps_nights_of(old self, night)
@@ -295,7 +323,7 @@ pub fn Journal.start_over(edit self, night: Night) {
   claim @dived == old @dived and identical(@kept_dates, old @kept_dates)
 
   var entry = @entry_for(night)
-  entry.set_try(Attempt(night))
+  entry.set_try(Attempt(night, max(entry.try_number, seen) + 1))
   @latest = night.code()
   @nights[night.code()] = entry
 }
@@ -309,7 +337,8 @@ pub fn Journal.play_on(edit self, reviewed: Finish, number: Int) -> Bool {
   spec is_under_way = before.replay(night) is some(saved) and not saved.game.is_caught()
   claim result == (not is_under_way or Entry.of(reviewed.try_before(number)).continues(before))
   claim if result {
-    @entry_for(night).holds(reviewed.try_before(number)) and @latest == night.code()
+    @entry_for(night).holds(reviewed.try_before(number, @entry_for(night).try_number))
+      and @latest == night.code()
   } else {
     identical(self, old self)
   }
@@ -326,11 +355,13 @@ pub fn Journal.play_on(edit self, reviewed: Finish, number: Int) -> Bool {
     and @entry_for(night).bare_best == before.bare_best
   claim @dived == old @dived and identical(@kept_dates, old @kept_dates)
 
-  attempt = reviewed.try_before(number)
-  if @ahead_of(attempt) is some(saved) and not saved.game.is_caught() { return false }
+  // A finished try is replaced. An unfinished one that loses nothing isn't given up, but goes on.
+  var entry = @entry_for(reviewed.night)
+  is_finished = entry.latest_try(reviewed.night).game.is_caught()
+  attempt = reviewed.try_before(number, entry.try_number + Int(is_finished))
+  if not is_finished and @ahead_of(attempt) is not none { return false }
 
   // The new game has to be a replay, even if the save was lost while the review was open.
-  var entry = @entry_for(attempt.night)
   if not entry.was_finished(attempt.night) { entry.best_game = reviewed.kept() }
   entry.set_try(attempt)
   @latest = attempt.night.code()
@@ -338,11 +369,16 @@ pub fn Journal.play_on(edit self, reviewed: Finish, number: Int) -> Bool {
   true
 }
 
+// A try that can't be restored begins again.
+pub fn Entry.latest_try(self, night: Night) -> Attempt {
+  @replay(night) else Attempt(night, @try_number)
+}
+
 // This is none if any of the words or sniffs would be refused.
 pub fn Entry.replay(self, night: Night) -> Attempt? {
   claim if result is some(attempt) { identical(attempt.night, night) and @holds(attempt) }
 
-  var attempt = Attempt(night)
+  var attempt = Attempt(night, @try_number)
   for made in 0..=@carried.size {
     if @sniffs.has(made) and not attempt.sniff() { return none }
     spelling = @carried.get(made) else break

@@ -1,4 +1,4 @@
-import ./helpers { january, night_of, play_in, played, spelled }
+import ./helpers { january, latest_in, night_of, play_in, played, spelled }
 
 test "each night's game is restored as it was left" {
   (snowy, frost) = (night_of("snowy"), night_of("frost-r"))
@@ -29,7 +29,7 @@ test "the best score counts finished games alone, and outlasts a worse try" {
   expect journal.entry_for(night).earned(night) == 0
   _ = play_in(edit journal, "frost-r", four)
   journal.start_over(night)
-  journal.record(Attempt(night))
+  journal.record(latest_in(journal, "frost-r", ""))
   expect journal.entry_for(night).earned(night) == 4
 }
 
@@ -48,7 +48,7 @@ test "a last dive that two tabs both make is one game, and no replay" {
   var journal = Journal {}
   expect not play_in(edit journal, "frost-r", four)
   before = copy journal
-  expect not journal.record_dive(played(night_of("frost-r"), four), january(1))
+  expect not journal.record_dive(latest_in(journal, "frost-r", four), january(1))
     and journal == before
 }
 
@@ -56,9 +56,9 @@ test "a game that a tab finishes behind another's back counts, and leaves that t
   night = night_of("frost-r")
   var journal = Journal {}
   _ = play_in(edit journal, "frost-r", "frost frost frost cross")
-  expect not journal.record_dive(played(night, four), january(1))
+  expect not journal.record_dive(latest_in(journal, "frost-r", four), january(1))
   expect journal.entry_for(night).carried == ["FROST", "FROST", "FROST", "CROSS"]
-  expect journal.record_dive(played(night, five), january(1))
+  expect journal.record_dive(latest_in(journal, "frost-r", five), january(1))
   expect journal.entry_for(night).first_game == kept(four, false)
 }
 
@@ -151,12 +151,21 @@ test "playing on is refused just if it would cost an unfinished try a dive or a 
   }
 }
 
+test "playing on leaves another tab's dive to land, if it gives no try up" {
+  var journal = Journal {}
+  for steps in [four, "frost frost"] { _ = play_in(edit journal, "frost-r", steps) }
+  falling = latest_in(journal, "frost-r", "frost frost crust")
+  expect journal.play_on(finish_of(four), 2)
+  _ = journal.record_dive(falling, january(1))
+  expect journal.entry_for(night_of("frost-r")).carried == ["FROST", "FROST", "CRUST"]
+}
+
 test "a game that's played on is a replay, even from an old save's game or a lost one" {
   night = night_of("frost-r")
   var journal = Journal {}
   journal.nights["frost-r"] = each(Entry {}, Entry { carried: kept(five, false).carried })
   expect journal.play_on(finish_of(five), 3)
-  expect journal.record_dive(played(night, four), january(1))
+  expect journal.record_dive(latest_in(journal, "frost-r", four), january(1))
   entry = journal.entry_for(night)
   expect entry.first_game is none and entry.best_game == kept(five, false)
 }

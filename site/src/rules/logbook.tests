@@ -2,7 +2,7 @@ import json
 import ./attempt { Attempt }
 import ./finish { Kept }
 import ./game { Dive }
-import ./helpers { january, night_of, play_in, played }
+import ./helpers { january, latest_in, night_of, play_in, played }
 import ./word { Word }
 
 test "nights are listed by their latest dives, and a sniff or a fresh start moves none" {
@@ -15,7 +15,7 @@ test "nights are listed by their latest dives, and a sniff or a fresh start move
   }
 
   expect listed_nights(journal) == ["frost-r", "frost", "snowy"]
-  journal.record(played(night_of("snowy"), "snowy ?"))
+  journal.record(latest_in(journal, "snowy", "snowy ?"))
   journal.start_over(night_of("frost"))
   expect listed_nights(journal) == ["frost-r", "frost", "snowy"]
 }
@@ -24,7 +24,7 @@ test "a dive that's taken back, since another tab got in first, moves no night" 
   var journal = Journal {}
   _ = play_in(edit journal, "frost-r", "frost ?")
   _ = play_in(edit journal, "snowy", "snowy")
-  _ = journal.record_dive(played(night_of("frost-r"), "frost frost"), january(1))
+  _ = journal.record_dive(latest_in(journal, "frost-r", "frost frost"), january(1))
   expect listed_nights(journal) == ["snowy", "frost-r"]
 }
 
@@ -192,13 +192,14 @@ test "whatever three tabs do, the logbook agrees with a plain list of their game
       }
       :start_over => {
         journal.start_over(attempt.night)
-        attempt = Attempt(attempt.night)
+        attempt = journal.entry_for(attempt.night).latest_try(attempt.night)
+        expect attempt.game == attempt.night.opening and attempt.sniffs == []
         model.end_tries(tabs[tab].night, tabs)
         _ = model.ended.swap_remove(tab)
       }
       :open(is_chest) => {
         night = if is_chest { chest } else { frost }
-        attempt = journal.entry_for(night).replay(night) else Attempt(night)
+        attempt = journal.entry_for(night).latest_try(night)
         _ = model.ended.swap_remove(tab)
       }
       :play_on(game, dive) => play_on(edit journal, edit model, edit tabs, tab, game, dive)
