@@ -159,6 +159,39 @@ test "playing on from dive 1 begins the night again" {
   expect nights_in(tab) == ["FROST R 4 4 11"]
 }
 
+fn expect_frost_before_dive_1(tab: BrowserTab) {
+  expect standing(tab) == "Stay in FROST | 0 | 357 | E" and tab.is_enabled("Sniff (3)")
+  expect text_of(tab, ".key.found") == "R" and text_of(tab, ".key.missed") == ""
+}
+
+test "playing on from dive 1 asks about an unfinished try, and then goes to dive 1" {
+  set_time_limit(2m)
+  tab = caught_in_frost()
+  play_on_from(tab, 4)
+  play_on_in_logbook(tab, 1)
+  expect tab.is_visible("Give up your unfinished try?")
+  tab.click("Keep it")
+  expect_frost_before_dive_4(tab)
+  play_on_from(tab, 1, within: "dialog")
+  tab.click("Give it up")
+  expect_frost_before_dive_1(tab)
+  tab.reload()
+  expect_frost_before_dive_1(tab)
+  expect nights_in(tab) == ["FROST R 4 4 11"]
+}
+
+test "playing on from dive 1 asks about a sniff, and gives it back" {
+  set_time_limit(2m)
+  tab = caught_in_frost()
+  play_on_from(tab, 1)
+  expect not tab.is_visible("Give up your unfinished try?")
+  tab.click("Sniff (3)")
+  play_on_in_logbook(tab, 1)
+  expect tab.is_visible("Give up your unfinished try?")
+  tab.click("Give it up")
+  expect_frost_before_dive_1(tab)
+}
+
 test "playing on gives three sniffs, and is a replay even if it ends just as the first game did" {
   set_time_limit(2m)
   tab = open_game("/?night=frost-r")
