@@ -192,6 +192,29 @@ test "playing on from dive 1 asks about a sniff, and gives it back" {
   expect_frost_before_dive_1(tab)
 }
 
+// Each try has the earliest dive from which playing on would cost it nothing, or 5 if there's none.
+test "from any dive and over any try, playing on asks just if it must, and goes to that dive" {
+  set_time_limit(4m)
+  (latest_try, free_from) = each(
+    (`"carried": ["FROST", "FROST", "FROST", "FROST"]`, 1),
+    (`"carried": ["FROST", "FROST"]`, 3),
+    (`"carried": ["FRONT"]`, 5),
+    (`"sniffs": [0]`, 5),
+  )
+  first_game = `"first_game": {"carried": ["FROST", "FROST", "FROST", "FROST"]}`
+  saved = `{"nights": {"frost-r": {` + latest_try + ", " + first_game + "}}}"
+  tab = open_game()
+  for made, known in ["357 | E", "222 | A", "136 | O", "50 | S"] {
+    tab.store(:local, "journal", saved)
+    tab.reload()
+    play_on_in_logbook(tab, made + 1)
+    expect tab.is_visible("Give up your unfinished try?") == (made + 1 < free_from)
+    if made + 1 < free_from { tab.click("Give it up") }
+    expect standing(tab) == "Stay in FROST | {made} | {known}" and tab.is_enabled("Sniff (3)")
+    expect tab.count(css(".key.found, .key.missed")) == made + 1
+  }
+}
+
 test "playing on gives three sniffs, and is a replay even if it ends just as the first game did" {
   set_time_limit(2m)
   tab = open_game("/?night=frost-r")
