@@ -11,11 +11,6 @@ then see which hiding places were open at each one, and how long each could have
 It's written in Stet, whose pages are experimental. It needs Node 22.15 or later to build, and has
 been tried only in Chromium.
 
-## An open question
-
-Should **Play on from here** ask before it takes the place of an unfinished try on that night? Its
-ticket doesn't say, and no try is lost unless you say so, so it asks.
-
 ## Playing
 
 Type a word, or press a lemming and then a letter. The line above the keys says what she would
@@ -33,8 +28,9 @@ learned later.
 - It's a new try, with three sniffs, and is saved like any other. Its earlier dives count in its
   score, its review and its copied result.
 - Once it's finished it's a replay, which can earn the best score or keep a date.
-- From dive 1 it's the same as **Try again**. So if the night has an unfinished try, it opens that
-  try where it was left, and she knows all that she learned in it.
+- A night has one try at a time. So it asks first if it would cost an unfinished try a dive or a
+  sniff, even another tab's, or a dive that she's falling on in this tab.
+- Dive 1 is like any other. It's **Try again** that picks up an unfinished try where it was left.
 
 ## The logbook
 
@@ -119,7 +115,7 @@ Nights and saved games:
 - That protects a saved try only if it can be restored, here and in playing on. That every honestly
   played try can be restored is only tested.
 
-Playing on from dive 2 or later (dive 1 is **Try again**, which these rules don't cover):
+Playing on, from any dive:
 
 - A try that plays on has just the dives before the chosen one, the word that was carried up to it,
   and no sniffs spent. It's a legal game of its night from the first dive, and isn't over.
@@ -157,7 +153,7 @@ hands to the page. These are only tested:
   That it leaves a try that another tab has given up, and takes back a dive that she was falling on.
 - That the page takes today's date at the strike, marks a replay's result, and loses no dive or
   sniff while you look through the logbook.
-- That **Play on from here** takes the selected dive, is **Try again** from dive 1, and only gives
+- That **Play on from here** takes the selected dive and shows the try that it saved, and only gives
   up an unfinished try when you agree.
 - That games and scores are read back from the browser as they were saved. Generated games go
   through JSON and back.
@@ -207,9 +203,8 @@ listened to one.
   which doesn't count.
 - An unfinished game is picked up however its night is opened. It's only given up if you say so: by
   **This night again**, or by agreeing when **Play on from here** asks.
-- A night has one try at a time. So playing on asks first if that would cost an unfinished try a
-  dive or a sniff, even another tab's, or a dive that she's falling on. From dive 1 it picks that
-  try up, as **Try again** does.
+- If playing on costs an unfinished try nothing, that try isn't given up, and goes on from the
+  chosen dive in every tab.
 - If a night's save has been lost since its review was opened, playing on keeps the reviewed game as
   its best, so that the new game is still a replay.
 - A try is under way from its first dive. A night whose only try was given up stays in Nights, and

@@ -105,12 +105,6 @@ fn is_falling_on(chosen: Night) -> Bool { @is_falling and chosen.code() == @nigh
 // Goes to just before dive `number` of `reviewed`, counting from 0. Unless `gives_up` is set, it
 // does nothing and returns false if that would cost an unfinished try a dive or a sniff.
 pub fn play_on(reviewed: Finish, number: Int, gives_up: Bool = false) -> Bool {
-  // The first dive is Try again, which picks up an unfinished try.
-  if number == 0 {
-    if not is_falling_on(reviewed.night) { begin(reviewed.night) }
-    return true
-  }
-
   if is_falling_on(reviewed.night) and not gives_up { return false }
   seen = @attempt.try_number
   is_saved = change_journal(it => {

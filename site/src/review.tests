@@ -257,7 +257,7 @@ test "playing on from a kept game closes the logbook, and moves no night" {
   expect nights_in(tab) == ["FROST R 4 11 perfect 11", "SNOWY dark unfinished, 1 dive"]
 }
 
-test "an unfinished try is picked up from dive 1, and otherwise only given up when you agree" {
+test "an unfinished try is only given up when you agree" {
   set_time_limit(2m)
   tab = caught_in_frost()
   tab.click("Try again")
@@ -266,7 +266,8 @@ test "an unfinished try is picked up from dive 1, and otherwise only given up wh
   play_on_in_logbook(tab, 4)
   expect tab.is_visible("Give up your unfinished try?")
   tab.click("Keep it")
-  play_on_from(tab, 1, within: "dialog")
+  tab.click("Back to the logbook")
+  tab.click("Close")
   expect standing(tab) == "Stay in FRONT | 1 | 222 | A" and tab.is_visible("Sniff (2)")
 
   play_on_in_logbook(tab, 4)
@@ -305,8 +306,9 @@ test "playing on asks about a try that this tab hasn't heard of" {
 
 test "a dive that she's falling on counts unless it's given up, and then it never lands" {
   set_time_limit(2m)
-  (dive, answer, expected) = each<(Int, Text?, Text)>(
-    (1, none, "Stay in FRONT | 1 | 222 | A"),
+  (dive, answer, expected) = each(
+    (1, "Keep it", "Stay in FRONT | 1 | 222 | A"),
+    (1, "Give it up", "Stay in FROST | 0 | 357 | E"),
     (4, "Keep it", "Stay in FRONT | 1 | 222 | A"),
     (4, "Give it up", "Stay in FROST | 3 | 50 | S"),
   )
@@ -315,7 +317,7 @@ test "a dive that she's falling on counts unless it's given up, and then it neve
   helpers.spell(tab, "front")
   tab.press("enter")
   play_on_in_logbook(tab, dive)
-  if answer is some(button) { tab.click(button) }
+  tab.click(answer)
   wait_for_dive()
   tab.reload()
   expect standing(tab) == expected
