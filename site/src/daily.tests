@@ -1,6 +1,6 @@
 import clock { FakeClock }
 import test_tabs { BrowserTab, css, open_blank_tab, wait }
-import ./helpers { open_game, pick, play_on_from, stay_for, text_of }
+import ./helpers { copied_result, open_game, pick, play_on_from, stay_for, text_of }
 
 with test_tabs
 
@@ -99,6 +99,35 @@ test "playing on keeps no date, and finishing that game does" with Clock = clock
   expect calendar_in(tab, 1) == "0 | 0 | Jan 10 CHEST 2 dives"
   stay_for(tab, 1)
   expect calendar_in(tab, 1) == "1 | 1 | Jan 10 CHEST 2 dives kept"
+}
+
+fn noon_on(date: Str) -> Moment { time.parse("{date}T12:00:00Z") else panic("it's a date") }
+
+test "tonight's puzzle isn't one that was done on an earlier date"
+    with Clock = FakeClock { ms: noon_on("2027-03-10").ms() } {
+  set_time_limit(4m)
+  tab = open_game()
+  pick(tab, "Tonight's puzzle")
+  stay_for(tab, 6)
+  expect calendar_in(tab, 1) == "1 | 1 | Mar 10 SWORN 6 dives kept"
+
+  pass(tab, noon_on("2027-06-05") - Clock.now())
+  pick(tab, "Tonight's puzzle")
+  expect text_of(tab, "#dives") == "0" and not tab.is_visible("Stay in SWORN")
+  word = text_of(tab, ".actions .primary").replace("Stay in ", "")
+  expect calendar_in(tab, 3)
+    == "0 | 1 | Jun 3 CLOUT unplayed | Jun 4 HOSED unplayed | Jun 5 {word} unplayed"
+  while tab.count(css(".review")) == 0 { stay_for(tab, 1) }
+  dives = text_of(tab, "#dives")
+  expect calendar_in(tab, 1) == "1 | 1 | Jun 5 {word} {dives} dives kept"
+  expect copied_result(tab).contains(word) and not copied_result(tab).contains("(replay)")
+}
+
+test "the calendar has 28 different puzzles"
+    with Clock = FakeClock { ms: noon_on("2027-10-27").ms() } {
+  tab = open_game()
+  open_calendar(tab)
+  expect Set.of(tab.texts(css(".date strong"))).size == 28
 }
 
 // Whether all of `inner` is between the top and the bottom of `outer`, to the nearest pixel.
