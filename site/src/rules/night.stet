@@ -72,6 +72,15 @@ pub fn Night.drawn(seed: Int, is_moonlit: Bool) -> Night {
 // Everyone gets the same night on the same date.
 pub fn Night.on(date: Date) -> Night { Night.drawn(date.day_number(), is_moonlit: true) }
 
+// No two dates from 13 December 2026 to the end of 2036 have the same puzzle.
+pub proof fn puzzles_differ(earlier: Date, later: Date) {
+  require Date { year: 2026, month: 12, day: 13 }.day_number() <= earlier.day_number()
+  require earlier.day_number() < later.day_number()
+  require later.day_number() <= Date { year: 2036, month: 12, day: 31 }.day_number()
+  claim Night.on(earlier).opening.hidden != Night.on(later).opening.hidden
+    or Night.on(earlier).glimpsed != Night.on(later).glimpsed
+}
+
 // Words that end in S are mostly plurals, which would make a third of all nights feel alike.
 fn Night.is_worth_playing(self) -> Bool {
   @opening.hidden.letters[word_size - 1] != 's'

@@ -36,10 +36,18 @@ test "a drawn night is of the kind that was asked for, and has room to move in" 
   expect night.opening.hiding_places().size > 12 and best_route(night.opening).size >= 5
 }
 
-test "each date has its own night" {
-  first = Date.of(2027, 1, 1) else panic("it's a date")
-  week = first.through(first.with_day(7)).map(date => Night.on(date).code())
-  expect Set.of(week).size == 7 and Night.on(first).code() == week[0]
+fn date_of(text: Str) -> Date { Date.parse(text) else panic("{text} isn't a date") }
+
+test "each date to the end of 2036 has its own moonlit night, with room to move in" {
+  set_time_limit(2m)
+  var codes = Set<Text>()
+  for date in date_of("2026-12-13").through(date_of("2036-12-31")) {
+    night = Night.on(date)
+    expect night.glimpsed is not none and not night.opening.hidden.text().ends_with("S")
+    expect night.opening.owl.suspects.size >= 60 and night.opening.ways_out() >= 12
+    expect not codes.has(night.code())
+    codes.add(night.code())
+  }
 }
 
 // Players who have different builds of the page should still share a puzzle.
