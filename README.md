@@ -49,6 +49,9 @@ view.
 - A date is kept if the last strike of a game of its puzzle falls on that very date, however the
   night was opened, and even in a replay.
 - The streak is the run of kept dates that ends today, or yesterday if today isn't kept yet.
+- Each date from 13 December 2026 to 31 December 2036 has a puzzle of its own, which is listed in
+  site/src/rules/puzzles.txt. Any other date's is drawn by lot, and may repeat another's.
+- Every puzzle is moonlit, with at least 60 suspects and 12 other words within reach.
 
 Nothing that you do in any tab changes a first score, lowers an earned best or takes away a kept
 date, and looking through the logbook never costs a dive or a sniff. A reload or a change of night
@@ -106,6 +109,8 @@ Nights and saved games:
 - A night begins with no dives, and she knows nothing but where its glimpsed letter is, if it has
   one. The word has that letter. Any listed word can begin a night, unless the glimpse gives it
   away, and no two nights have the same code.
+- No two dates from 13 December 2026 to the end of 2036 have the same word and glimpsed letter. That
+  each has a puzzle, with room to move in, is only tested, but for every one of those dates.
 - A saved game that's restored has just the words and sniffs that were saved, and keeps all of the
   rules above. Saving leaves the other nights alone.
 - A move is saved with just the words and sniffs of its try, unless that try has been replaced, or
@@ -158,7 +163,7 @@ hands to the page. These are only tested:
 - That games and scores are read back from the browser as they were saved. Generated games go
   through JSON and back.
 - Reading a damaged save, the dives that a row gives as unfinished, and what a date shows.
-- Reading the list of words, picking nights, and reading their codes and links. Two dates' puzzles
+- Reading the list of words, picking nights, and reading their codes and links. Five dates' puzzles
   are pinned.
 - Which reason is given when a word breaks several rules, which of the equally long escapes is
   picked, listing its words, and what each key does to the word.
@@ -194,8 +199,8 @@ listened to one.
 - Moonlit nights are an addition. She's predictable, so on a dark night most longest games end among
   the same few words. A glimpse is a true answer like any other, and isn't counted as a dive.
 - The 4,345 words in site/src/rules/words.txt were written out for this game, not taken from a
-  dictionary, so some real words are missing. Changing the list changes the daily puzzles, and may
-  change or discard a saved game.
+  dictionary, so some real words are missing. Changing the list may change or discard a saved game,
+  and changes the daily puzzles that are drawn. A test finds a listed one that it spoils.
 - Tabs that have the same night open share one game. If two move at once, the first move stands. A
   review stays open while another tab tries its night again.
 - Giving up a try ends it in every tab. A tab that was showing it follows to the new try, and a dive

@@ -5,6 +5,7 @@ import time { Date }
 import ./clue { Clue }
 import ./game { Game }
 import ./lexicon { built_in }
+import ./schedule { lists_each_once, puzzle_on }
 import ./word { Letter, Word, read_letter, word_size }
 
 // A night that's picked for the player has at least this much room to move in.
@@ -69,16 +70,27 @@ pub fn Night.drawn(seed: Int, is_moonlit: Bool) -> Night {
   }
 }
 
-// Everyone gets the same night on the same date.
-pub fn Night.on(date: Date) -> Night { Night.drawn(date.day_number(), is_moonlit: true) }
+// Everyone gets the same night on the same date. One that's outside the schedule is drawn, and may
+// be another date's too.
+pub fn Night.on(date: Date) -> Night {
+  claim if puzzle_on(date) is some(listed) {
+    result.opening.hidden == listed.start and result.glimpsed == listed.glimpsed
+  }
+
+  puzzle = puzzle_on(date) else return Night.drawn(date.day_number(), is_moonlit: true)
+  Night.of(puzzle.start, puzzle.glimpsed) else panic("each puzzle in puzzles.txt is a night")
+}
 
 // No two dates from 13 December 2026 to the end of 2036 have the same puzzle.
 pub proof fn puzzles_differ(earlier: Date, later: Date) {
   require Date { year: 2026, month: 12, day: 13 }.day_number() <= earlier.day_number()
   require earlier.day_number() < later.day_number()
   require later.day_number() <= Date { year: 2036, month: 12, day: 31 }.day_number()
-  claim Night.on(earlier).opening.hidden != Night.on(later).opening.hidden
-    or Night.on(earlier).glimpsed != Night.on(later).glimpsed
+  claim if Night.on(earlier) returns one and Night.on(later) returns other {
+    one.opening.hidden != other.opening.hidden or one.glimpsed != other.glimpsed
+  }
+
+  lists_each_once(earlier, later)
 }
 
 // Words that end in S are mostly plurals, which would make a third of all nights feel alike.

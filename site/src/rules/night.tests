@@ -50,8 +50,23 @@ test "each date to the end of 2036 has its own moonlit night, with room to move 
   }
 }
 
+test "dates up to 4 June 2027, and after 2036, have the night that's drawn for them" {
+  (first, last) = each(("2026-12-01", "2027-06-04"), ("2037-01-01", "2037-01-31"))
+  for date in date_of(first).through(date_of(last)) {
+    expect Night.on(date).code() == Night.drawn(date.day_number(), is_moonlit: true).code()
+  }
+}
+
+test "any date has a moonlit night" (date: Date) { expect Night.on(date).glimpsed is not none }
+
 // Players who have different builds of the page should still share a puzzle.
 test "a date's night doesn't change by accident" {
-  (day, code) = each((1, "gravy-g"), (9, "risky-y"))
-  expect Night.on(Date.of(2027, 1, day) else panic("it's a date")).code() == code
+  (date, code) = each(
+    ("2027-01-01", "gravy-g"),
+    ("2027-01-09", "risky-y"),
+    ("2027-06-03", "clout-c"),
+    ("2027-06-04", "hosed-h"),
+    ("2036-12-31", "blend-n"),
+  )
+  expect Night.on(date_of(date)).code() == code
 }
