@@ -43,6 +43,20 @@ class Page:
         assert "exceptionDetails" not in reply, reply
         return reply["result"].get("value")
 
+    def resize(self, width, height):
+        size = {"width": width, "height": height, "deviceScaleFactor": 1, "mobile": False}
+        self.call("Emulation.setDeviceMetricsOverride", **size)
+
+    def wait_for(self, selector):
+        deadline = time.monotonic() + 30
+        while not self.run(f"!!document.querySelector({json.dumps(selector)})"):
+            assert time.monotonic() < deadline, f"{selector} never came"
+            time.sleep(0.05)
+
+    def click(self, selector):
+        self.wait_for(selector)
+        self.run(f"document.querySelector({json.dumps(selector)}).click()")
+
     def visit(self, address):
         self.call("Page.navigate", url=self.site + address)
         deadline = time.monotonic() + 30
