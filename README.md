@@ -32,6 +32,10 @@ learned later.
   sniff, even another tab's, or a dive that she's falling on in this tab.
 - Dive 1 is like any other. It's **Try again** that picks up an unfinished try where it was left.
 
+From 320 pixels wide, with the browser's font at up to 24 pixels, nothing needs scrolling sideways,
+and no text is cut off or runs into other text. Large text on a phone may need scrolling down. The
+title and the keys' letters grow only as far as the width lets them.
+
 ## The logbook
 
 **Nights** lists every night on which a dive has been made, the latest dive first. Opening a night,
@@ -177,6 +181,9 @@ on a small list and with figures from a separate solver on the real one. They co
 with a plain list of games while three tabs play, and play on. test/full_logbook.py times the built
 page with 500 finished nights: the logbook opened in about 0.4 seconds, and a save took about 5 ms
 more.
+
+test/large_text.py measures every word, icon and control of 13 screens of the built page, at eleven
+sizes and with fonts of 16, 20 and 24 pixels, in whichever typefaces the machine has.
 
 These are checked as it runs: a saved game with a word or a sniff that would be refused gives way to
 a fresh one, and a kept game is played again before its score is shown. An old bare best that's

@@ -21,3 +21,7 @@ form { display: grid; grid-template-columns: 1fr auto; align-items: end; gap: 6p
 form button { align-self: end; height: 40px }
 input { height: 40px; background: var(--night); font: 700 1.1rem var(--font-heading); letter-spacing: 0.15em; text-transform: uppercase }
 p { grid-column: span 2; min-height: 1.4em; margin: 0; color: var(--coral); font-size: 0.9rem }
+
+@media (width < 20rem) {
+  form > * { grid-column: span 2 }
+}

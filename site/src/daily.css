@@ -28,3 +28,5 @@ small { color: var(--mist); font-size: 0.8rem }
   strong { font-size: 0.8rem; letter-spacing: 0 }
   small { font-size: 0.72rem }
 }
+
+@media (width < 20rem) { .dates { grid-template-columns: repeat(auto-fill, minmax(4.5rem, 1fr)) } }

@@ -8,12 +8,13 @@ header {
   background: linear-gradient(#070d26, #070d26b0 55%, transparent);
 }
 
-h1 { margin: 0 auto 0 0; font: 700 clamp(1.2rem, 4vw, 1.6rem) / 1.4 var(--font-heading); letter-spacing: 0; white-space: nowrap }
+/* Whatever the font, this is one row of 40 pixels, since the figures come just below it. */
+h1 { margin: 0 auto 0 0; font: 700 clamp(1.2rem, 4vw, 1.6rem) / min(1.4em, 40px) var(--font-heading); letter-spacing: 0; white-space: nowrap }
 
-button { height: 40px }
+button { height: 40px; min-height: 0 }
 
 @container (width < 40rem) {
-  h1 { font-size: 1.2rem }
+  h1 { font-size: min(1.2rem, 6.5cqw) }
   button { padding-inline: clamp(6px, 2cqw, 12px) }
   span { display: none }
 }

@@ -10,7 +10,7 @@
   border-radius: 8px;
   background: var(--raised);
   color: var(--frost);
-  font-size: 1.05rem;
+  font-size: min(1.05rem, 7cqw);
   font-weight: 700;
   transition: background 0.25s, color 0.25s;
 }

@@ -5,10 +5,10 @@ h2 { margin: 0; font: 700 1.9rem / 1.2 var(--font-heading); outline: none }
 h3 { margin: 0; font: 700 1.15rem / 1.3 var(--font-heading) }
 p { margin: 2px 0 0; color: var(--mist) }
 
-.dives { display: flex; flex-wrap: wrap; gap: 4px; margin: 0; border: 0; box-shadow: none }
-.dives :global([role="tab"]) { display: grid; gap: 0; justify-items: center; width: 40px; height: auto; padding: 3px 3px 0; border: 0; border-radius: 10px; box-shadow: none }
+.dives { --tile: max(34px, 1.75rem); display: flex; flex-wrap: wrap; gap: 4px; margin: 0; border: 0; box-shadow: none }
+.dives :global([role="tab"]) { display: grid; gap: 0; justify-items: center; width: calc(var(--tile) + 6px); height: auto; padding: 3px 3px 0; border: 0; border-radius: 10px; box-shadow: none }
 .dives :global([aria-selected="true"]) { background: var(--raised); box-shadow: inset 0 0 0 2px var(--frost) }
-b { display: grid; place-items: center; width: 34px; height: 34px; border-radius: 8px; background: var(--raised); color: var(--frost); font: 700 1.2rem var(--font-heading) }
+b { display: grid; place-items: center; width: var(--tile); height: var(--tile); border-radius: 8px; background: var(--raised); color: var(--frost); font: 700 1.2rem var(--font-heading) }
 .hit { background: var(--gold); color: var(--night) }
 small { height: 1.25rem; color: var(--mint); font-size: 0.8rem; font-weight: 700; line-height: 1.15rem }
 .lost { color: var(--coral) }
