@@ -1,0 +1,53 @@
+#!/usr/bin/env python3
+"""Checks the built page with forced colors in Chromium. Page tests can't force them."""
+import sys
+
+from chromium import open_page
+from screens import FOUR_DIVES, open_night, prepare
+
+read_looks = open("test/looks.js").read()
+
+
+def contrast(one, other):
+    """WCAG's ratio, which should be 4.5 for text and 3 for the edge of a control."""
+
+    def lightness(color):
+        red, green, blue = (c / 3294.6 if c <= 10 else ((c / 255 + 0.055) / 1.055) ** 2.4 for c in color)
+        return 0.2126 * red + 0.7152 * green + 0.0722 * blue + 0.05
+
+    return max(lightness(one), lightness(other)) / min(lightness(one), lightness(other))
+
+
+def look(element):
+    return repr([element[part] for part in ("ink", "fill", "edge", "lines", "font")])
+
+
+def stands_out(button):
+    return any(contrast(color, button["around"]) >= 3 for color in (button["fill"], button["edge"]) if color)
+
+
+def faults_on_frost(page):
+    open_night(page, "frost-r", {"carried": ["FROST"] * 3})
+    named = {it["name"]: it for it in page.run(read_looks) if it["is_button"]}
+    if len({look(named[key]) for key in ["R, found", "E, ruled out", "S, under her shadow", "Q"]}) < 4:
+        yield "the four kinds of key don't have four looks"
+    for name in ["Sound", "How to play", "Logbook", "New night"]:
+        if not stands_out(named[name]):
+            yield f"{name} is lost in the sky"
+
+    open_night(page, "frost-r", FOUR_DIVES)
+    named = {it["name"]: look(it) for it in page.run(read_looks) if it["place"].endswith(("> b", "> li"))}
+    if {named["O"], named["S"]} & {named["E"], named["A"]}:
+        yield "a hit looks like a miss"
+    if named["FROST"] in (named["FROGS"], named["FROWN"]):
+        yield "FROST isn't marked among the hiding places"
+
+
+faults = []
+for theme in ["light", "dark"]:
+    with open_page() as page:
+        prepare(page, theme)
+        page.resize(400, 700)
+        faults += [f"{theme}: {fault}" for fault in faults_on_frost(page)]
+
+sys.exit("\n".join(faults) or 0)
