@@ -1,9 +1,9 @@
 #!/usr/bin/env python3
 """Checks the built page with forced colors in Chromium. Page tests can't force them."""
-import sys
+import collections, itertools, sys
 
 from chromium import open_page
-from screens import FOUR_DIVES, open_night, prepare
+from screens import FOUR_DIVES, open_night, prepare, screens
 
 read_looks = open("test/looks.js").read()
 
@@ -43,11 +43,46 @@ def faults_on_frost(page):
         yield "FROST isn't marked among the hiding places"
 
 
+def every_element(page):
+    """The header's buttons only have their names at the wider size."""
+    elements = []
+    for screen in screens(page):
+        for size in [(1000, 800), (400, 700)]:
+            page.resize(*size)
+            elements += [{**it, "screen": screen, "size": size} for it in page.run(read_looks)]
+    return elements
+
+
+def describe(element):
+    return f"{element['place'].split()[-1]}{''.join('.' + it for it in element['classes'])} in {element['screen']}"
+
+
+def faults_anywhere(ordinary, forced):
+    for element in forced:
+        if element["ink"] and contrast(element["ink"], element["fill"]) < 4.5:
+            yield f"{describe(element)} is hard to read"
+        if element["is_button"] and not stands_out(element):
+            yield f"{describe(element)} is hard to see"
+
+    # Two elements in the same place, such as two keys, that look different have to go on doing so.
+    alike = collections.defaultdict(dict)
+    for before, after in zip(ordinary, forced, strict=True):
+        if before["ink"] or before["is_button"]:
+            alike[after["place"], after["size"], look(after)].setdefault(look(before), before)
+    for merged in alike.values():
+        for one, other in itertools.pairwise(merged.values()):
+            yield f"{describe(one)} looks like {describe(other)}"
+
+
+with open_page() as page:
+    prepare(page)
+    ordinary = every_element(page)
+
 faults = []
 for theme in ["light", "dark"]:
     with open_page() as page:
         prepare(page, theme)
-        page.resize(400, 700)
-        faults += [f"{theme}: {fault}" for fault in faults_on_frost(page)]
+        found = [*faults_anywhere(ordinary, every_element(page)), *faults_on_frost(page)]
+        faults += [f"{theme}: {fault}" for fault in dict.fromkeys(found)]
 
 sys.exit("\n".join(faults) or 0)

@@ -3,6 +3,9 @@
   const layer = [...document.querySelectorAll("main, dialog[open]")].at(-1);
   const pen = new OffscreenCanvas(1, 1).getContext("2d", { willReadFrequently: true });
 
+  // A dialog fades in.
+  for (const animation of document.getAnimations()) animation.finish();
+
   // The color that's left when these are painted in turn.
   const painted = (colors, opacity = 1) => {
     for (const [at, color] of colors.entries()) {
@@ -21,7 +24,7 @@
   };
 
   const opacityOf = it => (it ? getComputedStyle(it).opacity * opacityOf(it.parentElement) : 1);
-  const placeOf = it => (it === layer ? it.localName : `${placeOf(it.parentElement)} > ${it.localName}`);
+  const placeOf = it => (it === layer ? (it.role ?? it.localName) : `${placeOf(it.parentElement)} > ${it.localName}`);
   const shown = [...layer.querySelectorAll(":not(svg *, .sr-only)")].filter(it => it.checkVisibility());
   return shown.map(it => {
     const style = getComputedStyle(it);
