@@ -36,6 +36,12 @@ From 320 pixels wide, with the browser's font at up to 24 pixels, nothing needs 
 and no text is cut off or runs into other text. Large text on a phone may need scrolling down. The
 title and the keys' letters grow only as far as the width lets them.
 
+In a high-contrast theme, every button has an edge, and each color has a mark in its place. Found
+keys, her hits and the word that you hid in are filled. Ruled-out keys are dashed and struck through.
+The key under her shadow, the best hiding places and today's date have thick edges. A refusal, a
+lost dive and an unfinished try are underlined. The picture and the gold of a kept date stay as they
+are.
+
 ## The logbook
 
 **Nights** lists every night on which a dive has been made, the latest dive first. Opening a night,
@@ -184,6 +190,8 @@ more.
 
 test/large_text.py measures every word, icon and control of 13 screens of the built page, at eleven
 sizes and with fonts of 16, 20 and 24 pixels, in whichever typefaces the machine has.
+test/high_contrast.py checks those screens' contrast and marks in Chromium's light and dark forced
+colors. No system's own high-contrast theme has been tried.
 
 These are checked as it runs: a saved game with a word or a sniff that would be refused gives way to
 a fresh one, and a kept game is played again before its score is shown. An old bare best that's

@@ -25,3 +25,12 @@ dialog { border-color: var(--raised); background: var(--panel) }
 
 button:not(.primary, .ghost, .plain, .key, [role="tab"]) { border-color: transparent; background: var(--raised) }
 button.danger { color: var(--coral) }
+
+/* A high-contrast theme drops fills and shadows, so each style sheet makes its marks again from the theme's colors.
+   A filled one needs `forced-color-adjust: none`, or the browser puts a plain backing behind its text. */
+@media (forced-colors: active) {
+  button:disabled, button[aria-disabled="true"] { border-color: GrayText; color: GrayText; opacity: 1 }
+  :focus-visible { outline-color: Highlight }
+  button.primary { border-width: 3px }
+  button.danger { border: 4px double }
+}

@@ -50,6 +50,7 @@ def screens(page):
     open_night(page, "frost-r", {"carried": ["FROST"] * 3})
     yield "three dives"
     open_night(page, "mummy", {})
+    page.click("[aria-label=Sound]")
     yield "mummy"
     open_night(page, "geese", {})
     yield "a hit in three places"

@@ -25,3 +25,7 @@ p { grid-column: span 2; min-height: 1.4em; margin: 0; color: var(--coral); font
 @media (width < 20rem) {
   form > * { grid-column: span 2 }
 }
+
+@media (forced-colors: active) {
+  .choice :global(svg) { color: inherit }
+}

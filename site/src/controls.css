@@ -16,3 +16,7 @@
   .actions button { flex: 1 }
   .actions .primary { flex-basis: 100% }
 }
+
+@media (forced-colors: active) {
+  .refused { text-decoration: underline wavy }
+}

@@ -18,3 +18,7 @@ button { height: 40px; min-height: 0 }
   button { padding-inline: clamp(6px, 2cqw, 12px) }
   span { display: none }
 }
+
+@media (forced-colors: active) {
+  header { background: Canvas; padding-bottom: 6px }
+}

@@ -20,3 +20,10 @@
 .found { background: var(--gold); color: var(--night) }
 .missed { background: transparent; color: #7484b3; text-decoration: line-through }
 .shadowed { background: #03071a; box-shadow: inset 0 0 0 2px var(--frost) }
+
+@media (forced-colors: active) {
+  .key { border: 1px solid ButtonText }
+  .found { forced-color-adjust: none; background: ButtonText; color: ButtonFace }
+  .missed { border: 1px dashed GrayText; color: GrayText }
+  .shadowed { border: 4px solid Highlight }
+}

@@ -21,3 +21,9 @@ button.figure { position: relative; z-index: 1; padding: 0; font-size: inherit }
   .nights :global(td[data-label]:has(*)) { display: flex; flex-wrap: wrap; align-items: baseline; justify-content: space-between; column-gap: 12px; padding-inline: 0 }
   .nights :global(td[data-label]::before) { width: auto; margin: 0 }
 }
+
+@media (forced-colors: active) {
+  .row-link { padding-inline: 6px }
+  .unfinished { text-decoration: underline }
+  .pages :global([aria-current]) { background: Highlight; color: HighlightText; box-shadow: none }
+}

@@ -33,3 +33,15 @@ dl li[aria-current="true"] { background: var(--frost); color: var(--night) }
 
 /* A dialog has its own padding, and is the color of a panel. */
 :global(dialog) .review { --panel: var(--night); padding: 0 }
+
+@media (forced-colors: active) {
+  .dives :global([role="tab"]) { padding: 2px 2px 0; border: 1px solid ButtonText }
+  .dives :global([aria-selected="true"]) { forced-color-adjust: none; background: Highlight; color: HighlightText; box-shadow: none }
+  b { background: Canvas; color: CanvasText }
+  small, .lost { color: inherit }
+  .hit, dl li[aria-current="true"] { forced-color-adjust: none; background: CanvasText; color: Canvas }
+  .lost, .best dt { text-decoration: underline }
+  dl > div, li { border: 1px solid }
+  .best li { border-width: 3px }
+  .far li { border-style: dashed }
+}

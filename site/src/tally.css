@@ -20,3 +20,7 @@ dt + dd { color: white; font: 700 clamp(1.7rem, 5cqw, 3rem) / 1.05 var(--font-he
   .tally > div { padding: 3px 8px 5px; border-radius: var(--radius); background: #070d26a8 }
   dt, dd { font-size: 0.78rem; line-height: 1.25 }
 }
+
+@media (forced-colors: active) {
+  .tally > div { align-self: start; padding: 3px 8px 5px; border-radius: var(--radius); background: Canvas }
+}
