@@ -5,39 +5,52 @@ import ./word { Letter, Word, read_letter }
 
 const first_day = Date { year: 2026, month: 12, day: 13 }.day_number()
 const last_day = Date { year: 2036, month: 12, day: 31 }.day_number()
+const dates = last_day - first_day + 1
+
+// A code such as "frost-r", and the space or line break after it.
+const code_size = 8
 
 pub data Puzzle { start: Word, glimpsed: Letter }
 
-// There's a puzzle for each date in turn, and none is there twice.
-type Schedule { puzzles: List<Puzzle> }
-  claim @puzzles.size == last_day - first_day + 1
-  claim every later in 0..@puzzles.size {
-    every earlier in 0..later { @puzzles[earlier] != @puzzles[later] }
+// There's a puzzle for each date in turn, and none is there twice. They stay as text, since
+// thousands of records would slow the page's start.
+type Schedule { codes: Text }
+  claim every later in 0..dates {
+    puzzle_at(@codes, later) is not none
+      and every earlier in 0..later { puzzle_at(@codes, earlier) != puzzle_at(@codes, later) }
   }
 
-// Reads codes such as "frost-r" that have spaces or line breaks between them. It's none if one of
-// them is misspelled or is there twice, or if there isn't one for each date.
-fn Schedule.read(text: Str) -> Schedule? {
+fn puzzle_at(codes: Str, number: Int) -> Puzzle? {
+  if not 0 <= number < codes.size / code_size { return none }
+  code = try codes.bytes[number * code_size..][..code_size - 1].utf8()
+  (spelling, glimpse) = code.cut('-')
+  Puzzle { start: try Word.read(spelling), glimpsed: try read_letter(try glimpse) }
+}
+
+// This is none if a code is misspelled or is there twice, or if there isn't one for each date.
+fn Schedule.of(codes: Str) -> Schedule? {
+  if codes.size != dates * code_size { return none }
   var puzzles = List<Puzzle>()
-  for code in text.words() {
-    (spelling, glimpse) = code.cut('-')
-    puzzle = Puzzle { start: try Word.read(spelling), glimpsed: try read_letter(try glimpse) }
+  for number in 0..dates {
+    invariant puzzles.size == number and every at, it in puzzles { puzzle_at(codes, at) == it }
+    invariant puzzles.all_distinct(it => it)
+
+    puzzle = try puzzle_at(codes, number)
     if puzzles.has(puzzle) { return none }
     puzzles.push(puzzle)
   }
 
-  if puzzles.size != last_day - first_day + 1 { return none }
-  Schedule { puzzles }
+  Schedule { codes }
 }
 
 // Each line has a fortnight, from a Sunday.
 const listed_text: Str = embed "puzzles.txt"
 
-const listed = Schedule.read(listed_text)
+const listed = Schedule.of(listed_text)
   else panic("puzzles.txt has a bad or repeated code, or not one for each date")
 
 // This is none for a date before the first or after the last.
-pub fn puzzle_on(date: Date) -> Puzzle? { listed.puzzles.get(date.day_number() - first_day) }
+pub fn puzzle_on(date: Date) -> Puzzle? { puzzle_at(listed.codes, date.day_number() - first_day) }
 
 pub proof fn lists_each_once(earlier: Date, later: Date) {
   require first_day <= earlier.day_number() < later.day_number() <= last_day
