@@ -103,6 +103,22 @@ test "an old save's nights have no first score, and a bare best until a game mat
   expect text_of(tab, "dialog .summary h2") == "You lasted 9 dives"
 }
 
+test "a save from before tries were numbered keeps its try, its scores and its dates" {
+  set_time_limit(2m)
+  game = `{"carried":["CHEST","CHEST"],"is_replay":false}`
+  latest_try = `"carried":["CHEST"],"sniffs":[0],"is_replay":false,"had_dives":true`
+  entry = "\{{latest_try},\"first_game\":{game},\"best_game\":{game},\"best\":0}"
+  order = `"dived":["chest-s"],"kept_dates":["2027-01-10"]`
+  tab = open_saved(`{"latest":"chest-s","nights":{"chest-s":` + entry + "}," + order + "}")
+  expect text_of(tab, "#dives") == "1" and tab.is_visible("Sniff (2)")
+  stay_for(tab, 1)
+  expect copied_result(tab).ends_with("(replay)")
+  tab.click("Logbook")
+  expect text_of(tab, "button.figure") == "2 | 2"
+  tab.click("Daily puzzles")
+  expect text_of(tab, "#longest-streak") == "1"
+}
+
 test "damage to a night loses just that night, and damage to a kept game just its score" {
   set_time_limit(4m)
   tab = play_frost_three_times()
