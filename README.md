@@ -188,7 +188,7 @@ with a plain list of games while three tabs play, and play on. test/full_logbook
 page with 500 finished nights: the logbook opened in about 0.4 seconds, and a save took about 5 ms
 more.
 
-test/large_text.py measures every word, icon and control of 13 screens of the built page, at eleven
+test/large_text.py measures every word, icon and control of 14 screens of the built page, at eleven
 sizes and with fonts of 16, 20 and 24 pixels, in whichever typefaces the machine has.
 test/high_contrast.py checks those screens' contrast and marks in Chromium's light and dark forced
 colors. No system's own high-contrast theme has been tried.
@@ -199,7 +199,8 @@ possible, the kept dates and whether a game was a replay are taken on trust.
 
 The browser has no lock on its storage, so if two tabs save within a few milliseconds, one save may
 be lost. A tab that's still running the page from before the logbook drops the kept games and dates
-when it saves, so reload such tabs.
+when it saves, and one from before tries were numbered can bring back a try that was given up, so
+reload such tabs.
 
 The rest of the drawing was only looked at. The tests check when a sound is played, but nobody has
 listened to one.

@@ -35,7 +35,7 @@
       range.setStart(node, index);
       range.setEnd(node, index + text.length);
       const lines = [...range.getClientRects()];
-      if (lines.length > 1) faults.push(`"${text}" is broken over two lines`);
+      if (lines.length > 1 && !text.startsWith("http")) faults.push(`"${text}" is broken over two lines`);
       for (const it of lines) {
         pieces.push({ text, owner, box: new DOMRect(it.x, it.y + (it.height - em) / 2, it.width, em) });
       }

@@ -70,6 +70,10 @@ def screens(page):
     page.click("summary")
     page.wait_for(".route")
     yield "the review"
+    page.run("navigator.clipboard.writeText = navigator.clipboard.write = () => Promise.reject()")
+    page.click(".summary button")
+    page.wait_for(".toasts button")
+    yield "a link that couldn't be copied"
 
     open_logbook(page)
     yield "Nights"

@@ -40,6 +40,6 @@ view Page() {
       none => {}
     }
     <dialog.ConfirmDialog/>
-    <toasts.ToastList/>
+    <toasts.ToastList class="toasts"/>
   </main>
 }
