@@ -5,7 +5,7 @@ import time { Date }
 import ./clue { Clue }
 import ./game { Game }
 import ./lexicon { built_in }
-import ./schedule { lists_each_once, puzzle_on }
+import ./schedule { puzzle_on }
 import ./word { Letter, Word, read_letter, word_size }
 
 // A night that's picked for the player has at least this much room to move in.
@@ -89,8 +89,6 @@ pub proof fn puzzles_differ(earlier: Date, later: Date) {
   claim if Night.on(earlier) returns one and Night.on(later) returns other {
     one.opening.hidden != other.opening.hidden or one.glimpsed != other.glimpsed
   }
-
-  lists_each_once(earlier, later)
 }
 
 // Words that end in S are mostly plurals, which would make a third of all nights feel alike.

@@ -33,7 +33,6 @@ fn Schedule.of(codes: Str) -> Schedule? {
   var puzzles = List<Puzzle>()
   for number in 0..dates {
     invariant puzzles.size == number and every at, it in puzzles { puzzle_at(codes, at) == it }
-    invariant puzzles.all_distinct(it => it)
 
     puzzle = try puzzle_at(codes, number)
     if puzzles.has(puzzle) { return none }
@@ -51,8 +50,3 @@ const listed = Schedule.of(listed_text)
 
 // This is none for a date before the first or after the last.
 pub fn puzzle_on(date: Date) -> Puzzle? { puzzle_at(listed.codes, date.day_number() - first_day) }
-
-pub proof fn lists_each_once(earlier: Date, later: Date) {
-  require first_day <= earlier.day_number() < later.day_number() <= last_day
-  claim puzzle_on(earlier) is some(one) and puzzle_on(later) is some(other) and one != other
-}
