@@ -126,7 +126,8 @@ Nights and saved games:
 - A move is saved with just the words and sniffs of its try, unless that try has been replaced, or
   that would drop a dive or a sniff from the saved try. Then the saved try stays.
 - A try that's given up is replaced, and no later dive, sniff, fresh start or playing on undoes
-  that. A dive or a sniff in it saves nothing at all, so it earns no score and keeps no date.
+  that. A dive or a sniff in it saves nothing at all, so it earns no score and keeps no date. The
+  save tells tries apart by their numbers, so this lasts as long as that night's save does.
 - That protects a saved try only if it can be restored, here and in playing on. That every honestly
   played try can be restored is only tested.
 
@@ -165,7 +166,8 @@ on library claims that Stet assumes and doesn't prove. The proofs stop at the va
 hands to the page. These are only tested:
 
 - That the page saves each move, follows another tab's, and only starts a night over when asked.
-  That it leaves a try that another tab has given up, and takes back a dive that she was falling on.
+  That it gives each try its number, leaves one that another tab has given up, and takes back a dive
+  that she was falling on.
 - That the page takes today's date at the strike, marks a replay's result, and loses no dive or
   sniff while you look through the logbook.
 - That **Play on from here** takes the selected dive and shows the try that it saved, and only gives
@@ -243,8 +245,9 @@ listened to one.
 In site/src/, rules/ has the game, with no vars or views. A Game is the word and the owl, an Attempt
 adds its night and sniffs, and a Turn adds the word being spelled and her fall. Each keeps its rules
 as claims on its type. A Journal is what's saved, and rules/logbook.stet and rules/calendar.stet
-work out what the logbook shows from it. play.stet has the Turn in progress, scene/ paints the
-canvas, and most of the other files are the views around it.
+work out what the logbook shows from it. rules/schedule.stet has the daily puzzles. play.stet has
+the Turn in progress, scene/ paints the canvas, and most of the other files are the views around it.
+The scripts in test/ drive the built page, and screens.py there lists the screens that they check.
 
 It uses Stet's look, icons, dialog, tabs, toasts, and data_table with its pagination for the nights.
 It leaves widgets/shortcuts, since the letter keys are the game's input and not commands; combobox,

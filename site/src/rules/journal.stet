@@ -71,7 +71,12 @@ fn Entry.leads_to(self, later: Entry) -> Bool {
 
 // Whether a later try has taken the place of `attempt`, as it has if that was given up. Their words
 // can't tell, since a new try may look just like the beginning of an old one.
-pub fn Entry.has_replaced(self, attempt: Attempt) -> Bool { @try_number > attempt.try_number }
+pub fn Entry.has_replaced(self, attempt: Attempt) -> Bool {
+  // The saved try itself always counts, however far it has come.
+  claim if attempt.try_number == @try_number { not result }
+
+  @try_number > attempt.try_number
+}
 
 // The saved try at this night, if it has replaced `attempt`, or has a dive or a sniff that
 // `attempt` lacks. Another tab may have made it.
