@@ -36,11 +36,11 @@ From 320 pixels wide, with the browser's font at up to 24 pixels, nothing needs 
 and no text is cut off or runs into other text. Large text on a phone may need scrolling down. The
 title and the keys' letters grow only as far as the width lets them.
 
-In a high-contrast theme, every button has an edge, and each color has a mark in its place. Found
-keys, her hits and the word that you hid in are filled. Ruled-out keys are dashed and struck through.
-The key under her shadow, the best hiding places and today's date have thick edges. A refusal, a
-lost dive and an unfinished try are underlined. The picture and the gold of a kept date stay as they
-are.
+In a high-contrast theme, every button has an edge, and a mark takes a color's place. Found
+keys, her hits and the word that you hid in are filled. Ruled-out keys are dashed and struck
+through. The key under her shadow, the best hiding places and today's date have thick edges. A
+refusal, a lost dive and an unfinished try are underlined. The picture and the gold of a kept date
+stay as they are.
 
 ## The logbook
 
