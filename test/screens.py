@@ -16,8 +16,13 @@ def prepare(page, theme=None):
         media |= {"forced-colors": "active", "prefers-color-scheme": theme}
     page.call("Page.enable")
     page.call("Emulation.setEmulatedMedia", features=[{"name": n, "value": v} for n, v in media.items()])
-    page.call("Page.addScriptToEvaluateOnNewDocument", source=f"Date.now = () => +new Date('{TODAY}T12:00')")
+    set_date(page, TODAY)
     page.visit("/")
+
+
+def set_date(page, date):
+    """This takes effect at the next visit."""
+    page.call("Page.addScriptToEvaluateOnNewDocument", source=f"Date.now = () => +new Date('{date}T12:00')")
 
 
 def open_night(page, code, entry, nights={}, **journal):
@@ -41,6 +46,12 @@ def open_logbook(page):
     open_night(page, "frost-r", frost, nights, kept_dates=[str(TODAY), "2027-01-06"])
     page.click("[aria-label=Logbook]")
     page.wait_for("button.figure")
+
+
+def open_calendar(page):
+    page.click("[aria-label=Logbook]")
+    page.click(".parts [role=tab]:last-child")
+    page.wait_for(".date")
 
 
 def screens(page):
