@@ -96,3 +96,6 @@ def screens(page):
     open_logbook(page)
     page.click(".parts [role=tab]:last-child")
     yield "Daily puzzles"
+    open_night(page, "frost-r", {})
+    open_calendar(page)
+    yield "Daily puzzles with nothing played"
