@@ -31,9 +31,11 @@ small { color: var(--mist); font-size: 0.8rem }
 
 @media (width < 20rem) { .dates { grid-template-columns: repeat(auto-fill, minmax(4.5rem, 1fr)) } }
 
-/* A kept date stays gold, since the sentence above the dates says that it is. */
+/* A kept date stays gold, since the sentence above the dates says that it is. Stet's look gives a current button the
+   highlight's fill and text, so the other dates set both. */
 @media (forced-colors: active) {
-  .date { forced-color-adjust: auto; border: 1px solid ButtonText }
+  .date { border: 1px solid ButtonText }
+  .date:not(.kept) { forced-color-adjust: auto; background: ButtonFace; color: ButtonText }
   .date[aria-current="date"] { border-width: 4px; box-shadow: none }
   .date.kept { forced-color-adjust: none }
   .unfinished { text-decoration: underline }
