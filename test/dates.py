@@ -20,8 +20,10 @@ def is_gold(color):
 
 
 def is_thick(across_edge):
-    (outside, _), (edge, run) = [(color, len(list(run))) for color, run in itertools.groupby(across_edge)][:2]
-    return run >= 3 and contrast(edge, outside) >= 3
+    """An edge's thickness only shows if it stands out from what's on both sides of it."""
+    bands = [(color, len(list(run))) for color, run in itertools.groupby(across_edge)]
+    (outside, _), (edge, thickness), (inside, _) = bands[:3]
+    return thickness >= 3 and contrast(edge, outside) >= 3 and contrast(edge, inside) >= 3
 
 
 def describe(line):
