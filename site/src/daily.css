@@ -36,7 +36,8 @@ small { color: var(--mist); font-size: 0.8rem }
 @media (forced-colors: active) {
   .date { border: 1px solid ButtonText }
   .date:not(.kept) { forced-color-adjust: auto; background: ButtonFace; color: ButtonText }
-  .date[aria-current="date"] { border-width: 4px; box-shadow: none }
+  .date[aria-current="date"] { border-width: 4px }
   .date.kept { forced-color-adjust: none }
+  .kept[aria-current="date"] { box-shadow: inset 0 0 0 2px Canvas } /* A pale edge would blend into the gold. */
   .unfinished { text-decoration: underline }
 }
