@@ -21,7 +21,8 @@ small { color: var(--mist); font-size: 0.8rem }
 .score { color: var(--mint); font-weight: 700 }
 .kept, .kept small { background: var(--gold); color: var(--night) }
 
-@media (width < 40rem) {
+/* In high contrast the dates' edges take room, so the columns give way sooner. */
+@media (width < 40rem), (forced-colors: active) and (width < 46rem) {
   .dates { grid-template-columns: repeat(4, minmax(0, 1fr)); gap: 4px }
   .date { padding: 5px 0 }
   .date :global(svg) { top: 2px; right: 2px; width: 10px; height: 10px }
@@ -29,7 +30,9 @@ small { color: var(--mist); font-size: 0.8rem }
   small { font-size: 0.72rem }
 }
 
-@media (width < 20rem) { .dates { grid-template-columns: repeat(auto-fill, minmax(4.5rem, 1fr)) } }
+@media (width < 20rem), (forced-colors: active) and (width < 22.5rem) {
+  .dates { grid-template-columns: repeat(auto-fill, minmax(4.5rem, 1fr)) }
+}
 
 /* A kept date stays gold, since the sentence above the dates says that it is. Stet's look gives a current button the
    highlight's fill and text, so the other dates set both. */
