@@ -42,6 +42,11 @@ through. The key under her shadow, the best hiding places and today's date have 
 refusal, a lost dive and an unfinished try are underlined. The picture and the gold of a kept date
 stay as they are.
 
+In such a theme, light or dark, each date's day, word and progress can be read in every state, even
+under the pointer or with the focus. Only today has the thick edge, and only kept dates are gold,
+with a moon. If today is kept, a line parts its edge from the gold. The edges take room, so at some
+widths the dates have fewer columns than in ordinary colors.
+
 ## The logbook
 
 **Nights** lists every night on which a dive has been made, the latest dive first. Opening a night,
@@ -190,10 +195,15 @@ with a plain list of games while three tabs play, and play on. test/full_logbook
 page with 500 finished nights: the logbook opened in about 0.4 seconds, and a save took about 5 ms
 more.
 
-test/large_text.py measures every word, icon and control of 14 screens of the built page, at eleven
-sizes and with fonts of 16, 20 and 24 pixels, in whichever typefaces the machine has.
+test/large_text.py measures every word, icon and control of 15 screens of the built page, at eleven
+sizes and with fonts of 16, 20 and 24 pixels, in whichever typefaces the machine has. It also
+measures the calendar in high contrast, with the widest daily word, at 55 widths.
+
 test/high_contrast.py checks those screens' contrast and marks in Chromium's light and dark forced
-colors. No system's own high-contrast theme has been tried.
+colors. Two more scripts read the dates there, from the pixels that are drawn:
+test/high_contrast_dates.py tries today and another date in every state, with and without the
+pointer and the focus, and test/high_contrast_puzzles.py plays daily puzzles over three days. None
+of this is proved, and no system's own high-contrast theme has been tried.
 
 These are checked as it runs: a saved game with a word or a sniff that would be refused gives way to
 a fresh one, and a kept game is played again before its score is shown. An old bare best that's
