@@ -1,6 +1,6 @@
 import clock { FakeClock }
 import test_tabs { BrowserTab, css, open_blank_tab, wait }
-import ./helpers { copied_result, open_game, pick, play_on_from, stay_for, text_of }
+import ./helpers { copied_result, open_game, open_saved, pick, play_on_from, stay_for, text_of }
 
 with test_tabs
 
@@ -172,12 +172,7 @@ fn open_in(zone: Str) -> BrowserTab {
 test "an old save's finished puzzle keeps no date until it's finished again"
     with Clock = clock_at(10, "12:00:00") {
   set_time_limit(2m)
-  tab = open_game()
-  tab.store(
-    :local,
-    "journal",
-    `{"nights": {"chest-s": {"carried": ["CHEST", "CHEST"], "best": 2}}}`,
-  )
+  tab = open_saved(`{"nights": {"chest-s": {"carried": ["CHEST", "CHEST"], "best": 2}}}`)
   pick(tab, "Tonight's puzzle")
   expect calendar_in(tab, 1) == "0 | 0 | Jan 10 CHEST –"
   tab.click("Try again")

@@ -7,6 +7,26 @@ pub fn open_game(address: Str = "/") -> BrowserTab {
   tab
 }
 
+// Starts from this text as the saved journal. Tests write that out, so that they don't follow a
+// change to its shape.
+pub fn open_saved(journal: Str) -> BrowserTab {
+  tab = open_game()
+  reload_from(tab, journal)
+  tab
+}
+
+pub fn reload_from(tab: BrowserTab, journal: Str?) {
+  tab.store(:local, "journal", journal)
+  tab.reload()
+}
+
+// The review of a first game of four dives.
+pub fn caught_in_frost() -> BrowserTab {
+  tab = open_game("/?night=frost-r")
+  stay_for(tab, 4)
+  tab
+}
+
 // At this size the canvas is 530 pixels high, so one pixel is one unit of the picture.
 pub fn open_picture() -> BrowserTab {
   tab = open_game()
@@ -18,7 +38,7 @@ pub fn open_picture() -> BrowserTab {
 pub fn wait_for_dive() { wait(1700ms) }
 
 pub fn spell(tab: BrowserTab, letters: Str) {
-  for letter in letters.chars { tab.press("{letter}") }
+  for letter in letters.lower_ascii().chars { tab.press("{letter}") }
 }
 
 // Carries each of the words into a dive.

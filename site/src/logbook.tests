@@ -1,23 +1,18 @@
+import json
 import test_tabs { BrowserTab, css }
-import ./helpers { hide_in, open_game, play_on_from, stay_for, text_of }
+import ./helpers { hide_in, open_game, open_saved, play_on_from, stay_for, text_of }
 import ./rules/lexicon { built_in }
+import ./rules/frost_games { eleven_dives, words_of }
 
 with test_tabs
 
 // FROST has a perfect game and a try under way, and there are 80 old nights after it.
 fn open_with_many_nights() -> BrowserTab {
-  perfect = "FROST FROST CRUST BRUNT BRING BRING BRINY BRINY DRILY DRILL DRILL".replace(" ", `","`)
-  game = `{"carried": ["` + perfect + `"]}`
-  frost = `"frost-r": {"carried": ["FROST"], "first_game": ` + game + "}"
-  others = built_in.words[..80].map(it => `"` + it.text().lower_ascii() + `": {"best": 2}`)
-  tab = open_game()
-  tab.store(
-    :local,
-    "journal",
-    `{"dived": ["frost-r"], "nights": {` + frost + ", " + others.join(", ") + "}}",
-  )
-  tab.reload()
-  tab
+  old_night = json.fill_raw(`{"best": 2}`)
+  var nights = Map.of(built_in.words[..80], it => (it.text().lower_ascii(), old_night))
+  nights["frost-r"] =
+    json.fill_raw(`{"carried": ["FROST"], "first_game": {"carried": ?}}`, words_of(eleven_dives))
+  open_saved(json.fill(`{"dived": ["frost-r"], "nights": ?}`, nights))
 }
 
 fn tab_to(tab: BrowserTab, target: Str) {

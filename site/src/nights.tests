@@ -1,7 +1,11 @@
+import json
 import test_tabs { BrowserTab, css, role }
 import ./helpers {
-  copied_result, hide_in, hide_own_word, nights_in, open_game, pick, stay_for, text_of,
-  wait_for_dive,
+  caught_in_frost, copied_result, hide_in, hide_own_word, nights_in, open_game, open_saved, pick,
+  reload_from, stay_for, text_of, wait_for_dive,
+}
+import ./rules/frost_games {
+  eleven_dives, five_dives, four_dives, from_dive, frost_result, nine_dives, six_dives, words_of,
 }
 
 with test_tabs
@@ -9,13 +13,6 @@ with test_tabs
 fn choose_row(tab: BrowserTab, start: Str) {
   tab.click("Logbook")
   tab.click(css(".row-link", text: start))
-}
-
-fn open_saved(journal: Str) -> BrowserTab {
-  tab = open_game()
-  tab.store(:local, "journal", journal)
-  tab.reload()
-  tab
 }
 
 test "a dive lists a night and moves it to the top, and opening it or sniffing doesn't" {
@@ -38,19 +35,15 @@ test "a dive lists a night and moves it to the top, and opening it or sniffing d
   expect nights_in(tab) == ["FROST R unfinished, 3 dives", "SNOWY dark unfinished, 1 dive"]
 }
 
-const nine_dives = "frost frost frost frown frown frown frown frown frown"
-const nine_copied = "Under the Owl: I lasted 9 dives from FROST, of a possible 11. (replay)"
-
 // Games of 4, 9 and 6 dives.
 fn play_frost_three_times() -> BrowserTab {
-  tab = open_game("/?night=frost-r")
-  stay_for(tab, 4)
-  expect copied_result(tab) == "Under the Owl: I lasted 4 dives from FROST, of a possible 11."
+  tab = caught_in_frost()
+  expect copied_result(tab) == frost_result(4)
   tab.click("Try again")
   hide_in(tab, nine_dives)
-  expect copied_result(tab) == nine_copied
+  expect copied_result(tab) == "{frost_result(9)} (replay)"
   tab.click("Try again")
-  hide_in(tab, "frost frost frost gross gross gross")
+  hide_in(tab, six_dives)
   expect tab.is_visible("You lasted 6 dives")
   tab
 }
@@ -70,33 +63,32 @@ test "the first and best games are kept, and can be reviewed in the middle of an
   tab.click("Best game of FROST, R glimpsed: 9 dives")
   tab.click(css("dialog .dives [role=tab]:nth-child(4)"))
   expect tab.is_visible("You lasted 9 dives") and text_of(tab, "li[aria-current=true]") == "FROWN"
-  expect copied_result(tab, within: "dialog") == nine_copied
+  expect copied_result(tab, within: "dialog") == "{frost_result(9)} (replay)"
   tab.click("Back to the logbook")
   tab.click("First game of FROST, R glimpsed: 4 dives")
   expect text_of(tab, ".summary hgroup")
     == "You lasted 4 dives Your best is 9, and the longest possible was 11."
-  expect copied_result(tab, within: "dialog").ends_with("4 dives from FROST, of a possible 11.")
+  expect copied_result(tab, within: "dialog") == frost_result(4)
   tab.click("Back to the logbook")
 
   tab.click("FROST, R glimpsed")
   expect text_of(tab, "#dives, #suspects") == "1 | 222" and tab.is_enabled("Sniff (2)")
-  hide_in(tab, "frost crust brunt bring bring briny briny drily drill drill")
+  hide_in(tab, from_dive(2, eleven_dives))
   expect nights_in(tab) == ["FROST R 4 11 perfect 11"]
 }
 
 test "an old save's nights have no first score, and a bare best until a game matches it" {
   set_time_limit(2m)
-  tab = open_saved("""
-    \{"latest":"snowy","nights":\{"snowy":\{"carried":["SNOWY"],"sniffs":[],"best":0},
-    "frost-r":\{"carried":["FROST","FROST","FROST","FROST"],"sniffs":[],"best":9}}}
-    """)
+  snowy = json.fill_raw(`{"carried":["SNOWY"],"sniffs":[],"best":0}`)
+  frost = json.fill_raw(`{"carried":?,"sniffs":[],"best":9}`, words_of(four_dives))
+  tab = open_saved(json.fill(`{"latest":"snowy","nights":{"snowy":?,"frost-r":?}}`, snowy, frost))
   tab.click("Logbook")
   expect text_of(tab, "tbody tr") == "FROST R – 9 11 | SNOWY dark unfinished, 1 dive"
   expect tab.count(css("button.figure")) == 0
   tab.click("FROST, R glimpsed")
   tab.click("Try again")
   hide_in(tab, nine_dives)
-  expect copied_result(tab) == nine_copied
+  expect copied_result(tab) == "{frost_result(9)} (replay)"
   tab.click("Logbook")
   expect text_of(tab, "tbody tr") == "FROST R – 9 11 | SNOWY dark unfinished, 1 dive"
   tab.click("Best game of FROST, R glimpsed: 9 dives")
@@ -105,11 +97,13 @@ test "an old save's nights have no first score, and a bare best until a game mat
 
 test "a save from before tries were numbered keeps its try, its scores and its dates" {
   set_time_limit(2m)
-  game = `{"carried":["CHEST","CHEST"],"is_replay":false}`
-  latest_try = `"carried":["CHEST"],"sniffs":[0],"is_replay":false,"had_dives":true`
-  entry = "\{{latest_try},\"first_game\":{game},\"best_game\":{game},\"best\":0}"
-  order = `"dived":["chest-s"],"kept_dates":["2027-01-10"]`
-  tab = open_saved(`{"latest":"chest-s","nights":{"chest-s":` + entry + "}," + order + "}")
+  tab = open_saved("""
+    \{"latest":"chest-s","nights":\{"chest-s":\{
+    "carried":["CHEST"],"sniffs":[0],"is_replay":false,"had_dives":true,
+    "first_game":\{"carried":["CHEST","CHEST"],"is_replay":false},
+    "best_game":\{"carried":["CHEST","CHEST"],"is_replay":false},"best":0}},
+    "dived":["chest-s"],"kept_dates":["2027-01-10"]}
+    """)
   expect text_of(tab, "#dives") == "1" and tab.is_visible("Sniff (2)")
   stay_for(tab, 1)
   expect copied_result(tab).ends_with("(replay)")
@@ -127,12 +121,10 @@ test "damage to a night loses just that night, and damage to a kept game just it
   saved = tab.stored(:local, "journal") else panic("it was saved")
 
   unreadable = saved.replace(`["SNOWY"]`, "7")
-  tab.store(:local, "journal", unreadable)
-  tab.reload()
+  reload_from(tab, unreadable)
   expect nights_in(tab) == ["FROST R 4 9 11"] and tab.stored(:local, "journal.unread") == unreadable
 
-  tab.store(:local, "journal", saved.replace("FROWN", "QUEEN"))
-  tab.reload()
+  reload_from(tab, saved.replace("FROWN", "QUEEN"))
   expect nights_in(tab) == ["SNOWY dark unfinished, 1 dive", "FROST R 4 6 11"]
   choose_row(tab, "FROST")
   expect tab.is_visible("You lasted 6 dives")
@@ -140,8 +132,7 @@ test "damage to a night loses just that night, and damage to a kept game just it
 
 test "a kept game can be reviewed while she falls, and the dive still counts" {
   set_time_limit(2m)
-  tab = open_game("/?night=frost-r")
-  stay_for(tab, 4)
+  tab = caught_in_frost()
   tab.click("Try again")
   tab.press("enter")
   tab.click("Logbook")
@@ -157,9 +148,9 @@ test "a game that's given up counts for nothing" {
   stay_for(tab, 2)
   pick(tab, "This night again")
   expect nights_in(tab) == ["FROST R"]
-  hide_in(tab, "frost frost frost cross cross")
+  hide_in(tab, five_dives)
   expect nights_in(tab) == ["FROST R 5 5 11"]
-  expect copied_result(tab) == "Under the Owl: I lasted 5 dives from FROST, of a possible 11."
+  expect copied_result(tab) == frost_result(5)
 }
 
 test "an open logbook follows another tab" {
@@ -185,8 +176,7 @@ test "while she falls, choosing the same night keeps the dive, and another night
 }
 
 test "choosing a night doesn't write over a try that this tab hasn't heard of" {
-  finished = `{"nights": {"frost-r": {"carried": ["FROST", "FROST", "FROST", "FROST"]}}}`
-  tab = open_saved(finished)
+  tab = open_saved(json.fill(`{"nights": {"frost-r": {"carried": ?}}}`, words_of(four_dives)))
   tab.click("Logbook")
   tab.store(:local, "journal", `{"nights": {"frost-r": {"carried": ["FROST"]}}}`, is_heard: false)
   tab.click("FROST, R glimpsed")
@@ -202,11 +192,9 @@ test "a saved code that names no night has no row" {
 }
 
 test "the nights that don't fit one page are on the next" {
-  codes: List<Text> = "track risky miner gator chest aught expel mommy snowy frost bread".words()
-    .list()
-    .map(it => "{it}")
-  entries = codes.map(it => `"` + it + `": {"carried": ["` + it + `"]}`).join(",")
-  tab = open_saved(`{"nights": {` + entries + "}}")
+  codes = words_of("track risky miner gator chest aught expel mommy snowy frost bread")
+  nights = Map.of(codes, code => (code, json.fill_raw(`{"carried": [?]}`, code)))
+  tab = open_saved(json.fill(`{"nights": ?}`, nights))
   tab.click("Logbook")
   expect text_of(tab, ".row-link")
     == "AUGHT | BREAD | CHEST | EXPEL | FROST | GATOR | MINER | MOMMY | RISKY | SNOWY"

@@ -1,7 +1,7 @@
 import test_tabs { BrowserTab }
 import ./helpers {
-  hide_in, hide_own_word, nights_in, open_game, pick, play_on_from, stay_for, text_of,
-  wait_for_dive,
+  caught_in_frost, hide_in, hide_own_word, nights_in, open_game, open_saved, pick, play_on_from,
+  reload_from, stay_for, text_of, wait_for_dive,
 }
 
 with test_tabs
@@ -89,8 +89,7 @@ test "if two tabs dive at once, both go on with the word that was struck first" 
 
 test "a review stays open while another tab tries again, and its Try again joins that try" {
   set_time_limit(2m)
-  reviewing = open_game("/?night=frost-r")
-  stay_for(reviewing, 4)
+  reviewing = caught_in_frost()
   trying = open_game()
   trying.click("Try again")
   hide_in(trying, "front")
@@ -101,46 +100,32 @@ test "a review stays open while another tab tries again, and its Try again joins
 }
 
 test "if the latest night is unknown, the first night is picked up where it was left" {
-  tab = open_game()
-  tab.store(
-    :local,
-    "journal",
-    `{"latest": "qqqqq", "nights": {"snowy": {"carried": ["SNOWY", "KNOWS"]}}}`,
-  )
-  tab.reload()
+  tab = open_saved(`{"latest": "qqqqq", "nights": {"snowy": {"carried": ["SNOWY", "KNOWS"]}}}`)
   expect text_of(tab, "#dives") == "2" and tab.is_visible("Stay in KNOWS")
 }
 
 test "a saved game that can't be read, or that cheats, gives way to a fresh one" {
   set_time_limit(2m)
-  tab = open_game()
   saved = each(
     "not JSON",
     `{"latest": "qqqqq"}`,
     `{"latest": "snowy", "nights": {"snowy": {"carried": ["SNOWY", "SNORE"], "sniffs": [0]}}}`,
   )
-  tab.store(:local, "journal", saved)
-  tab.reload()
+  tab = open_saved(saved)
   expect text_of(tab, ".tally dd") == "0 | 4,345 | 24 within reach" and tab.is_enabled("Sniff (3)")
 }
 
 test "a saved game with sniffs that couldn't have been made gives way to a fresh one" {
-  tab = open_game()
-  tab.store(
-    :local,
-    "journal",
-    `{"latest": "snowy", "nights": {"snowy": {"carried": [], "sniffs": [5,5,5,5,5]}}}`,
+  tab = open_saved(
+    `{"latest": "snowy", "nights": {"snowy": {"carried": [], "sniffs": [5,5,5,5,5]}}}`
   )
-  tab.reload()
   expect text_of(tab, ".actions button:first-child") == "Sniff (3)" and tab.is_enabled("Sniff (3)")
 }
 
 test "an unreadable night costs only that night, and the old text is kept aside" {
-  tab = open_game()
   saved =
     `{"latest": "frost-r", "nights": {"snowy": {"carried": 7}, "frost-r": {"carried": ["FRONT"]}}}`
-  tab.store(:local, "journal", saved)
-  tab.reload()
+  tab = open_saved(saved)
   hide_in(tab, "front")
   expect text_of(tab, "#dives") == "2" and tab.stored(:local, "journal.unread") == saved
 }
@@ -202,8 +187,7 @@ test "a dive that she's falling on is taken back when another tab gives the try 
 
 test "a try that's given up by playing on ends in the other tab too" {
   set_time_limit(2m)
-  reviewing = open_game("/?night=frost-r")
-  stay_for(reviewing, 4)
+  reviewing = caught_in_frost()
   trying = open_game("/?night=frost-r")
   trying.click("Try again")
   hide_in(trying, "frost frost crust")
@@ -229,8 +213,7 @@ test "a tab that never heard that its try was given up can't save it, or finish 
   under_way = tab.stored(:local, "journal")
   pick(tab, "This night again")
   given_up = tab.stored(:local, "journal")
-  tab.store(:local, "journal", under_way)
-  tab.reload()
+  reload_from(tab, under_way)
   tab.store(:local, "journal", given_up, is_heard: false)
   expect figures(tab) == "3 | 50"
 

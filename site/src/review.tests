@@ -1,7 +1,11 @@
+import json
 import test_tabs { BrowserTab, css, role }
 import ./helpers {
-  copied_result, hide_in, hide_own_word, nights_in, open_game, pick, play_on_from, stay_for,
-  text_of, wait_for_dive,
+  caught_in_frost, copied_result, hide_in, hide_own_word, nights_in, open_game, open_saved, pick,
+  play_on_from, reload_from, stay_for, text_of, wait_for_dive,
+}
+import ./rules/frost_games {
+  eleven_dives, five_dives, four_dives, from_dive, frost_result, nine_dives, words_of,
 }
 
 with test_tabs
@@ -65,9 +69,7 @@ test "a longest escape is a perfect night, and Try again begins afresh" {
 
 test "a worse try is compared with the best one, even after a reload" {
   set_time_limit(2m)
-  tab = open_game()
-  tab.store(:local, "journal", `{"latest": "frost-r", "nights": {"frost-r": {"best": 9}}}`)
-  tab.reload()
+  tab = open_saved(`{"latest": "frost-r", "nights": {"frost-r": {"best": 9}}}`)
   stay_for(tab, 4)
   tab.reload()
   expect text_of(tab, ".summary hgroup")
@@ -76,10 +78,8 @@ test "a worse try is compared with the best one, even after a reload" {
 
 test "a saved best that no game could reach gives way to a real one" {
   set_time_limit(2m)
-  tab = open_game()
-  tab.store(:local, "journal", `{"latest": "frost-r", "nights": {"frost-r": {"best": 12}}}`)
-  tab.reload()
-  hide_in(tab, "frost frost frost cross cross")
+  tab = open_saved(`{"latest": "frost-r", "nights": {"frost-r": {"best": 12}}}`)
+  hide_in(tab, five_dives)
   expect text_of(tab, ".summary hgroup") == "You lasted 5 dives The longest possible was 11."
   tab.click("Try again")
   stay_for(tab, 4)
@@ -99,12 +99,6 @@ test "going from one finished night to a shorter one shows the last dive of the 
   expect text_of(tab, ".review h3") != last_dive
   pick(tab, "Tonight's puzzle")
   expect text_of(tab, ".review h3") == last_dive
-}
-
-fn caught_in_frost() -> BrowserTab {
-  tab = open_game("/?night=frost-r")
-  stay_for(tab, 4)
-  tab
 }
 
 // The word, the dives, her suspects and the key under her shadow.
@@ -129,16 +123,14 @@ test "playing on goes back to just before a dive, and the game counts from its f
   expect_frost_before_dive_4(tab)
   expect nights_in(tab) == ["FROST R unfinished, 3 dives 4 4 11"]
 
-  hide_in(tab, "frown")
-  stay_for(tab, 5)
+  hide_in(tab, from_dive(4, nine_dives))
   expect tab.count(css(".dives [role=tab]")) == 9
   for dive in 1..=4 {
     tab.click(css(".dives [role=tab]:nth-child({dive})"))
     expect text_of(tab, "li[aria-current=true]") == if dive < 4 { "FROST" } else { "FROWN" }
   }
 
-  expect copied_result(tab)
-    == "Under the Owl: I lasted 9 dives from FROST, of a possible 11. (replay)"
+  expect copied_result(tab) == "{frost_result(9)} (replay)"
   expect (tab.copied() else "").lines()[1] == "⬜⬜🟨⬜🟨⬜⬜⬜⬜🦉"
   expect nights_in(tab) == ["FROST R 4 9 11"]
 
@@ -195,18 +187,21 @@ test "playing on from dive 1 asks about a sniff, and gives it back" {
 // Each try has the earliest dive from which playing on would cost it nothing, or 5 if there's none.
 test "from any dive and over any try, playing on asks just if it must, and goes to that dive" {
   set_time_limit(4m)
-  (latest_try, free_from) = each(
-    (`"carried": ["FROST", "FROST", "FROST", "FROST"]`, 1),
-    (`"carried": ["FROST", "FROST"]`, 3),
-    (`"carried": ["FRONT"]`, 5),
-    (`"sniffs": [0]`, 5),
+  (carried, sniffs, free_from) = each<(Str, List<Int>, Int)>(
+    (four_dives, [], 1),
+    ("FROST FROST", [], 3),
+    ("FRONT", [], 5),
+    ("", [0], 5),
   )
-  first_game = `"first_game": {"carried": ["FROST", "FROST", "FROST", "FROST"]}`
-  saved = `{"nights": {"frost-r": {` + latest_try + ", " + first_game + "}}}"
+  saved = json.fill(
+    `{"nights": {"frost-r": {"carried": ?, "sniffs": ?, "first_game": {"carried": ?}}}}`,
+    words_of(carried),
+    sniffs,
+    words_of(four_dives),
+  )
   tab = open_game()
   for made, known in ["357 | E", "222 | A", "136 | O", "50 | S"] {
-    tab.store(:local, "journal", saved)
-    tab.reload()
+    reload_from(tab, saved)
     play_on_in_logbook(tab, made + 1)
     expect tab.is_visible("Give up your unfinished try?") == (made + 1 < free_from)
     if made + 1 < free_from { tab.click("Give it up") }
@@ -227,11 +222,10 @@ test "playing on gives three sniffs, and is a replay even if it ends just as the
   play_on_from(tab, 4)
   expect tab.is_enabled("Sniff (3)")
   stay_for(tab, 1)
-  result = "Under the Owl: I lasted 4 dives from FROST, of a possible 11."
-  expect copied_result(tab) == "{result} (replay)"
+  expect copied_result(tab) == "{frost_result(4)} (replay)"
   tab.click("Logbook")
   tab.click(first_of_frost)
-  expect copied_result(tab, within: "dialog") == result
+  expect copied_result(tab, within: "dialog") == frost_result(4)
 }
 
 const first_of_frost = "First game of FROST, R glimpsed: 4 dives"
@@ -246,14 +240,13 @@ test "playing on from a kept game closes the logbook, and moves no night" {
   set_time_limit(4m)
   tab = caught_in_frost()
   play_on_from(tab, 4)
-  hide_in(tab, "frown")
-  stay_for(tab, 5)
+  hide_in(tab, from_dive(4, nine_dives))
   hide_own_word(tab, "snowy")
   stay_for(tab, 1)
   play_on_in_logbook(tab, 3)
   expect tab.count(css("dialog")) == 0 and standing(tab) == "Stay in FROST | 2 | 136 | O"
   expect nights_in(tab) == ["SNOWY dark unfinished, 1 dive", "FROST R unfinished, 2 dives 4 9 11"]
-  hide_in(tab, "crust brunt bring bring briny briny drily drill drill")
+  hide_in(tab, from_dive(3, eleven_dives))
   expect nights_in(tab) == ["FROST R 4 11 perfect 11", "SNOWY dark unfinished, 1 dive"]
 }
 

@@ -1,5 +1,7 @@
+import json
 import test_tabs
-import ./helpers { copied_result, hide_in, open_game, pick, stay_for, text_of }
+import ./helpers { copied_result, hide_in, open_game, open_saved, pick, stay_for, text_of }
+import ./rules/frost_games { four_dives, frost_result, words_of }
 
 with test_tabs
 
@@ -15,31 +17,27 @@ test "a link opens its night, whose result can be copied without giving the rout
   expect tab.is_visible("Copied, with a link to this night.")
 }
 
-const four_dives = "Under the Owl: I lasted 4 dives from FROST, of a possible 11."
-
 test "the same game again is a replay, in each tab and after a reload, and the first isn't" {
   set_time_limit(2m)
   (first, watching) = (open_game("/?night=frost-r"), open_game())
   stay_for(first, 4)
   first.reload()
-  expect copied_result(first) == four_dives and copied_result(watching) == four_dives
+  expect copied_result(first) == frost_result(4) and copied_result(watching) == frost_result(4)
   watching.click("Try again")
   following = open_game()
   stay_for(watching, 4)
-  expect copied_result(watching) == "{four_dives} (replay)"
-  expect copied_result(following) == "{four_dives} (replay)"
-  expect copied_result(first) == four_dives
+  expect copied_result(watching) == "{frost_result(4)} (replay)"
+  expect copied_result(following) == "{frost_result(4)} (replay)"
+  expect copied_result(first) == frost_result(4)
   first.reload()
-  expect copied_result(first) == "{four_dives} (replay)"
+  expect copied_result(first) == "{frost_result(4)} (replay)"
 }
 
 test "an old save's finished game is marked as a replay if its best shows that it was one" {
   (best, mark) = each((4, ""), (9, " (replay)"))
-  tab = open_game()
-  entry = `{"carried": ["FROST", "FROST", "FROST", "FROST"], "sniffs": [], "best": ` + "{best}}"
-  tab.store(:local, "journal", `{"latest": "frost-r", "nights": {"frost-r": ` + entry + "}}")
-  tab.reload()
-  expect copied_result(tab) == four_dives + mark
+  entry = json.fill_raw(`{"carried": ?, "sniffs": [], "best": ?}`, words_of(four_dives), best)
+  tab = open_saved(json.fill(`{"latest": "frost-r", "nights": {"frost-r": ?}}`, entry))
+  expect copied_result(tab) == frost_result(4) + mark
 }
 
 test "a link is followed once, and a reload stays with the night that came after it" {

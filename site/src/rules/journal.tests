@@ -1,4 +1,5 @@
 import ./helpers { january, latest_in, night_of, play_in, played, spelled }
+import ./frost_games { another_five_dives, five_dives, four_dives, six_dives, words_of }
 
 test "each night's game is restored as it was left" {
   (snowy, frost) = (night_of("snowy"), night_of("frost-r"))
@@ -12,22 +13,14 @@ test "each night's game is restored as it was left" {
   expect journal.entry_for(night_of("frost")) == Entry {}
 }
 
-// Finished games of frost-r, by their lengths. The longest possible is 11.
-const four = "FROST FROST FROST FROST"
-const five = "FROST FROST FROST CROSS CROSS"
-const another_five = "FRONT FROST FROST CROSS CROSS"
-const six = "FROST FROST FROST GROSS GROSS GROSS"
-
-fn kept(words: Str, is_replay: Bool) -> Kept {
-  Kept { carried: words.words().list().map(it => "{it}"), is_replay }
-}
+fn kept(words: Str, is_replay: Bool) -> Kept { Kept { carried: words_of(words), is_replay } }
 
 test "the best score counts finished games alone, and outlasts a worse try" {
   night = night_of("frost-r")
   var journal = Journal {}
   _ = play_in(edit journal, "frost-r", "front front front front")
   expect journal.entry_for(night).earned(night) == 0
-  _ = play_in(edit journal, "frost-r", four)
+  _ = play_in(edit journal, "frost-r", four_dives)
   journal.start_over(night)
   journal.record(latest_in(journal, "frost-r", ""))
   expect journal.entry_for(night).earned(night) == 4
@@ -35,20 +28,20 @@ test "the best score counts finished games alone, and outlasts a worse try" {
 
 test "the first game stays, and the best is the earliest of the longest" {
   var journal = Journal {}
-  replays = ["frost frost", four, five, another_five, four].map(it => {
+  replays = ["frost frost", four_dives, five_dives, another_five_dives, four_dives].map(it => {
     play_in(edit journal, "frost-r", it)
   })
 
   expect replays == [false, false, true, true, true]
   entry = journal.entry_for(night_of("frost-r"))
-  expect entry.first_game == kept(four, false) and entry.best_game == kept(five, true)
+  expect entry.first_game == kept(four_dives, false) and entry.best_game == kept(five_dives, true)
 }
 
 test "a last dive that two tabs both make is one game, and no replay" {
   var journal = Journal {}
-  expect not play_in(edit journal, "frost-r", four)
+  expect not play_in(edit journal, "frost-r", four_dives)
   before = copy journal
-  expect not journal.record_dive(latest_in(journal, "frost-r", four), january(1))
+  expect not journal.record_dive(latest_in(journal, "frost-r", four_dives), january(1))
     and journal == before
 }
 
@@ -56,10 +49,10 @@ test "a game that a tab finishes behind another's back counts, and leaves that t
   night = night_of("frost-r")
   var journal = Journal {}
   _ = play_in(edit journal, "frost-r", "frost frost frost cross")
-  expect not journal.record_dive(latest_in(journal, "frost-r", four), january(1))
+  expect not journal.record_dive(latest_in(journal, "frost-r", four_dives), january(1))
   expect journal.entry_for(night).carried == ["FROST", "FROST", "FROST", "CROSS"]
-  expect journal.record_dive(latest_in(journal, "frost-r", five), january(1))
-  expect journal.entry_for(night).first_game == kept(four, false)
+  expect journal.record_dive(latest_in(journal, "frost-r", five_dives), january(1))
+  expect journal.entry_for(night).first_game == kept(four_dives, false)
 }
 
 test "a finished game replaces a bare best that's no higher or impossible, and no other" {
@@ -67,7 +60,7 @@ test "a finished game replaces a bare best that's no higher or impossible, and n
   night = night_of("frost-r")
   var journal = Journal {}
   journal.nights["frost-r"] = Entry { bare_best: saved }
-  expect play_in(edit journal, "frost-r", four) == (saved > 0)
+  expect play_in(edit journal, "frost-r", four_dives) == (saved > 0)
   entry = journal.entry_for(night)
   expect entry.bare_best == expected and entry.earned(night) == 4
   expect (entry.first_game is none) == (saved > 0)
@@ -76,27 +69,38 @@ test "a finished game replaces a bare best that's no higher or impossible, and n
 test "an old save's finished game is never its first, and outlasts a worse try if it's the best" {
   night = night_of("frost-r")
   var journal = Journal {}
-  journal.nights["frost-r"] = Entry { carried: kept(five, false).carried, bare_best: each(0, 5) }
-  expect play_in(edit journal, "frost-r", four)
+  journal.nights["frost-r"] = Entry {
+    carried: kept(five_dives, false).carried,
+    bare_best: each(0, 5),
+  }
+
+  expect play_in(edit journal, "frost-r", four_dives)
   entry = journal.entry_for(night)
-  expect entry.first_game is none and entry.best_game == kept(five, false) and entry.bare_best == 0
+  expect entry.first_game is none
+    and entry.best_game == kept(five_dives, false)
+    and entry.bare_best == 0
 }
 
 test "a damaged best game gives way to the longest that's left, which a new try doesn't lose" {
   night = night_of("frost-r")
   var journal = Journal {}
-  for steps in [four, six, five] { _ = play_in(edit journal, "frost-r", steps) }
-  damaged = each("", "FROST FROST FROST GROSS GROSS", "{six} GROSS", six.replace("GROSS", "QUEEN"))
+  for steps in [four_dives, six_dives, five_dives] { _ = play_in(edit journal, "frost-r", steps) }
+  damaged = each(
+    "",
+    "FROST FROST FROST GROSS GROSS",
+    "{six_dives} GROSS",
+    six_dives.replace("GROSS", "QUEEN"),
+  )
   journal.nights["frost-r"].best_game = kept(damaged, true)
   expect journal.entry_for(night).earned(night) == 5
   journal.start_over(night)
-  expect journal.entry_for(night).longest_game(night) == kept(five, true)
+  expect journal.entry_for(night).longest_game(night) == kept(five_dives, true)
 }
 
 test "no later game takes the place of a damaged first game" {
   var journal = Journal {}
   journal.nights["frost-r"] = Entry { first_game: kept("QUEEN", false) }
-  expect play_in(edit journal, "frost-r", four)
+  expect play_in(edit journal, "frost-r", four_dives)
   expect journal.entry_for(night_of("frost-r")).first_game == kept("QUEEN", false)
 }
 
@@ -129,7 +133,7 @@ test "playing on is refused just if it would cost an unfinished try a dive or a 
     ("", true),
     ("frost", true),
     ("frost frost", true),
-    ("? {five}", true),
+    ("? {five_dives}", true),
     ("?", false),
     ("front", false),
     ("frost frost ?", false),
@@ -137,11 +141,11 @@ test "playing on is refused just if it would cost an unfinished try a dive or a 
   )
   night = night_of("frost-r")
   var journal = Journal {}
-  _ = play_in(edit journal, "frost-r", four)
+  _ = play_in(edit journal, "frost-r", four_dives)
   _ = play_in(edit journal, "frost-r", steps)
   _ = play_in(edit journal, "snowy", "snowy")
   before = copy journal
-  expect journal.play_on(finish_of(four), 2) == is_saved
+  expect journal.play_on(finish_of(four_dives), 2) == is_saved
   if is_saved {
     entry = journal.entry_for(night)
     expect entry.carried == ["FROST", "FROST"] and entry.sniffs == []
@@ -153,9 +157,9 @@ test "playing on is refused just if it would cost an unfinished try a dive or a 
 
 test "playing on leaves another tab's dive to land, if it gives no try up" {
   var journal = Journal {}
-  for steps in [four, "frost frost"] { _ = play_in(edit journal, "frost-r", steps) }
+  for steps in [four_dives, "frost frost"] { _ = play_in(edit journal, "frost-r", steps) }
   falling = latest_in(journal, "frost-r", "frost frost crust")
-  expect journal.play_on(finish_of(four), 2)
+  expect journal.play_on(finish_of(four_dives), 2)
   _ = journal.record_dive(falling, january(1))
   expect journal.entry_for(night_of("frost-r")).carried == ["FROST", "FROST", "CRUST"]
 }
@@ -163,11 +167,11 @@ test "playing on leaves another tab's dive to land, if it gives no try up" {
 test "a game that's played on is a replay, even from an old save's game or a lost one" {
   night = night_of("frost-r")
   var journal = Journal {}
-  journal.nights["frost-r"] = each(Entry {}, Entry { carried: kept(five, false).carried })
-  expect journal.play_on(finish_of(five), 3)
-  expect journal.record_dive(latest_in(journal, "frost-r", four), january(1))
+  journal.nights["frost-r"] = each(Entry {}, Entry { carried: kept(five_dives, false).carried })
+  expect journal.play_on(finish_of(five_dives), 3)
+  expect journal.record_dive(latest_in(journal, "frost-r", four_dives), january(1))
   entry = journal.entry_for(night)
-  expect entry.first_game is none and entry.best_game == kept(five, false)
+  expect entry.first_game is none and entry.best_game == kept(five_dives, false)
 }
 
 test "a saved game that breaks a rule isn't restored" {
@@ -184,9 +188,7 @@ test "a saved game isn't restored if its sniffs are too many, repeated, out of o
 
 test "a saved game isn't restored if it has a sniff where there was nothing to find" {
   expect Entry { sniffs: [0] }.replay(night_of("affix")) is none
-  expect Entry { carried: ["frost", "frost", "frost", "frost"], sniffs: [4] }.replay(
-    night_of("frost-r")
-  ) is none
+  expect Entry { carried: words_of(four_dives), sniffs: [4] }.replay(night_of("frost-r")) is none
 }
 
 data Move { is_sniffed: Bool, choice: u8 }

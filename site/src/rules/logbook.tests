@@ -4,6 +4,7 @@ import ./finish { Kept }
 import ./game { Dive }
 import ./helpers { january, latest_in, night_of, play_in, played }
 import ./word { Word }
+import ./frost_games { four_dives, words_of }
 
 test "nights are listed by their latest dives, and a sniff or a fresh start moves none" {
   var journal = Journal {}
@@ -48,11 +49,9 @@ test "an old save's nights come last, alphabetically, until their next dive" {
   expect listed_nights(journal) == ["snowy", "track", "expel", "frost-r"]
 }
 
-const four: List<Text> = ["FROST", "FROST", "FROST", "FROST"]
-
 test "a try is under way from its first dive until its last" {
   (made, expected) = each<(Int, Int?)>((0, none), (1, 1), (3, 3), (4, none))
-  entry = Entry { carried: four[..made], sniffs: [0] }
+  entry = Entry { carried: words_of(four_dives)[..made], sniffs: [0] }
   expect dives_so_far(entry, night_of("frost-r")) == expected
   expect (scores_of(entry, night_of("frost-r")) is none) == (made < 4)
 }
@@ -60,13 +59,18 @@ test "a try is under way from its first dive until its last" {
 // The longest possible game on this night has 11 dives.
 test "a bare best shows while it's possible, and no game has matched it" {
   (bare_best, shown, is_bare) = each((3, 4, false), (4, 4, false), (11, 11, true), (12, 4, false))
-  scores = scores_of(Entry { carried: four, bare_best }, night_of("frost-r")) else panic("finished")
+  scores = scores_of(Entry { carried: words_of(four_dives), bare_best }, night_of("frost-r"))
+    else panic("finished")
   expect scores.best?.score() == shown and (scores.best is some(:bare(_))) == is_bare
   expect scores.first is none and scores.longest == 11 and scores.is_perfect() == (shown == 11)
 }
 
 test "a night whose games are all damaged has no scores to show" {
-  entry = Entry { first_game: Kept { carried: four[..3] }, best_game: Kept { carried: ["QUEEN"] } }
+  entry = Entry {
+    first_game: Kept { carried: words_of(four_dives)[..3] },
+    best_game: Kept { carried: ["QUEEN"] },
+  }
+
   scores = scores_of(entry, night_of("frost-r")) else panic("it was finished")
   expect scores.first is none and scores.best is none and not scores.is_perfect()
 }
