@@ -1,5 +1,5 @@
 import test_tabs { css, open_blank_tab, role, wait }
-import ./helpers { hide_in, open_game, pick, stay_for, text_of, wait_for_dive }
+import ./helpers { hide_in, open_game, open_in, pass, pick, stay_for, text_of, wait_for_dive }
 
 with test_tabs
 
@@ -35,9 +35,7 @@ test "tonight's puzzle is the same all day, and is another one tomorrow" {
   pick(tab, "Dark night")
   pick(tab, "Tonight's puzzle")
   expect text_of(tab, ".verdict") == tonight
-  tab.hide()
-  wait(24h)
-  tab.show()
+  pass(tab, 24h)
   pick(tab, "Tonight's puzzle")
   expect text_of(tab, ".verdict") != tonight
 }
@@ -66,13 +64,7 @@ test "keys don't reach the game while the dialog is open, and do once it's close
 
 // These two zones are 25 hours apart, so they never have the same date.
 test "tonight's puzzle follows the player's own calendar" {
-  expect tonight_in("Pacific/Kiritimati") != tonight_in("Pacific/Pago_Pago")
-}
-
-fn tonight_in(zone: Str) -> Text {
-  tab = open_blank_tab(browser: zone)
-  tab.set_time_zone(zone)
-  tab.visit("/")
-  pick(tab, "Tonight's puzzle")
-  text_of(tab, ".verdict")
+  (east, west) = (open_in("Pacific/Kiritimati"), open_in("Pacific/Pago_Pago"))
+  for tab in [east, west] { pick(tab, "Tonight's puzzle") }
+  expect text_of(east, ".verdict") != text_of(west, ".verdict")
 }

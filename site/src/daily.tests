@@ -1,23 +1,13 @@
 import clock { FakeClock }
 import test_tabs { BrowserTab, css, open_blank_tab, wait }
-import ./helpers { copied_result, open_game, open_saved, pick, play_on_from, stay_for, text_of }
+import ./helpers {
+  copied_result, open_game, open_in, open_saved, overhang, pass, pick, play_on_from, stay_for,
+  text_of,
+}
 
 with test_tabs
 
-// This time of day in January 2027, in UTC.
-fn moment_at(day: Int, time_of_day: Str) -> Moment {
-  time.parse("2027-01-{day.zero_pad(2)}T{time_of_day}Z") else panic("it's a time")
-}
-
-fn clock_at(day: Int, time_of_day: Str) -> FakeClock {
-  FakeClock { ms: moment_at(day, time_of_day).ms() }
-}
-
-fn pass(tab: BrowserTab, span: Duration) {
-  tab.hide()
-  wait(span)
-  tab.show()
-}
+fn utc(moment: Str) -> Moment { time.parse("{moment}Z") else panic("{moment} isn't a time") }
 
 fn open_calendar(tab: BrowserTab) {
   tab.click("Logbook")
@@ -33,7 +23,7 @@ fn calendar_in(tab: BrowserTab, dates: Int) -> Text {
 }
 
 test "dates that are kept make a streak, and one that's made up later doesn't"
-    with Clock = clock_at(7, "12:00:00") {
+    with Clock = FakeClock { ms: utc("2027-01-07T12:00:00").ms() } {
   set_time_limit(4m)
   tab = open_game()
   for dives in [8, 5] {
@@ -66,14 +56,14 @@ test "dates that are kept make a streak, and one that's made up later doesn't"
 }
 
 test "a date isn't kept by a last strike after it or before it, and is by a replay on it"
-    with Clock = clock_at(8, "23:59:00") {
+    with Clock = FakeClock { ms: utc("2027-01-08T23:59:00").ms() } {
   set_time_limit(4m)
   tab = open_game()
   pick(tab, "Tonight's puzzle")
   stay_for(tab, 4)
 
   // She starts to fall before midnight, and strikes after it.
-  pass(tab, moment_at(9, "00:00:00") - Clock.now() - 300ms)
+  pass(tab, utc("2027-01-09T00:00:00") - Clock.now() - 300ms)
   expect calendar_in(tab, 1) == "0 | 0 | Jan 8 GATOR unfinished"
   stay_for(tab, 1)
   expect calendar_in(tab, 2) == "0 | 0 | Jan 8 GATOR 5 dives | Jan 9 RISKY unplayed"
@@ -89,7 +79,8 @@ test "a date isn't kept by a last strike after it or before it, and is by a repl
   expect calendar_in(tab, 1) == "1 | 1 | Jan 10 CHEST 2 dives kept"
 }
 
-test "playing on keeps no date, and finishing that game does" with Clock = clock_at(9, "12:00:00") {
+test "playing on keeps no date, and finishing that game does"
+    with Clock = FakeClock { ms: utc("2027-01-09T12:00:00").ms() } {
   set_time_limit(2m)
   tab = open_game("/?night=chest-s")
   stay_for(tab, 2)
@@ -101,17 +92,15 @@ test "playing on keeps no date, and finishing that game does" with Clock = clock
   expect calendar_in(tab, 1) == "1 | 1 | Jan 10 CHEST 2 dives kept"
 }
 
-fn noon_on(date: Str) -> Moment { time.parse("{date}T12:00:00Z") else panic("it's a date") }
-
 test "tonight's puzzle isn't one that was done on an earlier date"
-    with Clock = FakeClock { ms: noon_on("2027-03-10").ms() } {
+    with Clock = FakeClock { ms: utc("2027-03-10T12:00:00").ms() } {
   set_time_limit(4m)
   tab = open_game()
   pick(tab, "Tonight's puzzle")
   stay_for(tab, 6)
   expect calendar_in(tab, 1) == "1 | 1 | Mar 10 SWORN 6 dives kept"
 
-  pass(tab, noon_on("2027-06-05") - Clock.now())
+  pass(tab, utc("2027-06-05T12:00:00") - Clock.now())
   pick(tab, "Tonight's puzzle")
   expect text_of(tab, "#dives") == "0" and not tab.is_visible("Stay in SWORN")
   word = text_of(tab, ".actions .primary").replace("Stay in ", "")
@@ -124,16 +113,10 @@ test "tonight's puzzle isn't one that was done on an earlier date"
 }
 
 test "the calendar has 28 different puzzles"
-    with Clock = FakeClock { ms: noon_on("2027-10-27").ms() } {
+    with Clock = FakeClock { ms: utc("2027-10-27T12:00:00").ms() } {
   tab = open_game()
   open_calendar(tab)
   expect Set.of(tab.texts(css(".date strong"))).size == 28
-}
-
-// Whether all of `inner` is between the top and the bottom of `outer`, to the nearest pixel.
-fn is_within(tab: BrowserTab, inner: Str, outer: Str) -> Bool {
-  (part, whole) = (tab.bounding_box(inner), tab.bounding_box(outer))
-  part.y > whole.y - 1.0 and part.y + part.height < whole.y + whole.height + 1.0
 }
 
 test "on a phone, the calendar opens with today in view, and the streak and Close too" {
@@ -142,14 +125,16 @@ test "on a phone, the calendar opens with today in view, and the streak and Clos
   tab = open_game()
   tab.resize(width, height)
   open_calendar(tab)
-  expect is_within(tab, css("[aria-current=date]"), css(".dates"))
+
+  // Scrolling stops at a whole pixel.
+  expect overhang(tab, css("[aria-current=date]"), tab.bounding_box(css(".dates"))).upright < 1.0
   for part in [css("[aria-current=date]"), css("#streak"), "Close"] {
-    expect is_within(tab, part, css("dialog"))
+    expect overhang(tab, part, tab.bounding_box(css("dialog"))).upright < 1.0
   }
 }
 
 test "an open calendar follows the player's own midnight, and another tab"
-    with Clock = clock_at(9, "14:59:50") {
+    with Clock = FakeClock { ms: utc("2027-01-09T14:59:50").ms() } {
   set_time_limit(2m)
   (reading, playing) = (open_in("Asia/Tokyo"), open_in("Asia/Tokyo"))
   open_calendar(reading)
@@ -161,16 +146,8 @@ test "an open calendar follows the player's own midnight, and another tab"
   expect text_of(reading, "#streak, [aria-current=date]") == "1 | Jan 10 CHEST 2 dives kept"
 }
 
-fn open_in(zone: Str) -> BrowserTab {
-  tab = open_blank_tab()
-  tab.set_time_zone(zone)
-  tab.visit("/")
-  tab.set_frame_rate(1)
-  tab
-}
-
 test "an old save's finished puzzle keeps no date until it's finished again"
-    with Clock = clock_at(10, "12:00:00") {
+    with Clock = FakeClock { ms: utc("2027-01-10T12:00:00").ms() } {
   set_time_limit(2m)
   tab = open_saved(`{"nights": {"chest-s": {"carried": ["CHEST", "CHEST"], "best": 2}}}`)
   pick(tab, "Tonight's puzzle")

@@ -1,6 +1,8 @@
 import json
-import test_tabs { BrowserTab, css }
-import ./helpers { hide_in, open_game, open_saved, play_on_from, stay_for, text_of }
+import test_tabs { BoundingBox, BrowserTab, css }
+import ./helpers {
+  hide_in, open_game, open_saved, overhang, play_on_from, resize, stay_for, tab_to, text_of,
+}
 import ./rules/lexicon { built_in }
 import ./rules/frost_games { eleven_dives, words_of }
 
@@ -15,12 +17,10 @@ fn open_with_many_nights() -> BrowserTab {
   open_saved(json.fill(`{"dived": ["frost-r"], "nights": ?}`, nights))
 }
 
-fn tab_to(tab: BrowserTab, target: Str) {
-  for _ in 0..8 {
-    if not tab.is_focused(target) { tab.press("tab") }
-  }
-
-  expect tab.is_focused(target)
+// Nothing of the dialog is cut off, or has to be scrolled to sideways.
+fn expect_dialog_fits(tab: BrowserTab, screen: BoundingBox) {
+  expect overhang(tab, css("dialog, dialog button"), screen).sideways == 0.0
+  expect not tab.overflows_horizontally(css("dialog, .nights, .date"))
 }
 
 test "the logbook can be used by keyboard alone, and its keys don't reach the game" {
@@ -67,11 +67,12 @@ test "a kept game can be played on by keyboard alone, and a word typed straight 
   expect text_of(tab, "#dives") == "10" and tab.is_enabled("Stay in DRILL")
 
   // That try is now under way, so the next one asks, and a second Enter keeps it.
-  tab.resize(320, 640)
+  screen = resize(tab, 320, 640)
   tab.click("Logbook")
   tab.click("Best game of FROST, R glimpsed: 11 dives")
   play_on_from(tab, 2, within: "dialog")
-  expect tab.is_focused("Keep it") and fits(tab, 320)
+  expect tab.is_focused("Keep it")
+  expect_dialog_fits(tab, screen)
   tab.press("enter")
   expect tab.is_focused("Play on from here") and text_of(tab, "#dives") == "10"
   tab.press("enter")
@@ -81,26 +82,19 @@ test "a kept game can be played on by keyboard alone, and a word typed straight 
   expect text_of(tab, "#dives") == "2" and tab.is_enabled("Stay in FRONT")
 }
 
-// Nothing of the dialog is cut off, or has to be scrolled to sideways.
-fn fits(tab: BrowserTab, width: Int) -> Bool {
-  tab.bounding_boxes(css("dialog, dialog button"))
-      .all(it => it.x >= 0.0 and it.x + it.width <= F64(width))
-    and not tab.overflows_horizontally(css("dialog, .nights, .date"))
-}
-
 test "the header and each part of the logbook fit a narrow phone" {
   set_time_limit(2m)
   (width, height) = each((320, 640), (610, 340), (660, 640))
   tab = open_with_many_nights()
-  tab.resize(width, height)
+  screen = resize(tab, width, height)
   expect not tab.overflows_horizontally(css(".scene > header"))
   tab.click("Logbook")
-  expect fits(tab, width)
+  expect_dialog_fits(tab, screen)
   tab.click("Best game of FROST, R glimpsed: 11 dives")
-  expect fits(tab, width)
+  expect_dialog_fits(tab, screen)
   tab.click("Back to the logbook")
   for _ in 0..4 { tab.click("Next page") }
-  expect fits(tab, width)
+  expect_dialog_fits(tab, screen)
   tab.click("Daily puzzles")
-  expect fits(tab, width)
+  expect_dialog_fits(tab, screen)
 }

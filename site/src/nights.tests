@@ -2,7 +2,7 @@ import json
 import test_tabs { BrowserTab, css, role }
 import ./helpers {
   caught_in_frost, copied_result, hide_in, hide_own_word, nights_in, open_game, open_saved, pick,
-  reload_from, stay_for, text_of, wait_for_dive,
+  reload_from, standing, stay_for, text_of, wait_for_dive,
 }
 import ./rules/frost_games {
   eleven_dives, five_dives, four_dives, from_dive, frost_result, nine_dives, six_dives, words_of,
@@ -28,7 +28,7 @@ test "a dive lists a night and moves it to the top, and opening it or sniffing d
   rows: List<Text> = ["SNOWY dark unfinished, 1 dive", "FROST R unfinished, 2 dives"]
   expect nights_in(tab) == rows
   choose_row(tab, "FROST")
-  expect text_of(tab, "#dives, #suspects") == "2 | 136" and tab.is_enabled("Sniff (2)")
+  expect standing(tab) == "Stay in FROST | 2 | 136 | O" and tab.is_enabled("Sniff (2)")
   tab.click("Sniff (2)")
   expect nights_in(tab) == rows
   stay_for(tab, 1)
@@ -72,7 +72,7 @@ test "the first and best games are kept, and can be reviewed in the middle of an
   tab.click("Back to the logbook")
 
   tab.click("FROST, R glimpsed")
-  expect text_of(tab, "#dives, #suspects") == "1 | 222" and tab.is_enabled("Sniff (2)")
+  expect standing(tab) == "Stay in FROST | 1 | 222 | A" and tab.is_enabled("Sniff (2)")
   hide_in(tab, from_dive(2, eleven_dives))
   expect nights_in(tab) == ["FROST R 4 11 perfect 11"]
 }

@@ -1,7 +1,7 @@
 import test_tabs { BrowserTab }
 import ./helpers {
   caught_in_frost, hide_in, hide_own_word, nights_in, open_game, open_saved, pick, play_on_from,
-  reload_from, stay_for, text_of, wait_for_dive,
+  reload_from, standing, stay_for, text_of, wait_for_dive,
 }
 
 with test_tabs
@@ -153,20 +153,17 @@ fn three_dives_in_two_tabs() -> (BrowserTab, BrowserTab) {
   one = open_game("/?night=frost-r")
   stay_for(one, 3)
   other = open_game("/?night=frost-r")
-  expect figures(other) == "3 | 50"
+  expect standing(other) == "Stay in FROST | 3 | 50 | S"
   (one, other)
 }
-
-// The dives and her suspects.
-fn figures(tab: BrowserTab) -> Text { text_of(tab, "#dives, #suspects") }
 
 test "a try that's given up in one tab ends in the other, and both go on with the new one" {
   set_time_limit(2m)
   (one, other) = three_dives_in_two_tabs()
   pick(one, "This night again")
-  expect figures(one) == "0 | 357" and figures(other) == "0 | 357"
+  for tab in [one, other] { expect standing(tab) == "Stay in FROST | 0 | 357 | E" }
   stay_for(other, 1)
-  expect figures(one) == "1 | 222" and figures(other) == "1 | 222"
+  for tab in [one, other] { expect standing(tab) == "Stay in FROST | 1 | 222 | A" }
   expect nights_in(one) == ["FROST R unfinished, 1 dive"]
 }
 
@@ -177,9 +174,9 @@ test "a dive that she's falling on is taken back when another tab gives the try 
   pick(one, "This night again")
   wait_for_dive()
   for tab in [one, other] {
-    expect figures(tab) == "0 | 357"
+    expect standing(tab) == "Stay in FROST | 0 | 357 | E"
     tab.reload()
-    expect figures(tab) == "0 | 357"
+    expect standing(tab) == "Stay in FROST | 0 | 357 | E"
   }
 
   expect nights_in(other) == ["FROST R"]
@@ -191,16 +188,17 @@ test "a try that's given up by playing on ends in the other tab too" {
   trying = open_game("/?night=frost-r")
   trying.click("Try again")
   hide_in(trying, "frost frost crust")
-  expect figures(trying) == "3 | 72" and reviewing.is_visible("You lasted 4 dives")
+  expect standing(trying) == "Stay in CRUST | 3 | 72 | S"
+    and reviewing.is_visible("You lasted 4 dives")
   play_on_from(reviewing, 2)
   reviewing.click("Give it up")
   for tab in [reviewing, trying] {
-    expect figures(tab) == "1 | 222" and tab.is_enabled("Stay in FROST")
+    expect standing(tab) == "Stay in FROST | 1 | 222 | A" and tab.is_enabled("Stay in FROST")
   }
 
   trying.click("Sniff (3)")
   for tab in [reviewing, trying] {
-    expect figures(tab) == "1 | 222" and tab.is_visible("Sniff (2)")
+    expect standing(tab) == "Stay in FROST | 1 | 222 | A" and tab.is_visible("Sniff (2)")
   }
 
   expect nights_in(trying) == ["FROST R unfinished, 1 dive 4 4 11"]
@@ -215,11 +213,11 @@ test "a tab that never heard that its try was given up can't save it, or finish 
   given_up = tab.stored(:local, "journal")
   reload_from(tab, under_way)
   tab.store(:local, "journal", given_up, is_heard: false)
-  expect figures(tab) == "3 | 50"
+  expect standing(tab) == "Stay in FROST | 3 | 50 | S"
 
   tab.click(each("Sniff (3)", "Stay in FROST"))
   wait_for_dive()
-  expect figures(tab) == "0 | 357" and tab.is_enabled("Sniff (3)")
+  expect standing(tab) == "Stay in FROST | 0 | 357 | E" and tab.is_enabled("Sniff (3)")
   expect tab.stored(:local, "journal") == given_up
 }
 
@@ -230,8 +228,8 @@ test "a try outlasts the loss of the save, and still ends in both tabs when it's
   stay_for(one, 1)
   one.store(:local, "journal", none)
   stay_for(one, 1)
-  expect figures(one) == "2 | 136" and figures(other) == "2 | 136"
+  for tab in [one, other] { expect standing(tab) == "Stay in FROST | 2 | 136 | O" }
   one.store(:local, "journal", none)
   pick(one, "This night again")
-  expect figures(one) == "0 | 357" and figures(other) == "0 | 357"
+  for tab in [one, other] { expect standing(tab) == "Stay in FROST | 0 | 357 | E" }
 }

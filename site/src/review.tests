@@ -2,7 +2,7 @@ import json
 import test_tabs { BrowserTab, css, role }
 import ./helpers {
   caught_in_frost, copied_result, hide_in, hide_own_word, nights_in, open_game, open_saved, pick,
-  play_on_from, reload_from, stay_for, text_of, wait_for_dive,
+  play_on_from, reload_from, standing, stay_for, text_of, wait_for_dive,
 }
 import ./rules/frost_games {
   eleven_dives, five_dives, four_dives, from_dive, frost_result, nine_dives, words_of,
@@ -99,11 +99,6 @@ test "going from one finished night to a shorter one shows the last dive of the 
   expect text_of(tab, ".review h3") != last_dive
   pick(tab, "Tonight's puzzle")
   expect text_of(tab, ".review h3") == last_dive
-}
-
-// The word, the dives, her suspects and the key under her shadow.
-fn standing(tab: BrowserTab) -> Text {
-  text_of(tab, ".actions .primary") + " | " + text_of(tab, "#dives, #suspects, .key.shadowed")
 }
 
 fn expect_frost_before_dive_4(tab: BrowserTab) {

@@ -18,7 +18,12 @@ pub fn game_of(words: Lexicon, start: Str) -> Game {
 
 pub fn night_of(code: Str) -> Night { Night.read(code) else panic("{code} isn't a night") }
 
-pub fn january(day: Int) -> Date { Date.of(2027, 1, day) else panic("{day} isn't in January") }
+pub fn date_of(year: Int, month: Int, day: Int) -> Date {
+  Date.of(year, month, day) else panic("{year}-{month}-{day} isn't a date")
+}
+
+// This is for a dive whose date doesn't matter.
+pub const any_day = date_of(2027, 1, 1)
 
 // A question mark is a sniff.
 pub fn played(night: Night, steps: Str, try_number: Int = 0) -> Attempt {
@@ -39,7 +44,7 @@ pub fn latest_in(journal: Journal, code: Str, steps: Str) -> Attempt {
 // replay.
 pub fn play_in(edit journal: Journal, code: Str, steps: Str) -> Bool {
   journal.start_over(night_of(code))
-  journal.record_dive(latest_in(journal, code, steps), january(1))
+  journal.record_dive(latest_in(journal, code, steps), any_day)
 }
 
 // A family of words that are close together, with many repeated letters.

@@ -1,4 +1,4 @@
-import ./helpers { january, latest_in, night_of, play_in, played, spelled }
+import ./helpers { any_day, latest_in, night_of, play_in, played, spelled }
 import ./frost_games { another_five_dives, five_dives, four_dives, six_dives, words_of }
 
 test "each night's game is restored as it was left" {
@@ -41,7 +41,7 @@ test "a last dive that two tabs both make is one game, and no replay" {
   var journal = Journal {}
   expect not play_in(edit journal, "frost-r", four_dives)
   before = copy journal
-  expect not journal.record_dive(latest_in(journal, "frost-r", four_dives), january(1))
+  expect not journal.record_dive(latest_in(journal, "frost-r", four_dives), any_day)
     and journal == before
 }
 
@@ -49,9 +49,9 @@ test "a game that a tab finishes behind another's back counts, and leaves that t
   night = night_of("frost-r")
   var journal = Journal {}
   _ = play_in(edit journal, "frost-r", "frost frost frost cross")
-  expect not journal.record_dive(latest_in(journal, "frost-r", four_dives), january(1))
+  expect not journal.record_dive(latest_in(journal, "frost-r", four_dives), any_day)
   expect journal.entry_for(night).carried == ["FROST", "FROST", "FROST", "CROSS"]
-  expect journal.record_dive(latest_in(journal, "frost-r", five_dives), january(1))
+  expect journal.record_dive(latest_in(journal, "frost-r", five_dives), any_day)
   expect journal.entry_for(night).first_game == kept(four_dives, false)
 }
 
@@ -160,7 +160,7 @@ test "playing on leaves another tab's dive to land, if it gives no try up" {
   for steps in [four_dives, "frost frost"] { _ = play_in(edit journal, "frost-r", steps) }
   falling = latest_in(journal, "frost-r", "frost frost crust")
   expect journal.play_on(finish_of(four_dives), 2)
-  _ = journal.record_dive(falling, january(1))
+  _ = journal.record_dive(falling, any_day)
   expect journal.entry_for(night_of("frost-r")).carried == ["FROST", "FROST", "CRUST"]
 }
 
@@ -169,7 +169,7 @@ test "a game that's played on is a replay, even from an old save's game or a los
   var journal = Journal {}
   journal.nights["frost-r"] = each(Entry {}, Entry { carried: kept(five_dives, false).carried })
   expect journal.play_on(finish_of(five_dives), 3)
-  expect journal.record_dive(latest_in(journal, "frost-r", four_dives), january(1))
+  expect journal.record_dive(latest_in(journal, "frost-r", four_dives), any_day)
   entry = journal.entry_for(night)
   expect entry.first_game is none and entry.best_game == kept(five_dives, false)
 }

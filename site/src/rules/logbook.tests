@@ -2,7 +2,7 @@ import json
 import ./attempt { Attempt }
 import ./finish { Kept }
 import ./game { Dive }
-import ./helpers { january, latest_in, night_of, play_in, played }
+import ./helpers { any_day, date_of, latest_in, night_of, play_in, played }
 import ./word { Word }
 import ./frost_games { four_dives, words_of }
 
@@ -25,7 +25,7 @@ test "a dive that's taken back, since another tab got in first, moves no night" 
   var journal = Journal {}
   _ = play_in(edit journal, "frost-r", "frost ?")
   _ = play_in(edit journal, "snowy", "snowy")
-  _ = journal.record_dive(latest_in(journal, "frost-r", "frost frost"), january(1))
+  _ = journal.record_dive(latest_in(journal, "frost-r", "frost frost"), any_day)
   expect listed_nights(journal) == ["snowy", "frost-r"]
 }
 
@@ -45,7 +45,7 @@ test "an old save's nights come last, alphabetically, until their next dive" {
   journal.start_over(night_of("expel"))
   _ = play_in(edit journal, "track", "track")
   expect listed_nights(journal) == ["track", "expel", "frost-r", "snowy"]
-  _ = journal.record_dive(played(night_of("snowy"), "snowy snowy"), january(1))
+  _ = journal.record_dive(played(night_of("snowy"), "snowy snowy"), any_day)
   expect listed_nights(journal) == ["snowy", "track", "expel", "frost-r"]
 }
 
@@ -119,7 +119,7 @@ fn strike(edit journal: Journal, edit model: Model, edit attempt: Attempt, next:
   is_shared = saved.game.dives == attempt.game.dives
   goes_on =
     attempt.game.dives.starts_with(saved.game.dives) and attempt.sniffs.starts_with(saved.sniffs)
-  is_replay = journal.record_dive(attempt, january(day))
+  is_replay = journal.record_dive(attempt, date_of(2027, 1, day))
   if goes_on or attempt.game.is_caught() {
     model.dived = [code] + model.dived.filter(it => it != code)
   }
@@ -137,7 +137,7 @@ fn move_too_late(journal: Journal, edit attempt: Attempt, move: Move, day: Int) 
   if move is :sniff and attempt.sniff() { after.record(attempt) }
   while move is not :sniff and not attempt.game.is_caught() {
     attempt.dive(copy attempt.game.hidden)
-    _ = after.record_dive(attempt, january(day))
+    _ = after.record_dive(attempt, date_of(2027, 1, day))
     if move is :dive(_) { break }
   }
 
@@ -212,7 +212,7 @@ test "whatever three tabs do, the logbook agrees with a plain list of their game
 
     journal = json.decode<Journal>(json.encode(journal))
     expect listed_nights(journal) == model.dived
-    expect journal.kept_dates.keys() == model.kept.map(january)
+    expect journal.kept_dates.keys() == model.kept.map(it => date_of(2027, 1, it))
     for night in [chest, frost] {
       (games, scores) = (model.games_of(night.code()), scores_of(journal.entry_for(night), night))
       expect (scores is none) == games.is_empty()

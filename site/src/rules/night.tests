@@ -1,4 +1,4 @@
-import ./helpers { night_of }
+import ./helpers { date_of, night_of }
 import ./hindsight { best_route }
 import ./word { Place }
 
@@ -36,12 +36,10 @@ test "a drawn night is of the kind that was asked for, and has room to move in" 
   expect night.opening.hiding_places().size > 12 and best_route(night.opening).size >= 5
 }
 
-fn date_of(text: Str) -> Date { Date.parse(text) else panic("{text} isn't a date") }
-
 test "each date to the end of 2036 has its own moonlit night, with room to move in" {
   set_time_limit(2m)
   var codes = Set<Text>()
-  for date in date_of("2026-12-13").through(date_of("2036-12-31")) {
+  for date in date_of(2026, 12, 13).through(date_of(2036, 12, 31)) {
     night = Night.on(date)
     expect night.glimpsed is not none and not night.opening.hidden.text().ends_with("S")
     expect night.opening.owl.suspects.size >= 60 and night.opening.ways_out() >= 12
@@ -51,8 +49,9 @@ test "each date to the end of 2036 has its own moonlit night, with room to move 
 }
 
 test "dates up to 4 June 2027, and after 2036, have the night that's drawn for them" {
-  (first, last) = each(("2026-12-01", "2027-06-04"), ("2037-01-01", "2037-01-31"))
-  for date in date_of(first).through(date_of(last)) {
+  (first, last) =
+    each((date_of(2026, 12, 1), date_of(2027, 6, 4)), (date_of(2037, 1, 1), date_of(2037, 1, 31)))
+  for date in first.through(last) {
     expect Night.on(date).code() == Night.drawn(date.day_number(), is_moonlit: true).code()
   }
 }
@@ -62,11 +61,11 @@ test "any date has a moonlit night" (date: Date) { expect Night.on(date).glimpse
 // Players who have different builds of the page should still share a puzzle.
 test "a date's night doesn't change by accident" {
   (date, code) = each(
-    ("2027-01-01", "gravy-g"),
-    ("2027-01-09", "risky-y"),
-    ("2027-06-03", "clout-c"),
-    ("2027-06-04", "hosed-h"),
-    ("2036-12-31", "blend-n"),
+    (date_of(2027, 1, 1), "gravy-g"),
+    (date_of(2027, 1, 9), "risky-y"),
+    (date_of(2027, 6, 3), "clout-c"),
+    (date_of(2027, 6, 4), "hosed-h"),
+    (date_of(2036, 12, 31), "blend-n"),
   )
-  expect Night.on(date_of(date)).code() == code
+  expect Night.on(date).code() == code
 }
