@@ -1,5 +1,5 @@
 import test_tabs { css, wait }
-import ./helpers { hide_in, open_game, spell, stay_for, text_of, wait_for_dive }
+import ./helpers { hide_in, open_game, spell, standing, stay_for, text_of, wait_for_dive }
 
 with test_tabs
 
@@ -61,6 +61,18 @@ test "the arrows, Backspace and Escape edit the word" {
   expect tab.is_visible("Stay in SNOWY")
 }
 
+test "the left arrow wraps around, and Erase on the screen takes back a letter at a time" {
+  tab = open_game("/?night=frost-r")
+  tab.press("left")
+  tab.press("left")
+  spell(tab, "wn")
+  expect tab.is_enabled("Hide in FROWN")
+  tab.click("Erase")
+  expect text_of(tab, ".verdict") == "FROWT isn't in the lemmings' list of words."
+  tab.click("Erase")
+  expect tab.is_enabled("Stay in FROST")
+}
+
 test "Enter starts the dive after a key on the screen is clicked, and doesn't press it again" {
   tab = open_game()
   tab.click("S")
@@ -87,6 +99,16 @@ test "the word can't be changed once she has begun to fall" {
   tab.press("backspace")
   wait_for_dive()
   expect text_of(tab, ".verdict") == "In SHOWY, she finds S in place 1 and has 252 words left."
+}
+
+test "the next word can be typed while she climbs" {
+  tab = open_game("/?night=frost-r")
+  tab.press("enter")
+  wait(1s)
+  spell(tab, "front")
+  expect tab.is_disabled("Hide in FRONT")
+  wait_for_dive()
+  expect standing(tab) == "Hide in FRONT | 1 | 222 | A" and tab.is_enabled("Hide in FRONT")
 }
 
 test "pressing Enter twice, or holding it down, makes one dive" {

@@ -1,8 +1,8 @@
 import clock { FakeClock }
-import test_tabs { BrowserTab, css, open_blank_tab, wait }
+import test_tabs { BrowserTab, css, wait }
 import ./helpers {
   copied_result, open_game, open_in, open_saved, overhang, pass, pick, play_on_from, stay_for,
-  text_of,
+  text_of, wait_for_dive,
 }
 
 with test_tabs
@@ -110,6 +110,38 @@ test "tonight's puzzle isn't one that was done on an earlier date"
   dives = text_of(tab, "#dives")
   expect calendar_in(tab, 1) == "1 | 1 | Jun 5 {word} {dives} dives kept"
   expect copied_result(tab).contains(word) and not copied_result(tab).contains("(replay)")
+}
+
+// A test's clock starts on 1 March 2027, whose puzzle is HEART with R glimpsed.
+test "a finished puzzle opens on its review, and beginning it again keeps its score and date" {
+  set_time_limit(2m)
+  tab = open_game()
+  pick(tab, "Tonight's puzzle")
+  stay_for(tab, 7)
+  pick(tab, "Dark night")
+  pick(tab, "Tonight's puzzle")
+  expect tab.is_visible("You lasted 7 dives") and text_of(tab, "#dives") == "7"
+  pick(tab, "This night again")
+  expect text_of(tab, "#dives, #suspects") == "0 | 209"
+  expect calendar_in(tab, 1) == "1 | 1 | Mar 1 HEART 7 dives kept"
+}
+
+test "while she falls, choosing today keeps the dive, and Tonight's puzzle takes it back" {
+  set_time_limit(2m)
+  tab = open_game()
+  pick(tab, "Tonight's puzzle")
+  tab.press("enter")
+  open_calendar(tab)
+  tab.click(css("[aria-current=date]"))
+  expect text_of(tab, "#dives") == "0"
+  wait_for_dive()
+  expect text_of(tab, "#dives, #suspects") == "1 | 104"
+
+  tab.press("enter")
+  expect tab.is_disabled("Stay in HEART")
+  pick(tab, "Tonight's puzzle")
+  wait_for_dive()
+  expect text_of(tab, "#dives, #suspects") == "1 | 104"
 }
 
 test "the calendar has 28 different puzzles"

@@ -5,7 +5,8 @@ import ./helpers {
   reload_from, standing, stay_for, text_of, wait_for_dive,
 }
 import ./rules/frost_games {
-  eleven_dives, five_dives, four_dives, from_dive, frost_result, nine_dives, six_dives, words_of,
+  another_five_dives, eleven_dives, five_dives, four_dives, from_dive, frost_result, nine_dives,
+  six_dives, words_of,
 }
 
 with test_tabs
@@ -75,6 +76,37 @@ test "the first and best games are kept, and can be reviewed in the middle of an
   expect standing(tab) == "Stay in FROST | 1 | 222 | A" and tab.is_enabled("Sniff (2)")
   hide_in(tab, from_dive(2, eleven_dives))
   expect nights_in(tab) == ["FROST R 4 11 perfect 11"]
+}
+
+test "a replay that ties with the best game doesn't take its place" {
+  set_time_limit(2m)
+  tab = open_game("/?night=frost-r")
+  hide_in(tab, five_dives)
+  tab.click("Try again")
+  hide_in(tab, another_five_dives)
+  expect copied_result(tab) == "{frost_result(5)} (replay)"
+  expect nights_in(tab) == ["FROST R 5 5 11"]
+  tab.click("Logbook")
+  tab.click("Best game of FROST, R glimpsed: 5 dives")
+  tab.click(css("dialog .dives [role=tab]:first-child"))
+  expect text_of(tab, "dialog li[aria-current=true]") == "FROST"
+  expect copied_result(tab, within: "dialog") == frost_result(5)
+}
+
+test "a bare best outlasts a shorter game, unless no game could reach it" {
+  set_time_limit(2m)
+  (best, before, comparison, after) = each(
+    (11, "– 11 perfect", "Your best is 11, and the longest possible was 11.", "– 11 perfect"),
+    (12, "– –", "The longest possible was 11.", "– 4"),
+  )
+  tab = open_saved(
+    json.fill(`{"latest":"frost-r","nights":{"frost-r":{"carried":[],"sniffs":[],"best":?}}}`, best)
+  )
+  expect nights_in(tab) == ["FROST R {before} 11"]
+  stay_for(tab, 4)
+  expect text_of(tab, ".summary hgroup") == "You lasted 4 dives {comparison}"
+  expect copied_result(tab) == "{frost_result(4)} (replay)"
+  expect nights_in(tab) == ["FROST R {after} 11"]
 }
 
 test "an old save's nights have no first score, and a bare best until a game matches it" {

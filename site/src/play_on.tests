@@ -155,6 +155,19 @@ test "playing on from a kept game closes the logbook, and moves no night" {
   expect nights_in(tab) == ["FROST R 4 11 perfect 11", "SNOWY dark unfinished, 1 dive"]
 }
 
+test "playing on from another night asks nothing if the unfinished try loses nothing" {
+  set_time_limit(2m)
+  tab = caught_in_frost()
+  tab.click("Try again")
+  stay_for(tab, 1)
+  tab.visit("/?night=chest-s")
+  stay_for(tab, 2)
+  play_on_in_logbook(tab, 3)
+  expect tab.count(css("dialog")) == 0 and standing(tab) == "Stay in FROST | 2 | 136 | O"
+  rows = nights_in(tab)
+  expect rows[0].starts_with("CHEST S 2 2 ") and rows[1..] == ["FROST R unfinished, 2 dives 4 4 11"]
+}
+
 test "an unfinished try is only given up when you agree" {
   set_time_limit(2m)
   tab = caught_in_frost()
