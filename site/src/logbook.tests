@@ -1,10 +1,8 @@
 import json
 import test_tabs { BoundingBox, BrowserTab, css }
-import ./helpers {
-  hide_in, open_game, open_saved, overhang, play_on_from, resize, stay_for, tab_to, text_of,
-}
-import ./rules/lexicon { built_in }
+import ./helpers { hide_in, open_saved, overhang, play_on_from, resize, stay_for, tab_to, text_of }
 import ./rules/frost_games { eleven_dives, words_of }
+import ./rules/lexicon { built_in }
 
 with test_tabs
 
@@ -52,7 +50,7 @@ test "the logbook can be used by keyboard alone, and its keys don't reach the ga
   expect tab.is_enabled("Stay in {start}")
 }
 
-test "a kept game can be played on by keyboard alone, and a word typed straight away" {
+test "a stored game can be played on by keyboard alone, and a word typed straight away" {
   set_time_limit(2m)
   tab = open_with_many_nights()
   tab_to(tab, "Logbook")

@@ -57,15 +57,17 @@ pub view Nights(on.choose: Night) {
       on.change={@table.show(@query.with_page(value))}
     />
   }
-  if @reviewed is some(finish) { <KeptGame finish={finish} on.close={@reviewed = none}/> }
+  if @reviewed is some(finish) {
+    <StoredReview finish={finish} on.close={@reviewed = none}/>
+  }
 }
 
 // It opens over the logbook, and has nothing to do with the game that's being played.
-view KeptGame(finish: Finish, on.close) {
+view StoredReview(finish: Finish, on.close) {
   live own_best = play.journal.entry_for(finish.night).best_score(finish.night)
 
   <sheets.Frame title={wording.night_name(finish.night)} is_wide={true} on.close={on.close()}>
-    <Review id="kept" finish={finish} own_best={@own_best}>
+    <Review id="stored" finish={finish} own_best={@own_best}>
       <button class="primary" on.click={on.close()}>"Back to the logbook"</button>
     </Review>
   </sheets.Frame>

@@ -49,7 +49,7 @@ fn play_frost_three_times() -> BrowserTab {
   tab
 }
 
-test "the first and best games are kept, and can be reviewed in the middle of another try" {
+test "the first and best games are stored, and can be reviewed in the middle of another try" {
   set_time_limit(4m)
   tab = play_frost_three_times()
   expect nights_in(tab) == ["FROST R 4 9 11"]
@@ -145,7 +145,7 @@ test "a save from before tries were numbered keeps its try, its scores and its d
   expect text_of(tab, "#longest-streak") == "1"
 }
 
-test "damage to a night loses just that night, and damage to a kept game just its score" {
+test "damage to a night loses just that night, and damage to a stored game just its score" {
   set_time_limit(4m)
   tab = play_frost_three_times()
   hide_own_word(tab, "snowy")
@@ -162,7 +162,7 @@ test "damage to a night loses just that night, and damage to a kept game just it
   expect tab.is_visible("You lasted 6 dives")
 }
 
-test "a kept game can be reviewed while she falls, and the dive still counts" {
+test "a stored game can be reviewed while she falls, and the dive still counts" {
   set_time_limit(2m)
   tab = caught_in_frost()
   tab.click("Try again")

@@ -134,7 +134,7 @@ fn switch_to(take chosen: Attempt) {
   @is_replay = @entry.latest_game().is_replay
 }
 
-// Every save goes through here. The slot only keeps the old text aside if none of it could be read.
+// Every save goes through here. The slot only sets the old text aside if none of it could be read.
 fn change_journal<R: Owned>(make_change: pure fn(edit Journal) -> R) -> R {
   (outcome, unread) = @slot.change(it => (make_change(edit it), it.unread.take()))
   if unread is some(text) { _ = Storage.set(:local, "journal.unread", text) }

@@ -122,7 +122,7 @@ test "a saved game with sniffs that couldn't have been made gives way to a fresh
   expect text_of(tab, ".actions button:first-child") == "Sniff (3)" and tab.is_enabled("Sniff (3)")
 }
 
-test "an unreadable night costs only that night, and the old text is kept aside" {
+test "an unreadable night costs only that night, and the old text is set aside" {
   saved =
     `{"latest": "frost-r", "nights": {"snowy": {"carried": 7}, "frost-r": {"carried": ["FRONT"]}}}`
   tab = open_saved(saved)
@@ -130,7 +130,7 @@ test "an unreadable night costs only that night, and the old text is kept aside"
   expect text_of(tab, "#dives") == "2" and tab.stored(:local, "journal.unread") == saved
 }
 
-test "the old text is kept aside even if the page never heard that it was damaged" {
+test "the old text is set aside even if the page never heard that it was damaged" {
   tab = open_game()
   saved = each("not JSON", `{"nights": {"frost-r": 7}}`)
   tab.store(:local, "journal", saved, is_heard: false)

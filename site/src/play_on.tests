@@ -141,7 +141,7 @@ test "playing on gives three sniffs, and is a replay even if it ends just as the
   expect copied_result(tab, within: "dialog") == frost_result(4)
 }
 
-test "playing on from a kept game closes the logbook, and moves no night" {
+test "playing on from a stored game closes the logbook, and moves no night" {
   set_time_limit(4m)
   tab = caught_in_frost()
   play_on_from(tab, 4)

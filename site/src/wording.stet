@@ -107,14 +107,14 @@ pub fn account(crossroads: Crossroads) -> Text {
   "You hid in {dive.carried.text()}. She {outcome}, and had {words(dive.suspects)} left. {judgment}"
 }
 
-// Lists the words of a game, with a count for one that's kept for several dives.
+// Lists the words of a game, with a count for one that's carried for several dives.
 pub fn route(carried: [Word]) -> Text {
-  var steps = List<Text>(), kept_for = 0
+  var steps = List<Text>(), carried_for = 0
   for at, current in carried {
-    kept_for += 1
+    carried_for += 1
     if carried.get(at + 1) == current { continue }
-    steps.push(if kept_for == 1 { current.text() } else { "{current.text()} ×{kept_for}" })
-    kept_for = 0
+    steps.push(if carried_for == 1 { current.text() } else { "{current.text()} ×{carried_for}" })
+    carried_for = 0
   }
 
   steps.join(" → ")

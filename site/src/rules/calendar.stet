@@ -17,7 +17,7 @@ pub fn recent_dates(today: Date) -> List<Date> {
 pub type Progress = unplayed | unfinished | finished(Int?)
 
 pub fn progress_of(entry: Entry, night: Night) -> Progress {
-  if entry.was_finished(night) { return :finished(entry.first_game?.replay(night)?.score()) }
+  if entry.was_finished(night) { return :finished(entry.first_game?.restore(night)?.score()) }
   if dives_so_far(entry, night) is none { :unplayed } else { :unfinished }
 }
 

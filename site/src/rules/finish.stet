@@ -1,7 +1,7 @@
-// A game that was played to its end, and the form in which one is kept for good.
+// A game that was played to its end, and the form in which one is stored for good.
 import json { Json }
 import ./attempt { Attempt }
-import ./clue { Clue, fits_all }
+import ./clue { Clue }
 import ./game { Dive, Game, is_fair }
 import ./lasting { can_last, played_games_can_last }
 import ./night { Night }
@@ -65,26 +65,26 @@ pub fn Finish.try_before(self, number: Int, try_number: Int = 0) -> Attempt {
 }
 
 // Only the words are saved, and never a score, so no score can be had without the game for it.
-pub data Kept { carried: List<Text>, is_replay: Bool = false }
-pub Kept is Json
+pub data StoredGame { carried: List<Text>, is_replay: Bool = false }
+pub StoredGame is Json
 
 pub spec fn spells(carried: [Text], game: Game) -> Bool {
   carried.size == game.dives.size
     and every number, dive in game.dives { Word.read(carried[number]) == dive.carried }
 }
 
-pub fn Finish.kept(self) -> Kept {
+pub fn Finish.stored(self) -> StoredGame {
   claim spells(result.carried, @game) and result.is_replay == @is_replay
 
-  Kept { carried: @game.dives.map(it => it.carried.text()), is_replay: @is_replay }
+  StoredGame { carried: @game.dives.map(it => it.carried.text()), is_replay: @is_replay }
 }
 
-pub fn Kept.replay(self, night: Night) -> Finish? {
+pub fn StoredGame.restore(self, night: Night) -> Finish? {
   Finish { night, game: try finished_game(@carried, night), is_replay: @is_replay }
 }
 
 // This is 0 for a game that can't be restored.
-pub fn Kept.score(self, night: Night) -> Int { length_of(@carried, night) }
+pub fn StoredGame.score(self, night: Night) -> Int { length_of(@carried, night) }
 
 fn length_of(carried: [Text], night: Night) -> Int {
   claim result == if finished_game(carried, night) is none { 0 } else { carried.size }

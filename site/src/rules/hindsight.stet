@@ -128,11 +128,11 @@ pub fn longest_possible(opening: Game) -> Int {
 
 // The words to carry into each dive of a longest game. It changes word only when it has to.
 pub fn best_route(opening: Game) -> List<Word> {
-  longest_game(opening).dives[opening.dives.size..].map(it => it.carried)
+  longest_escape(opening).dives[opening.dives.size..].map(it => it.carried)
 }
 
-// Plays on from `opening` without a mistake. The result is a Game, so every move in it is legal.
-pub fn longest_game(opening: Game) -> Game {
+// Plays out `opening` without a mistake. The result is a Game, so every move in it is legal.
+pub fn longest_escape(opening: Game) -> Game {
   claim terminates
   claim never panics except ["deep recursion", prelude.Slice.sum]
   claim result.is_caught() and result.follows(opening)
@@ -158,14 +158,14 @@ pub fn longest_game(opening: Game) -> Game {
 
     place = best_place(game)
     spec goal = place.lasts
-    play_on(edit game, place.word)
+    make_dive(edit game, place.word)
   }
 
   game
 }
 
 // A dive, and what it does to the longest that the game can still last.
-fn play_on(edit game: Game, next: Word) {
+fn make_dive(edit game: Game, next: Word) {
   proved require game.allows(next) and not game.is_caught()
   claim game.owl.suspects.size < old game.owl.suspects.size
   claim game.follows(old game) and game.dives.size == old game.dives.size + 1

@@ -1,9 +1,9 @@
-// What's kept between visits. A game is saved as its words and sniffs, and is restored by playing
+// What's saved between visits. A game is saved as its words and sniffs, and is restored by playing
 // them again, so no saved game can get around the rules.
 import json { Json }
 import time { Date }
 import ./attempt { Attempt }
-import ./finish { Finish, Kept, spells }
+import ./finish { Finish, StoredGame, spells }
 import ./hindsight { longest_possible }
 import ./lasting { can_last }
 import ./night { Night }
@@ -12,15 +12,15 @@ import ./word { Word }
 // One night. `try_number`, `carried` and `sniffs` are its latest try, where `sniffs` has the number
 // of dives that had been made at each sniff. Once that try is finished, `is_replay` says whether
 // another game was finished first. `had_dives` remembers the dives of a try that's gone.
-// `bare_best` is a best score from before games were kept, or else 0.
+// `bare_best` is a best score from before games were stored, or else 0.
 pub data Entry {
   try_number: Int = 0,
   carried: List<Text> = [],
   sniffs: List<Int> = [],
   is_replay: Bool = false,
   had_dives: Bool = false,
-  first_game: Kept? = none,
-  best_game: Kept? = none,
+  first_game: StoredGame? = none,
+  best_game: StoredGame? = none,
   bare_best: Int = 0,
 }
 
@@ -87,13 +87,13 @@ pub fn Journal.ahead_of(self, attempt: Attempt) -> Attempt? {
 
   entry = @entry_for(attempt.night)
   if entry.has_replaced(attempt) { return entry.latest_try(attempt.night) }
-  if entry.leads_to(Entry.of(attempt)) { none } else { entry.replay(attempt.night) }
+  if entry.leads_to(Entry.of(attempt)) { none } else { entry.restore(attempt.night) }
 }
 
-// The latest try, as it would be kept. An old save doesn't say whether that was a replay, but it
+// The latest try, as it would be stored. An old save doesn't say whether that was a replay, but it
 // must have been if the best is longer.
-pub fn Entry.latest_game(self) -> Kept {
-  Kept { carried: @carried, is_replay: @is_replay or @carried.size < @bare_best }
+pub fn Entry.latest_game(self) -> StoredGame {
+  StoredGame { carried: @carried, is_replay: @is_replay or @carried.size < @bare_best }
 }
 
 // Whether a dive has ever been made on this night.
@@ -106,14 +106,14 @@ pub fn Entry.was_finished(self, night: Night) -> Bool {
   @has_scores() or @latest_game().score(night) > 0
 }
 
-// A kept game that has been damaged still shows that the night was finished.
+// A stored game that has been damaged still shows that the night was finished.
 fn Entry.has_scores(self) -> Bool {
   @first_game is not none or @best_game is not none or @bare_best > 0
 }
 
 // The longest finished game that can be restored, and the earliest of those that tie. That's
 // `best_game`, unless it's been damaged or the save is an old one.
-pub fn Entry.longest_game(self, night: Night) -> Kept? {
+pub fn Entry.earned_game(self, night: Night) -> StoredGame? {
   spec most =
     max(score_of(@first_game, night), max(score_of(@best_game, night), @latest_game().score(night)))
   claim result
@@ -130,14 +130,14 @@ pub fn Entry.longest_game(self, night: Night) -> Kept? {
   longer(longer(longer(none, @first_game, night), @best_game, night), @latest_game(), night)
 }
 
-fn longer(earlier: Kept?, later: Kept?, night: Night) -> Kept? {
+fn longer(earlier: StoredGame?, later: StoredGame?, night: Night) -> StoredGame? {
   if score_of(later, night) > score_of(earlier, night) { later } else { earlier }
 }
 
-fn score_of(kept: Kept?, night: Night) -> Int { kept?.score(night) else 0 }
+fn score_of(game: StoredGame?, night: Night) -> Int { game?.score(night) else 0 }
 
 // The best score that has a game to show for it, or 0.
-pub fn Entry.earned(self, night: Night) -> Int { score_of(@longest_game(night), night) }
+pub fn Entry.earned(self, night: Night) -> Int { score_of(@earned_game(night), night) }
 
 // A bare best in this may be one that no game could reach.
 pub fn Entry.best_score(self, night: Night) -> Int { max(@earned(night), @bare_best) }
@@ -158,7 +158,7 @@ fn Entry.set_try(edit self, attempt: Attempt) {
   }
 
   if attempt.game.dives.is_empty() { @had_dives = @was_played() }
-  if @longest_game(attempt.night) is some(longest) { @best_game = longest }
+  if @earned_game(attempt.night) is some(longest) { @best_game = longest }
   saved = Entry.of(attempt)
   (@try_number, @carried, @sniffs) = (saved.try_number, saved.carried, saved.sniffs)
 }
@@ -180,8 +180,8 @@ spec fn Journal.keeps_nights_of(self, earlier: Journal, changed: Night) -> Bool 
 // No dive or sniff is lost from a try that could be restored. Unless one would be, or `attempt` has
 // been replaced, that's what is saved.
 spec fn Entry.has_taken(self, attempt: Attempt, before: Entry) -> Bool {
-  loses_nothing = before.replay(attempt.night) is none or Entry.of(attempt).continues(before)
-  (before.replay(attempt.night) is none or @continues(before))
+  loses_nothing = before.restore(attempt.night) is none or Entry.of(attempt).continues(before)
+  (before.restore(attempt.night) is none or @continues(before))
     and if loses_nothing and not before.has_replaced(attempt) { @holds(attempt) }
 }
 
@@ -267,11 +267,11 @@ pub fn Journal.record_dive(edit self, attempt: Attempt, today: Date) -> Bool {
 // Whether the scores are what they should be, once `finished` has been added to those of `before`.
 spec fn Entry.has_counted(self, finished: Attempt, before: Entry) -> Bool {
   (night, score) = (finished.night, finished.game.dives.size)
-  game = Kept { carried: Entry.of(finished).carried, is_replay: before.was_finished(night) }
+  game = StoredGame { carried: Entry.of(finished).carried, is_replay: before.was_finished(night) }
   best = max(score, before.earned(night))
   @first_game == (if before.was_finished(night) { before.first_game } else { some(game) })
     and @best_game
-      == (if score > before.earned(night) { some(game) } else { before.longest_game(night) })
+      == (if score > before.earned(night) { some(game) } else { before.earned_game(night) })
     and @earned(night) == best
     and @bare_best
       == if before.bare_best > best and can_last(night.opening, before.bare_best) {
@@ -292,10 +292,10 @@ fn Entry.count(edit self, finished: Attempt, before: Entry) -> Bool {
   claim @try_number == old @try_number
 
   is_replay = before.was_finished(finished.night)
-  game = some(Kept { carried: Entry.of(finished).carried, is_replay })
+  game = some(StoredGame { carried: Entry.of(finished).carried, is_replay })
   if @carried == game?.carried { @is_replay = is_replay }
   if not is_replay { @first_game = game }
-  @best_game = longer(before.longest_game(finished.night), game, finished.night)
+  @best_game = longer(before.earned_game(finished.night), game, finished.night)
   if not stands(@bare_best, score_of(@best_game, finished.night), finished.night) { @bare_best = 0 }
   is_replay
 }
@@ -339,7 +339,7 @@ pub fn Journal.play_on(edit self, reviewed: Finish, number: Int) -> Bool {
   require 0 <= number < reviewed.game.dives.size
   spec night = reviewed.night
   spec before = (old self).entry_for(night)
-  spec is_under_way = before.replay(night) is some(saved) and not saved.game.is_caught()
+  spec is_under_way = before.restore(night) is some(saved) and not saved.game.is_caught()
   claim result == (not is_under_way or Entry.of(reviewed.try_before(number)).continues(before))
   claim if result {
     @entry_for(night).holds(reviewed.try_before(number, @entry_for(night).try_number))
@@ -367,7 +367,7 @@ pub fn Journal.play_on(edit self, reviewed: Finish, number: Int) -> Bool {
   if not is_finished and @ahead_of(attempt) is not none { return false }
 
   // The new game has to be a replay, even if the save was lost while the review was open.
-  if not entry.was_finished(attempt.night) { entry.best_game = reviewed.kept() }
+  if not entry.was_finished(attempt.night) { entry.best_game = reviewed.stored() }
   entry.set_try(attempt)
   @latest = attempt.night.code()
   @nights[attempt.night.code()] = entry
@@ -376,11 +376,11 @@ pub fn Journal.play_on(edit self, reviewed: Finish, number: Int) -> Bool {
 
 // A try that can't be restored begins again.
 pub fn Entry.latest_try(self, night: Night) -> Attempt {
-  @replay(night) else Attempt(night, @try_number)
+  @restore(night) else Attempt(night, @try_number)
 }
 
 // This is none if any of the words or sniffs would be refused.
-pub fn Entry.replay(self, night: Night) -> Attempt? {
+pub fn Entry.restore(self, night: Night) -> Attempt? {
   claim if result is some(attempt) { identical(attempt.night, night) and @holds(attempt) }
 
   var attempt = Attempt(night, @try_number)

@@ -1,5 +1,5 @@
-import ./helpers { any_day, latest_in, night_of, play_in, played, spelled }
 import ./frost_games { another_five_dives, five_dives, four_dives, six_dives, words_of }
+import ./helpers { any_day, latest_in, night_of, play_in, played, spelled }
 
 test "each night's game is restored as it was left" {
   (snowy, frost) = (night_of("snowy"), night_of("frost-r"))
@@ -7,13 +7,15 @@ test "each night's game is restored as it was left" {
   journal.record(played(snowy, "showy ? shows"))
   journal.record(played(frost, "front"))
   expect journal.latest == "frost-r" and journal.entry_for(snowy).sniffs == [1]
-  expect journal.entry_for(snowy).replay(snowy)?.game.dives
+  expect journal.entry_for(snowy).restore(snowy)?.game.dives
     == played(snowy, "showy shows").game.dives
-  expect journal.entry_for(frost).replay(frost)?.game.hidden == spelled("front")
+  expect journal.entry_for(frost).restore(frost)?.game.hidden == spelled("front")
   expect journal.entry_for(night_of("frost")) == Entry {}
 }
 
-fn kept(words: Str, is_replay: Bool) -> Kept { Kept { carried: words_of(words), is_replay } }
+fn stored(words: Str, is_replay: Bool) -> StoredGame {
+  StoredGame { carried: words_of(words), is_replay }
+}
 
 test "the best score counts finished games alone, and outlasts a worse try" {
   night = night_of("frost-r")
@@ -34,7 +36,8 @@ test "the first game stays, and the best is the earliest of the longest" {
 
   expect replays == [false, false, true, true, true]
   entry = journal.entry_for(night_of("frost-r"))
-  expect entry.first_game == kept(four_dives, false) and entry.best_game == kept(five_dives, true)
+  expect entry.first_game == stored(four_dives, false)
+    and entry.best_game == stored(five_dives, true)
 }
 
 test "a last dive that two tabs both make is one game, and no replay" {
@@ -52,7 +55,7 @@ test "a game that a tab finishes behind another's back counts, and leaves that t
   expect not journal.record_dive(latest_in(journal, "frost-r", four_dives), any_day)
   expect journal.entry_for(night).carried == ["FROST", "FROST", "FROST", "CROSS"]
   expect journal.record_dive(latest_in(journal, "frost-r", five_dives), any_day)
-  expect journal.entry_for(night).first_game == kept(four_dives, false)
+  expect journal.entry_for(night).first_game == stored(four_dives, false)
 }
 
 test "a finished game replaces a bare best that's no higher or impossible, and no other" {
@@ -70,14 +73,14 @@ test "an old save's finished game is never its first, and outlasts a worse try i
   night = night_of("frost-r")
   var journal = Journal {}
   journal.nights["frost-r"] = Entry {
-    carried: kept(five_dives, false).carried,
+    carried: stored(five_dives, false).carried,
     bare_best: each(0, 5),
   }
 
   expect play_in(edit journal, "frost-r", four_dives)
   entry = journal.entry_for(night)
   expect entry.first_game is none
-    and entry.best_game == kept(five_dives, false)
+    and entry.best_game == stored(five_dives, false)
     and entry.bare_best == 0
 }
 
@@ -91,17 +94,17 @@ test "a damaged best game gives way to the longest that's left, which a new try 
     "{six_dives} GROSS",
     six_dives.replace("GROSS", "QUEEN"),
   )
-  journal.nights["frost-r"].best_game = kept(damaged, true)
+  journal.nights["frost-r"].best_game = stored(damaged, true)
   expect journal.entry_for(night).earned(night) == 5
   journal.start_over(night)
-  expect journal.entry_for(night).longest_game(night) == kept(five_dives, true)
+  expect journal.entry_for(night).earned_game(night) == stored(five_dives, true)
 }
 
 test "no later game takes the place of a damaged first game" {
   var journal = Journal {}
-  journal.nights["frost-r"] = Entry { first_game: kept("QUEEN", false) }
+  journal.nights["frost-r"] = Entry { first_game: stored("QUEEN", false) }
   expect play_in(edit journal, "frost-r", four_dives)
-  expect journal.entry_for(night_of("frost-r")).first_game == kept("QUEEN", false)
+  expect journal.entry_for(night_of("frost-r")).first_game == stored("QUEEN", false)
 }
 
 test "a try that lacks a saved dive or sniff isn't saved, and is offered the one that is" {
@@ -125,7 +128,7 @@ test "a try is saved over one that leads to it, or that can't be restored" {
 }
 
 fn finish_of(words: Str) -> Finish {
-  kept(words, false).replay(night_of("frost-r")) else panic("it's a whole game")
+  stored(words, false).restore(night_of("frost-r")) else panic("it's a whole game")
 }
 
 test "playing on is refused just if it would cost an unfinished try a dive or a sniff" {
@@ -167,28 +170,28 @@ test "playing on leaves another tab's dive to land, if it gives no try up" {
 test "a game that's played on is a replay, even from an old save's game or a lost one" {
   night = night_of("frost-r")
   var journal = Journal {}
-  journal.nights["frost-r"] = each(Entry {}, Entry { carried: kept(five_dives, false).carried })
+  journal.nights["frost-r"] = each(Entry {}, Entry { carried: stored(five_dives, false).carried })
   expect journal.play_on(finish_of(five_dives), 3)
   expect journal.record_dive(latest_in(journal, "frost-r", four_dives), any_day)
   entry = journal.entry_for(night)
-  expect entry.first_game is none and entry.best_game == kept(five_dives, false)
+  expect entry.first_game is none and entry.best_game == stored(five_dives, false)
 }
 
 test "a saved game that breaks a rule isn't restored" {
   second = each("frost", "shoes", "showz", "show")
-  expect Entry { carried: ["showy", second] }.replay(night_of("snowy")) is none
+  expect Entry { carried: ["showy", second] }.restore(night_of("snowy")) is none
 }
 
 test "a saved game isn't restored if its sniffs are too many, repeated, out of order or too early" {
   carried: List<Text> = ["snowy", "snowy", "snowy"]
-  expect Entry { carried, sniffs: [0, 2, 3] }.replay(night_of("snowy"))?.sniffs == [0, 2, 3]
+  expect Entry { carried, sniffs: [0, 2, 3] }.restore(night_of("snowy"))?.sniffs == [0, 2, 3]
   sniffs = each<List<Int>>([0, 1, 2, 3], [5, 5, 5, 5, 5], [1, 1], [2, 1], [4], [-1])
-  expect Entry { carried, sniffs }.replay(night_of("snowy")) is none
+  expect Entry { carried, sniffs }.restore(night_of("snowy")) is none
 }
 
 test "a saved game isn't restored if it has a sniff where there was nothing to find" {
-  expect Entry { sniffs: [0] }.replay(night_of("affix")) is none
-  expect Entry { carried: words_of(four_dives), sniffs: [4] }.replay(night_of("frost-r")) is none
+  expect Entry { sniffs: [0] }.restore(night_of("affix")) is none
+  expect Entry { carried: words_of(four_dives), sniffs: [4] }.restore(night_of("frost-r")) is none
 }
 
 data Move { is_sniffed: Bool, choice: u8 }
@@ -208,6 +211,6 @@ test "any game that's saved comes back through JSON with the same dives and snif
   journal.record(attempt)
   saved = json.decode<Journal>(json.encode(journal))
   latest = night_of(saved.latest)
-  restored = saved.entry_for(latest).replay(latest) else panic("it was played by the rules")
+  restored = saved.entry_for(latest).restore(latest) else panic("it was played by the rules")
   expect restored.game.dives == attempt.game.dives and restored.sniffs == attempt.sniffs
 }

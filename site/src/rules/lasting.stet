@@ -68,7 +68,7 @@ pub spec fn is_most_near(suspects: [Word], from: Word, dives: Int) -> Bool {
     }
 }
 
-// Whether some way of playing on from `opening` lasts for at least this many more dives.
+// Whether some way of going on from `opening` lasts for at least this many more dives.
 pub spec fn can_last(opening: Game, dives: Int) -> Bool {
   any next in opening.owl.suspects {
     opening.hidden.distance_to(next) <= 2 and dives <= most_dives(opening.owl.suspects, next)

@@ -15,7 +15,7 @@ pub fn Best.score(self) -> Int {
   }
 }
 
-// A score is none if its game is damaged, or was played before games were kept.
+// A score is none if its game is damaged, or was played before games were stored.
 pub data Scores { first: Finish?, best: Best?, longest: Int }
 
 pub fn Scores.is_perfect(self) -> Bool { @best?.score() == @longest }
@@ -27,14 +27,14 @@ pub fn scores_of(entry: Entry, night: Night) -> Scores? {
 
   if not entry.was_finished(night) { return none }
   longest = longest_possible(night.opening)
-  earned = entry.longest_game(night)?.replay(night)
+  earned = entry.earned_game(night)?.restore(night)
   best: Best? = if (earned?.score() else 0) < entry.bare_best <= longest {
     :bare(entry.bare_best)
   } else {
     earned.map(it => Best.earned(it))
   }
 
-  Scores { first: entry.first_game?.replay(night), best, longest }
+  Scores { first: entry.first_game?.restore(night), best, longest }
 }
 
 // A Finish is a legal, finished game, so each score but a bare one has such a game of this night.
@@ -42,7 +42,7 @@ spec fn are_true(scores: Scores, entry: Entry, night: Night) -> Bool {
   bare_stands = entry.bare_best > entry.earned(night) and can_last(night.opening, entry.bare_best)
   is_most_near(night.opening.owl.suspects, night.opening.hidden, scores.longest)
     and (scores.best?.score() else 0) <= scores.longest
-    and scores.first?.score() == entry.first_game?.replay(night)?.score()
+    and scores.first?.score() == entry.first_game?.restore(night)?.score()
     and (if scores.first is some(finish) { identical(finish.night, night) })
     and match scores.best {
       some(:earned(finish)) =>
@@ -54,7 +54,7 @@ spec fn are_true(scores: Scores, entry: Entry, night: Night) -> Bool {
 
 // The dives of the try that's under way, if one is.
 pub fn dives_so_far(entry: Entry, night: Night) -> Int? {
-  game = (try entry.replay(night)).game
+  game = (try entry.restore(night)).game
   if game.dives.is_empty() or game.is_caught() { none } else { game.dives.size }
 }
 

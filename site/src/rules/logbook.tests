@@ -1,4 +1,4 @@
-import ./finish { Kept }
+import ./finish { StoredGame }
 import ./frost_games { four_dives, words_of }
 import ./helpers { any_day, latest_in, night_of, play_in, played }
 
@@ -63,8 +63,8 @@ test "a bare best shows while it's possible, and no game has matched it" {
 
 test "a night whose games are all damaged has no scores to show" {
   entry = Entry {
-    first_game: Kept { carried: words_of(four_dives)[..3] },
-    best_game: Kept { carried: ["QUEEN"] },
+    first_game: StoredGame { carried: words_of(four_dives)[..3] },
+    best_game: StoredGame { carried: ["QUEEN"] },
   }
 
   scores = scores_of(entry, night_of("frost-r")) else panic("it was finished")

@@ -1,7 +1,7 @@
 // Reads a saved journal that may be damaged, and loses only the parts that can't be read.
 import json { Json }
 import time { Date }
-import ./finish { Kept }
+import ./finish { StoredGame }
 import ./journal { Entry, Journal }
 
 // This is none if the text isn't a JSON object at all.
@@ -22,12 +22,12 @@ fn readable_items<T: Json + Owned>(list: json.Node) -> List<T> {
   (list.as_list() else json.no_items).filter_map(it => json.try_decode<T>(it.json()))
 }
 
-// A kept game that can't be read is left with no words, like any other that can't be restored.
+// A stored game that can't be read is left with no words, like any other that can't be restored.
 fn read_entry(saved: json.Node) -> Entry? {
   var fields = try json.Tree.read_json(saved.json())
   for name in ["first_game", "best_game"] {
     game = saved.at(name)
-    if game.has_value() and json.try_decode<Kept>(game.json()) is none {
+    if game.has_value() and json.try_decode<StoredGame>(game.json()) is none {
       _ = fields.put(name, json.from_members([("carried", :list([]))]))
     }
   }

@@ -1,4 +1,4 @@
-test "a journal that's whole has nothing to keep aside" {
+test "a journal that's whole has nothing to set aside" {
   journal = read_journal(`{"latest": "snowy", "nights": {"snowy": {"best": 8}}}`)
   expect journal?.nights.keys() == ["snowy"] and journal?.unread is none
 }
@@ -11,15 +11,15 @@ test "a night that can't be read costs only that night" {
   expect journal.latest == "snowy" and journal.unread == text
 }
 
-test "a kept game that can't be read costs only that game" {
+test "a stored game that can't be read costs only that game" {
   damaged = each("7", "\{}", `{"carried": ["FROST", 7]}`)
   entry = `{"carried": ["FRONT"], "first_game": {"carried": ["FROST"]}, "best_game": `
   journal = read_journal(`{"nights": {"frost-r": ` + entry + damaged + "}}}")
   expect journal?.nights.values() == [
     Entry {
       carried: ["FRONT"],
-      first_game: Kept { carried: ["FROST"] },
-      best_game: Kept { carried: [] },
+      first_game: StoredGame { carried: ["FROST"] },
+      best_game: StoredGame { carried: [] },
     },
   ]
 }

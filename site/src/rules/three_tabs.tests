@@ -49,7 +49,7 @@ fn catch_up(journal: Journal, edit attempt: Attempt) {
 fn strike(edit journal: Journal, edit model: Model, edit attempt: Attempt, next: Word, day: Int) {
   code = attempt.night.code()
   attempt.dive(next)
-  saved = journal.entry_for(attempt.night).replay(attempt.night) else panic("it's an honest save")
+  saved = journal.entry_for(attempt.night).restore(attempt.night) else panic("it's an honest save")
   is_shared = saved.game.dives == attempt.game.dives
   goes_on =
     attempt.game.dives.starts_with(saved.game.dives) and attempt.sniffs.starts_with(saved.sniffs)
@@ -77,7 +77,7 @@ fn move_too_late(journal: Journal, edit attempt: Attempt, move: Move, day: Int) 
 
   expect Journal { ..after, latest: journal.latest } == journal
   catch_up(journal, edit attempt)
-  expect attempt == journal.entry_for(attempt.night).replay(attempt.night)
+  expect attempt == journal.entry_for(attempt.night).restore(attempt.night)
 }
 
 // Plays on from a dive of any game that has been finished, unless a try under way would lose by it.
@@ -94,11 +94,11 @@ fn play_on(
   (night, earlier) = (night_of(code), dives[..dive % dives.size])
   whole = played(night, dives.map(it => it.carried.text()).join(" "))
   reviewed = Finish.of(whole, false) else panic("it was finished")
-  saved = journal.entry_for(night).replay(night) else panic("it's an honest save")
+  saved = journal.entry_for(night).restore(night) else panic("it's an honest save")
   is_free =
     saved.game.is_caught() or (earlier.starts_with(saved.game.dives) and saved.sniffs.is_empty())
   expect journal.play_on(reviewed, earlier.size) == is_free
-  attempt = journal.entry_for(night).replay(night) else panic("it's an honest save")
+  attempt = journal.entry_for(night).restore(night) else panic("it's an honest save")
   expect attempt.game.dives[..] == if is_free { earlier } else { saved.game.dives[..] }
   expect attempt.sniffs == if is_free { [] } else { saved.sniffs }
   if saved.game.is_caught() { model.end_tries(night, tabs) }

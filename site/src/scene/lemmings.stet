@@ -73,7 +73,7 @@ pub fn draw_taken(pen: Pen, place: Place, tile: Tile, owl: Pose, lift: F64) {
 }
 
 fn draw_tile(pen: Pen, tile: Tile) {
-  if tile.finish == :found { glow(pen, "255 200 61", 0.45, 0.0, 0.0, 66.0) }
+  if tile.coloring == :found { glow(pen, "255 200 61", 0.45, 0.0, 0.0, 66.0) }
   if tile.has_cursor {
     trace_square(pen, 39.0, 0.0)
     pen.stroke_style = "white"
@@ -82,10 +82,10 @@ fn draw_tile(pen: Pen, tile: Tile) {
   }
 
   trace_square(pen, 33.0, 1.0)
-  pen.fill_style = tile.finish.edge
+  pen.fill_style = tile.coloring.edge
   pen.fill()
   trace_square(pen, 31.0, -2.0)
-  pen.fill_style = tile.finish.face
+  pen.fill_style = tile.coloring.face
   pen.fill()
   label(pen, ink, capital(tile.letter), 0.0, -2.0, 46.0)
   if tile.was is some(replaced) {
