@@ -25,7 +25,7 @@ pub view Nights(on.choose: Night) {
   live columns = [
     data_table.column("code", "Night", sortable: false),
     data_table.column("glimpsed", "Glimpsed", has_data: false),
-    data_table.column("try", "Try", has_data: false),
+    data_table.column("attempt", "Try", has_data: false),
     data_table.column("first", "First", has_data: false),
     data_table.column("best", "Best", has_data: false),
     data_table.column("longest", "Longest possible", has_data: false),
@@ -101,7 +101,7 @@ view NightRow(
             some(letter) => <span class="glimpse">{capital(letter)}</span>
             none => <span class="unlit">"dark"</span>
           }
-          "try" => if @dives is some(made) {
+          "attempt" => if @dives is some(made) {
             <span class="unfinished">"unfinished, {wording.dives(made)}"</span>
           }
           else => if @scores is some(scores) {

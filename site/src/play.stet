@@ -77,8 +77,8 @@ pub action let_her_dive() {
   (struck, date) = (@attempt, today())
   @is_replay = change_journal(it => it.record_dive(struck, date))
 
-  // Even a last strike leaves no review, if this tab had missed that its try was given up.
-  if @entry.has_replaced(struck) { switch_to(@entry.latest_try(@night)) }
+  // Even a last strike leaves no review, if this tab had missed that its attempt was given up.
+  if @entry.has_replaced(struck) { switch_to(@entry.latest_attempt(@night)) }
   catch_up()
   await sleep(rise_time)
 }
@@ -86,7 +86,7 @@ pub action let_her_dive() {
 // Picks a night up where it was left, or begins it.
 pub fn resume(chosen: Night) {
   change_journal(it => it.latest = chosen.code())
-  switch_to(@journal.entry_for(chosen).latest_try(chosen))
+  switch_to(@journal.entry_for(chosen).latest_attempt(chosen))
 }
 
 // This is `resume`, except that a night that was played to its end begins again.
@@ -103,17 +103,17 @@ pub fn return_to(chosen: Night) {
 fn is_falling_on(chosen: Night) -> Bool { @is_falling and chosen.code() == @night.code() }
 
 // Goes to just before dive `number` of `reviewed`, counting from 0. Unless `gives_up` is set, it
-// does nothing and returns false if that would cost an unfinished try a dive or a sniff.
+// does nothing and returns false if that would cost an unfinished attempt a dive or a sniff.
 pub fn play_on(reviewed: Finish, number: Int, gives_up: Bool = false) -> Bool {
   if is_falling_on(reviewed.night) and not gives_up { return false }
-  seen = @attempt.try_number
+  seen = @attempt.number
   is_saved = change_journal(it => {
     if gives_up { it.start_over(reviewed.night, seen) }
     it.play_on(reviewed, number)
   })
 
-  try_number = @journal.entry_for(reviewed.night).try_number
-  if is_saved { switch_to(reviewed.try_before(number, try_number)) }
+  attempt_number = @journal.entry_for(reviewed.night).attempt_number
+  if is_saved { switch_to(reviewed.attempt_before(number, attempt_number)) }
   is_saved
 }
 
@@ -123,9 +123,9 @@ pub fn resume_latest() {
 
 // Gives up the game that's being shown, in every tab, and goes back to before her first dive.
 pub fn start_over() {
-  (again, seen) = (@night, @attempt.try_number)
+  (again, seen) = (@night, @attempt.number)
   change_journal(it => it.start_over(again, seen))
-  switch_to(@entry.latest_try(again))
+  switch_to(@entry.latest_attempt(again))
 }
 
 fn switch_to(take chosen: Attempt) {
@@ -142,7 +142,7 @@ fn change_journal<R: Owned>(make_change: pure fn(edit Journal) -> R) -> R {
 }
 
 // Follows the saved game if it has moved on, as it has if another tab got in before a move here, or
-// gave this try up. A review stays, since it can be read beside a new try.
+// gave this attempt up. A review stays, since it can be read beside a new attempt.
 fn catch_up() {
   if @game.is_caught() { return }
   if @journal.ahead_of(@attempt) is some(ahead) { switch_to(ahead) }

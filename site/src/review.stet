@@ -71,7 +71,8 @@ pub view Review(id: HtmlName, finish: Finish, own_best: Int, children: view()) {
   </section>
 }
 
-// A night has one try at a time, and one that's unfinished is only given up if the player says so.
+// A night has one attempt at a time, and one that's unfinished is only given up if the player says
+// so.
 action play_on(finish: Finish, number: Int) {
   skip if running
 

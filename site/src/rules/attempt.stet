@@ -1,4 +1,5 @@
-// One try at a night: its game, and the sniffs that have been spent on it.
+// One attempt at a night: its game, and the sniffs that have been spent on it. The page calls it a
+// try, which no name here can be, since that's a keyword.
 import ./clue { Clue }
 import ./game { Dive, Game }
 import ./night { Night }
@@ -6,11 +7,11 @@ import ./word { Word }
 
 const sniffs_a_night = 3
 
-// A later try at the same night has a higher `try_number`. For each sniff so far, `sniffs` has the
+// A later attempt at the same night has a higher `number`. For each sniff so far, `sniffs` has the
 // number of dives that had been made by then.
 pub type Attempt {
   pub readonly night: Night,
-  pub readonly try_number: Int,
+  pub readonly number: Int,
   pub readonly game: Game,
   pub readonly sniffs: List<Int>,
 }
@@ -23,19 +24,19 @@ pub type Attempt {
   }
   // No sniff is spent where there's nothing to find.
   claim if @sniffs.has(@game.dives.size) { has_way_out(@game) }
-  claim every method { @try_number == old @try_number }
+  claim every method { @number == old @number }
 
 spec fn has_way_out(game: Game) -> Bool {
   game.owl.lexicon.words.count(it => game.allows(it) and it != game.hidden) > 0
 }
 
-pub fn Attempt.new(take night: Night, try_number: Int = 0) -> Attempt {
+pub fn Attempt.new(take night: Night, number: Int = 0) -> Attempt {
   claim identical(result.night, night)
-    and result.try_number == try_number
+    and result.number == number
     and identical(result.game, night.opening)
     and result.sniffs == []
 
-  Attempt { game: night.opening, night, try_number, sniffs: [] }
+  Attempt { game: night.opening, night, number, sniffs: [] }
 }
 
 pub fn Attempt.sniffs_left(self) -> Int {

@@ -25,13 +25,13 @@ pub fn Finish.of(attempt: Attempt, is_replay: Bool) -> Finish? {
 
 pub fn Finish.score(self) -> Int { @game.dives.size }
 
-// A new try that stands just before dive `number` of this game, counting from 0. The earlier dives
-// are made again from the night's opening, so nothing that she learned later can reach it.
-pub fn Finish.try_before(self, number: Int, try_number: Int = 0) -> Attempt {
+// A new attempt that stands just before dive `number` of this game, counting from 0. The earlier
+// dives are made again from the night's opening, so nothing that she learned later can reach it.
+pub fn Finish.attempt_before(self, number: Int, attempt_number: Int = 0) -> Attempt {
   require 0 <= number < @game.dives.size
   claim never panics except [prelude.Slice.sum]
   claim identical(result.night, @night) and result.sniffs == [] and not result.game.is_caught()
-  claim result.try_number == try_number
+  claim result.number == attempt_number
   claim result.game.dives == @game.dives[..number]
     and result.game.hidden == @game.word_before(number)
 
@@ -46,7 +46,7 @@ pub fn Finish.try_before(self, number: Int, try_number: Int = 0) -> Attempt {
     every given in result.game.owl.clues { given.letter != later.answer.letter }
   }
 
-  var attempt = Attempt(@night, try_number)
+  var attempt = Attempt(@night, attempt_number)
   for made, dive in @game.dives[..number] {
     invariant @game.follows(attempt.game) and attempt.game.dives.size == made
 

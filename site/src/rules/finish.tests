@@ -5,7 +5,7 @@ test "a try before a dive has the word that was carried up to it, and none of th
   finish = Finish.of(nine, false) else panic("she has it")
   (number, word, suspects, shadow) =
     each((0, "frost", 357, 'e'), (3, "frost", 50, 's'), (4, "frown", 33, 'n'))
-  attempt = finish.try_before(number)
+  attempt = finish.attempt_before(number)
   expect attempt.game.hidden == spelled(word) and attempt.game.dives.size == number
   expect attempt.game.owl.suspects.size == suspects and Char(attempt.game.owl.target) == shadow
   expect attempt.sniffs_left() == 3
@@ -21,5 +21,5 @@ test "before each dive of any game, a try is just as that game was then" (choice
   }
 
   finish = Finish.of(attempt, false) else panic("she has it")
-  for number, game in earlier { expect finish.try_before(number).game == game }
+  for number, game in earlier { expect finish.attempt_before(number).game == game }
 }

@@ -60,13 +60,13 @@ fn model_choice(suspects: [Text]) -> Text {
   choice else panic("the alphabet isn't empty")
 }
 
-test "any game matches plain hangman" (start: u8, tries: List<u8>) {
+test "any game matches plain hangman" (start: u8, choices: List<u8>) {
   words = small_lexicon().words.map(it => it.text())
   var game = game_of(small_lexicon(), words[Int(start) % words.size])
   var suspects = copy words, hidden = game.hidden.text(), tested = ""
   var record = List<(Text, Int)>()
-  for attempt in tries {
-    next = words[Int(attempt) % words.size]
+  for choice in choices {
+    next = words[Int(choice) % words.size]
     changes = [0, 1, 2, 3, 4].count(place => next[place] != hidden[place])
     is_legal = suspects.size > 1 and changes <= 2 and masked(next, tested) == masked(hidden, tested)
     expect (game.refusal(spelled(next)) is none) == is_legal

@@ -26,8 +26,8 @@ pub fn date_of(year: Int, month: Int, day: Int) -> Date {
 pub const any_day = date_of(2027, 1, 1)
 
 // A question mark is a sniff.
-pub fn played(night: Night, steps: Str, try_number: Int = 0) -> Attempt {
-  var attempt = Attempt(night, try_number)
+pub fn played(night: Night, steps: Str, attempt_number: Int = 0) -> Attempt {
+  var attempt = Attempt(night, attempt_number)
   for step in steps.words() {
     if step == "?" { expect attempt.sniff() } else { attempt.dive(spelled(step)) }
   }
@@ -35,13 +35,13 @@ pub fn played(night: Night, steps: Str, try_number: Int = 0) -> Attempt {
   attempt
 }
 
-// The night's latest try, as a tab that had made these steps in it would have it.
+// The night's latest attempt, as a tab that had made these steps in it would have it.
 pub fn latest_in(journal: Journal, code: Str, steps: Str) -> Attempt {
-  played(night_of(code), steps, journal.entry_for(night_of(code)).try_number)
+  played(night_of(code), steps, journal.entry_for(night_of(code)).attempt_number)
 }
 
-// Begins a night again, and saves a try at it as its last dive would. Returns whether that was a
-// replay.
+// Begins a night again, and saves an attempt at it as its last dive would. Returns whether that was
+// a replay.
 pub fn play_in(edit journal: Journal, code: Str, steps: Str) -> Bool {
   journal.start_over(night_of(code))
   journal.record_dive(latest_in(journal, code, steps), any_day)

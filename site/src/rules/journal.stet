@@ -9,12 +9,12 @@ import ./lasting { can_last }
 import ./night { Night }
 import ./word { Word }
 
-// One night. `try_number`, `carried` and `sniffs` are its latest try, where `sniffs` has the number
-// of dives that had been made at each sniff. Once that try is finished, `is_replay` says whether
-// another game was finished first. `had_dives` remembers the dives of a try that's gone.
-// `bare_best` is a best score from before games were stored, or else 0.
+// One night. `attempt_number`, `carried` and `sniffs` are its latest attempt, where `sniffs` has
+// the number of dives that had been made at each sniff. Once that attempt is finished, `is_replay`
+// says whether another game was finished first. `had_dives` remembers the dives of an attempt
+// that's gone. `bare_best` is a best score from before games were stored, or else 0.
 pub data Entry {
-  try_number: Int = 0,
+  attempt_number: Int = 0,
   carried: List<Text> = [],
   sniffs: List<Int> = [],
   is_replay: Bool = false,
@@ -24,7 +24,10 @@ pub data Entry {
   bare_best: Int = 0,
 }
 
-pub Entry is Json { bare_best as "best" }
+pub Entry is Json {
+  attempt_number as "try_number"
+  bare_best as "best"
+}
 
 // The nights are named by their codes, and `dived` has those in order of their latest dives, the
 // latest first. `unread` is the text that this was read from, if some of it had to be left out.
@@ -50,16 +53,16 @@ spec fn Entry.continues(self, earlier: Entry) -> Bool {
     and @sniffs[..earlier.sniffs.size] == earlier.sniffs
 }
 
-// Whether `attempt` is this try, and has just these words and sniffs.
+// Whether `attempt` is this attempt, and has just these words and sniffs.
 spec fn Entry.holds(self, attempt: Attempt) -> Bool {
-  @try_number == attempt.try_number and @sniffs == attempt.sniffs and spells(@carried, attempt.game)
+  @attempt_number == attempt.number and @sniffs == attempt.sniffs and spells(@carried, attempt.game)
 }
 
 fn Entry.of(attempt: Attempt) -> Entry {
   claim result.holds(attempt)
 
   carried = attempt.game.dives.map(it => it.carried.text())
-  Entry { try_number: attempt.try_number, carried, sniffs: attempt.sniffs }
+  Entry { attempt_number: attempt.number, carried, sniffs: attempt.sniffs }
 }
 
 fn Entry.leads_to(self, later: Entry) -> Bool {
@@ -69,29 +72,29 @@ fn Entry.leads_to(self, later: Entry) -> Bool {
     and later.sniffs.starts_with(@sniffs)
 }
 
-// Whether a later try has taken the place of `attempt`, as it has if that was given up. Their words
-// can't tell, since a new try may look just like the beginning of an old one.
+// Whether a later attempt has taken the place of `attempt`, as it has if that was given up. Their
+// words can't tell, since a new attempt may look just like the beginning of an old one.
 pub fn Entry.has_replaced(self, attempt: Attempt) -> Bool {
-  // The saved try itself always counts, however far it has come.
-  claim if attempt.try_number == @try_number { not result }
+  // The saved attempt itself always counts, however far it has come.
+  claim if attempt.number == @attempt_number { not result }
 
-  @try_number > attempt.try_number
+  @attempt_number > attempt.number
 }
 
-// The saved try at this night, if it has replaced `attempt`, or has a dive or a sniff that
+// The saved attempt at this night, if it has replaced `attempt`, or has a dive or a sniff that
 // `attempt` lacks. Another tab may have made it.
 pub fn Journal.ahead_of(self, attempt: Attempt) -> Attempt? {
   claim if @entry_for(attempt.night).has_replaced(attempt) {
-    result is some(ahead) and ahead.try_number == @entry_for(attempt.night).try_number
+    result is some(ahead) and ahead.number == @entry_for(attempt.night).attempt_number
   }
 
   entry = @entry_for(attempt.night)
-  if entry.has_replaced(attempt) { return entry.latest_try(attempt.night) }
+  if entry.has_replaced(attempt) { return entry.latest_attempt(attempt.night) }
   if entry.leads_to(Entry.of(attempt)) { none } else { entry.restore(attempt.night) }
 }
 
-// The latest try, as it would be stored. An old save doesn't say whether that was a replay, but it
-// must have been if the best is longer.
+// The latest attempt, as it would be stored. An old save doesn't say whether that was a replay, but
+// it must have been if the best is longer.
 pub fn Entry.latest_game(self) -> StoredGame {
   StoredGame { carried: @carried, is_replay: @is_replay or @carried.size < @bare_best }
 }
@@ -142,15 +145,15 @@ pub fn Entry.earned(self, night: Night) -> Int { score_of(@earned_game(night), n
 // A bare best in this may be one that no game could reach.
 pub fn Entry.best_score(self, night: Night) -> Int { max(@earned(night), @bare_best) }
 
-// Makes room for another try, without losing a best game that's only saved as the latest one.
-fn Entry.set_try(edit self, attempt: Attempt) {
+// Makes room for another attempt, without losing a best game that's only saved as the latest one.
+fn Entry.set_attempt(edit self, attempt: Attempt) {
   claim @holds(attempt) and @keeps_scores_of(old self, attempt.night)
   claim @was_played() == ((old self).was_played() or not attempt.game.dives.is_empty())
   claim @earned(attempt.night)
     == max((old self).earned(attempt.night), @latest_game().score(attempt.night))
   claim self == Entry {
     ..old self,
-    try_number: @try_number,
+    attempt_number: @attempt_number,
     carried: Entry.of(attempt).carried,
     sniffs: @sniffs,
     had_dives: @had_dives,
@@ -160,7 +163,7 @@ fn Entry.set_try(edit self, attempt: Attempt) {
   if attempt.game.dives.is_empty() { @had_dives = @was_played() }
   if @earned_game(attempt.night) is some(longest) { @best_game = longest }
   saved = Entry.of(attempt)
-  (@try_number, @carried, @sniffs) = (saved.try_number, saved.carried, saved.sniffs)
+  (@attempt_number, @carried, @sniffs) = (saved.attempt_number, saved.carried, saved.sniffs)
 }
 
 // The first game is settled once a game has been finished, and an earned best never falls.
@@ -171,21 +174,22 @@ spec fn Entry.keeps_scores_of(self, earlier: Entry, night: Night) -> Bool {
     }
 }
 
-// The other nights are as they were, and on this one a try that has been replaced stays replaced.
+// The other nights are as they were, and on this one an attempt that has been replaced stays
+// replaced.
 spec fn Journal.keeps_nights_of(self, earlier: Journal, changed: Night) -> Bool {
-  @entry_for(changed).try_number >= earlier.entry_for(changed).try_number
+  @entry_for(changed).attempt_number >= earlier.entry_for(changed).attempt_number
     and every code, entry in earlier.nights { code == changed.code() or @nights.get(code) == entry }
 }
 
-// No dive or sniff is lost from a try that could be restored. Unless one would be, or `attempt` has
-// been replaced, that's what is saved.
+// No dive or sniff is lost from an attempt that could be restored. Unless one would be, or
+// `attempt` has been replaced, that's what is saved.
 spec fn Entry.has_taken(self, attempt: Attempt, before: Entry) -> Bool {
   loses_nothing = before.restore(attempt.night) is none or Entry.of(attempt).continues(before)
   (before.restore(attempt.night) is none or @continues(before))
     and if loses_nothing and not before.has_replaced(attempt) { @holds(attempt) }
 }
 
-// Saves `attempt` as the latest try, unless the saved one is ahead of it.
+// Saves `attempt` as the latest attempt, unless the saved one is ahead of it.
 pub fn Journal.record(edit self, attempt: Attempt) {
   spec night = attempt.night
   spec before = (old self).entry_for(night)
@@ -202,7 +206,7 @@ pub fn Journal.record(edit self, attempt: Attempt) {
 
   var entry = @entry_for(attempt.night)
   if entry.has_replaced(attempt) { return }
-  if @ahead_of(attempt) is none { entry.set_try(attempt) }
+  if @ahead_of(attempt) is none { entry.set_attempt(attempt) }
   @latest = attempt.night.code()
   @nights[attempt.night.code()] = entry
 }
@@ -214,7 +218,7 @@ pub fn Journal.record_dive(edit self, attempt: Attempt, today: Date) -> Bool {
   spec was = (old self).entry_for(night)
   spec ends_game = attempt.game.is_caught() and not was.has_replaced(attempt)
 
-  // A try that was given up never comes back, and earns no score and no date.
+  // An attempt that was given up never comes back, and earns no score and no date.
   claim if was.has_replaced(attempt) { identical(self, old self) }
 
   claim @entry_for(night).has_taken(attempt, was)
@@ -289,7 +293,7 @@ fn Entry.count(edit self, finished: Attempt, before: Entry) -> Bool {
   proved require @carried == before.carried or @carried == Entry.of(finished).carried
   claim result == before.was_finished(night) and @has_counted(finished, before)
   claim @keeps_scores_of(before, night) and @carried == old @carried and @sniffs == old @sniffs
-  claim @try_number == old @try_number
+  claim @attempt_number == old @attempt_number
 
   is_replay = before.was_finished(finished.night)
   game = some(StoredGame { carried: Entry.of(finished).carried, is_replay })
@@ -307,12 +311,13 @@ fn stands(bare_best: Int, earned: Int, night: Night) -> Bool {
   earned < bare_best and bare_best <= longest_possible(night.opening)
 }
 
-// Gives up the saved try at a night, which nothing else does to an unfinished one. Its scores stay.
-// `seen` is the number of the try that this tab shows, in case the save has been lost since.
+// Gives up the saved attempt at a night, which nothing else does to an unfinished one. Its scores
+// stay. `seen` is the number of the attempt that this tab shows, in case the save has been lost
+// since.
 pub fn Journal.start_over(edit self, night: Night, seen: Int = 0) {
   spec before = (old self).entry_for(night)
   claim every shown: Attempt {
-    if before.holds(shown) or shown.try_number <= seen { @entry_for(night).has_replaced(shown) }
+    if before.holds(shown) or shown.number <= seen { @entry_for(night).has_replaced(shown) }
   }
 
   claim @entry_for(night).carried == [] and @entry_for(night).sniffs == []
@@ -328,31 +333,31 @@ pub fn Journal.start_over(edit self, night: Night, seen: Int = 0) {
   claim @dived == old @dived and identical(@kept_dates, old @kept_dates)
 
   var entry = @entry_for(night)
-  entry.set_try(Attempt(night, max(entry.try_number, seen) + 1))
+  entry.set_attempt(Attempt(night, max(entry.attempt_number, seen) + 1))
   @latest = night.code()
   @nights[night.code()] = entry
 }
 
-// Saves a new try that stands just before dive `number` of `reviewed`. It returns false, and saves
-// nothing, if that would cost an unfinished try a dive or a sniff.
+// Saves a new attempt that stands just before dive `number` of `reviewed`. It returns false, and
+// saves nothing, if that would cost an unfinished attempt a dive or a sniff.
 pub fn Journal.play_on(edit self, reviewed: Finish, number: Int) -> Bool {
   require 0 <= number < reviewed.game.dives.size
   spec night = reviewed.night
   spec before = (old self).entry_for(night)
   spec is_under_way = before.restore(night) is some(saved) and not saved.game.is_caught()
-  claim result == (not is_under_way or Entry.of(reviewed.try_before(number)).continues(before))
+  claim result == (not is_under_way or Entry.of(reviewed.attempt_before(number)).continues(before))
   claim if result {
-    @entry_for(night).holds(reviewed.try_before(number, @entry_for(night).try_number))
+    @entry_for(night).holds(reviewed.attempt_before(number, @entry_for(night).attempt_number))
       and @latest == night.code()
   } else {
     identical(self, old self)
   }
 
-  // The night counts as finished, so this try will be a replay.
+  // The night counts as finished, so this attempt will be a replay.
   claim if result { @entry_for(night).was_finished(night) }
 
-  // It costs no unfinished try a dive or a sniff, and it's no dive, so no score or date comes of
-  // it.
+  // It costs no unfinished attempt a dive or a sniff, and it's no dive, so no score or date comes
+  // of it.
   claim if is_under_way { @entry_for(night).continues(before) }
   claim @entry_for(night).keeps_scores_of(before, night) and @keeps_nights_of(old self, night)
   claim if before.was_finished(night) { @entry_for(night).earned(night) == before.earned(night) }
@@ -360,30 +365,31 @@ pub fn Journal.play_on(edit self, reviewed: Finish, number: Int) -> Bool {
     and @entry_for(night).bare_best == before.bare_best
   claim @dived == old @dived and identical(@kept_dates, old @kept_dates)
 
-  // A finished try is replaced. An unfinished one that loses nothing isn't given up, but goes on.
+  // A finished attempt is replaced. An unfinished one that loses nothing isn't given up, but goes
+  // on.
   var entry = @entry_for(reviewed.night)
-  is_finished = entry.latest_try(reviewed.night).game.is_caught()
-  attempt = reviewed.try_before(number, entry.try_number + Int(is_finished))
+  is_finished = entry.latest_attempt(reviewed.night).game.is_caught()
+  attempt = reviewed.attempt_before(number, entry.attempt_number + Int(is_finished))
   if not is_finished and @ahead_of(attempt) is not none { return false }
 
   // The new game has to be a replay, even if the save was lost while the review was open.
   if not entry.was_finished(attempt.night) { entry.best_game = reviewed.stored() }
-  entry.set_try(attempt)
+  entry.set_attempt(attempt)
   @latest = attempt.night.code()
   @nights[attempt.night.code()] = entry
   true
 }
 
-// A try that can't be restored begins again.
-pub fn Entry.latest_try(self, night: Night) -> Attempt {
-  @restore(night) else Attempt(night, @try_number)
+// An attempt that can't be restored begins again.
+pub fn Entry.latest_attempt(self, night: Night) -> Attempt {
+  @restore(night) else Attempt(night, @attempt_number)
 }
 
 // This is none if any of the words or sniffs would be refused.
 pub fn Entry.restore(self, night: Night) -> Attempt? {
   claim if result is some(attempt) { identical(attempt.night, night) and @holds(attempt) }
 
-  var attempt = Attempt(night, @try_number)
+  var attempt = Attempt(night, @attempt_number)
   for made in 0..=@carried.size {
     if @sniffs.has(made) and not attempt.sniff() { return none }
     spelling = @carried.get(made) else break

@@ -52,7 +52,7 @@ spec fn are_true(scores: Scores, entry: Entry, night: Night) -> Bool {
     }
 }
 
-// The dives of the try that's under way, if one is.
+// The dives of the attempt that's under way, if one is.
 pub fn dives_so_far(entry: Entry, night: Night) -> Int? {
   game = (try entry.restore(night)).game
   if game.dives.is_empty() or game.is_caught() { none } else { game.dives.size }

@@ -9,7 +9,8 @@ import ./logbook { listed_nights, scores_of }
 import ./night { Night }
 import ./word { Word }
 
-// A tab only hears of the others' moves after one of its own, so its try may be far out of date.
+// A tab only hears of the others' moves after one of its own, so its attempt may be far out of
+// date.
 type Tab = u8 where it < 3
 
 type Move =
@@ -24,7 +25,7 @@ type Move =
 type Moves = List<(Tab, Move)> where it.size <= 24
 
 // The tickets' rules, on a plain list of all the games that have been finished. `ended` has the
-// tabs that still show a try whose place has been taken by another.
+// tabs that still show an attempt whose place has been taken by another.
 data Model {
   games: List<(Text, List<Dive>)> = [],
   dived: List<Text> = [],
@@ -32,7 +33,7 @@ data Model {
   ended: Set<Int> = Set(),
 }
 
-fn Model.end_tries(edit self, night: Night, tabs: [Attempt]) {
+fn Model.end_attempts(edit self, night: Night, tabs: [Attempt]) {
   for tab, shown in tabs {
     if shown.night.code() == night.code() { @ended.add(tab) }
   }
@@ -65,7 +66,8 @@ fn strike(edit journal: Journal, edit model: Model, edit attempt: Attempt, next:
   model.games.push((code, attempt.game.dives))
 }
 
-// A sniff, a dive or a whole game in a try that has ended saves nothing, and leads to the new try.
+// A sniff, a dive or a whole game in an attempt that has ended saves nothing, and leads to the new
+// attempt.
 fn move_too_late(journal: Journal, edit attempt: Attempt, move: Move, day: Int) {
   var after = copy journal
   if move is :sniff and attempt.sniff() { after.record(attempt) }
@@ -80,7 +82,8 @@ fn move_too_late(journal: Journal, edit attempt: Attempt, move: Move, day: Int) 
   expect attempt == journal.entry_for(attempt.night).restore(attempt.night)
 }
 
-// Plays on from a dive of any game that has been finished, unless a try under way would lose by it.
+// Plays on from a dive of any game that has been finished, unless an attempt under way would lose
+// by it.
 fn play_on(
   edit journal: Journal,
   edit model: Model,
@@ -101,7 +104,7 @@ fn play_on(
   attempt = journal.entry_for(night).restore(night) else panic("it's an honest save")
   expect attempt.game.dives[..] == if is_free { earlier } else { saved.game.dives[..] }
   expect attempt.sniffs == if is_free { [] } else { saved.sniffs }
-  if saved.game.is_caught() { model.end_tries(night, tabs) }
+  if saved.game.is_caught() { model.end_attempts(night, tabs) }
   tabs[tab] = attempt
   _ = model.ended.swap_remove(tab)
 }
@@ -130,14 +133,14 @@ test "whatever three tabs do, the logbook agrees with a plain list of their game
       }
       :start_over => {
         journal.start_over(attempt.night)
-        attempt = journal.entry_for(attempt.night).latest_try(attempt.night)
+        attempt = journal.entry_for(attempt.night).latest_attempt(attempt.night)
         expect attempt.game == attempt.night.opening and attempt.sniffs == []
-        model.end_tries(tabs[tab].night, tabs)
+        model.end_attempts(tabs[tab].night, tabs)
         _ = model.ended.swap_remove(tab)
       }
       :open(is_chest) => {
         night = if is_chest { chest } else { frost }
-        attempt = journal.entry_for(night).latest_try(night)
+        attempt = journal.entry_for(night).latest_attempt(night)
         _ = model.ended.swap_remove(tab)
       }
       :play_on(game, dive) => play_on(edit journal, edit model, edit tabs, tab, game, dive)

@@ -33,7 +33,7 @@ pub type Turn {
   }
   claim every method except [sniff] { @attempt.sniffs == old @attempt.sniffs }
   claim every method { identical(@attempt.night, old @attempt.night) }
-  claim every method { @attempt.try_number == old @attempt.try_number }
+  claim every method { @attempt.number == old @attempt.number }
 
 pub fn Turn.new(take attempt: Attempt) -> Turn {
   claim identical(result.attempt, attempt) and result.falling is none
