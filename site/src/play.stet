@@ -75,7 +75,7 @@ pub action let_her_dive() {
   @turn.strike()
   sound.strike(answer, @game.is_caught())
   (struck, date) = (@attempt, today())
-  @is_replay = change_journal(it => it.record_dive(struck, date))
+  @is_replay = change_journal(it => it.record_dive(struck, date)) == :finished(true)
 
   // Even a last strike leaves no review, if this tab had missed that its attempt was given up.
   if @entry.has_replaced(struck) { switch_to(@entry.latest_attempt(@night)) }

@@ -76,7 +76,7 @@ pub spec fn spells(carried: [Text], game: Game) -> Bool {
 pub fn Finish.stored(self) -> StoredGame {
   claim spells(result.carried, @game) and result.is_replay == @is_replay
 
-  StoredGame { carried: @game.dives.map(it => it.carried.text()), is_replay: @is_replay }
+  StoredGame { carried: @game.carried_words(), is_replay: @is_replay }
 }
 
 pub fn StoredGame.restore(self, night: Night) -> Finish? {

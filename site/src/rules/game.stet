@@ -96,6 +96,9 @@ pub fn Game.clues_before(self, number: Int) -> [Clue] {
   @owl.clues[..@owl.clues.size - @dives.size + number]
 }
 
+// The word that was carried into each dive, which is all that a save needs of a game.
+pub fn Game.carried_words(self) -> List<Text> { @dives.map(it => it.carried.text()) }
+
 // Whether this game is `earlier`, with perhaps some more dives.
 pub spec fn Game.follows(self, earlier: Game) -> Bool {
   @start == earlier.start

@@ -1,7 +1,7 @@
 import time { Date }
 import ./attempt { Attempt }
 import ./game { Game }
-import ./journal { Journal }
+import ./journal { DiveOutcome, Journal }
 import ./lexicon { Lexicon }
 import ./night { Night }
 import ./word { Word }
@@ -40,9 +40,8 @@ pub fn latest_in(journal: Journal, code: Str, steps: Str) -> Attempt {
   played(night_of(code), steps, journal.entry_for(night_of(code)).attempt_number)
 }
 
-// Begins a night again, and saves an attempt at it as its last dive would. Returns whether that was
-// a replay.
-pub fn play_in(edit journal: Journal, code: Str, steps: Str) -> Bool {
+// Begins a night again, and saves an attempt at it as its last dive would.
+pub fn play_in(edit journal: Journal, code: Str, steps: Str) -> DiveOutcome {
   journal.start_over(night_of(code))
   journal.record_dive(latest_in(journal, code, steps), any_day)
 }

@@ -43,14 +43,10 @@ pub Journal is Json { skip unread }
 
 pub fn Journal.entry_for(self, night: Night) -> Entry { @nights.get(night.code()) else Entry {} }
 
-// Whether this entry has all of the dives and sniffs that `earlier` has, and perhaps some more.
-spec fn Entry.continues(self, earlier: Entry) -> Bool {
-  earlier.carried.size <= @carried.size
-    and (every number, spelling in earlier.carried {
-      Word.read(@carried[number]) == Word.read(spelling)
-    })
-    and earlier.sniffs.size <= @sniffs.size
-    and @sniffs[..earlier.sniffs.size] == earlier.sniffs
+// Writes a night's entry back, and makes that the night to open at the next visit.
+fn Journal.put(edit self, night: Night, take entry: Entry) {
+  @latest = night.code()
+  @nights[night.code()] = entry
 }
 
 // Whether `attempt` is this attempt, and has just these words and sniffs.
@@ -58,18 +54,35 @@ spec fn Entry.holds(self, attempt: Attempt) -> Bool {
   @attempt_number == attempt.number and @sniffs == attempt.sniffs and spells(@carried, attempt.game)
 }
 
-fn Entry.of(attempt: Attempt) -> Entry {
-  claim result.holds(attempt)
-
-  carried = attempt.game.dives.map(it => it.carried.text())
-  Entry { attempt_number: attempt.number, carried, sniffs: attempt.sniffs }
+// Whether `carried` and `sniffs` have all of the dives and sniffs that `earlier` has, and perhaps
+// some more.
+spec fn has_moves_of(carried: [Text], sniffs: [Int], earlier: Entry) -> Bool {
+  earlier.carried.size <= carried.size
+    and (every number, spelling in earlier.carried {
+      Word.read(carried[number]) == Word.read(spelling)
+    })
+    and earlier.sniffs.size <= sniffs.size
+    and sniffs[..earlier.sniffs.size] == earlier.sniffs
 }
 
-fn Entry.leads_to(self, later: Entry) -> Bool {
-  claim result == later.continues(self)
+spec fn Entry.continues(self, earlier: Entry) -> Bool { has_moves_of(@carried, @sniffs, earlier) }
 
-  later.carried.map(it => Word.read(it)).starts_with(@carried.map(it => Word.read(it)))
-    and later.sniffs.starts_with(@sniffs)
+spec fn Entry.is_continued_by(self, attempt: Attempt) -> Bool {
+  has_moves_of(attempt.game.carried_words(), attempt.sniffs, self)
+}
+
+fn Entry.leads_to(self, attempt: Attempt) -> Bool {
+  claim result == @is_continued_by(attempt)
+
+  attempt.game.carried_words()
+      .map(it => Word.read(it))
+      .starts_with(@carried.map(it => Word.read(it)))
+    and attempt.sniffs.starts_with(@sniffs)
+}
+
+// The saved attempt, if it can be restored and has a dive or a sniff that `attempt` lacks.
+fn Entry.overtaking(self, attempt: Attempt) -> Attempt? {
+  if @leads_to(attempt) { none } else { @restore(attempt.night) }
 }
 
 // Whether a later attempt has taken the place of `attempt`, as it has if that was given up. Their
@@ -90,7 +103,7 @@ pub fn Journal.ahead_of(self, attempt: Attempt) -> Attempt? {
 
   entry = @entry_for(attempt.night)
   if entry.has_replaced(attempt) { return entry.latest_attempt(attempt.night) }
-  if entry.leads_to(Entry.of(attempt)) { none } else { entry.restore(attempt.night) }
+  entry.overtaking(attempt)
 }
 
 // The latest attempt, as it would be stored. An old save doesn't say whether that was a replay, but
@@ -154,7 +167,7 @@ fn Entry.set_attempt(edit self, attempt: Attempt) {
   claim self == Entry {
     ..old self,
     attempt_number: @attempt_number,
-    carried: Entry.of(attempt).carried,
+    carried: attempt.game.carried_words(),
     sniffs: @sniffs,
     had_dives: @had_dives,
     best_game: @best_game,
@@ -162,8 +175,9 @@ fn Entry.set_attempt(edit self, attempt: Attempt) {
 
   if attempt.game.dives.is_empty() { @had_dives = @was_played() }
   if @earned_game(attempt.night) is some(longest) { @best_game = longest }
-  saved = Entry.of(attempt)
-  (@attempt_number, @carried, @sniffs) = (saved.attempt_number, saved.carried, saved.sniffs)
+  @attempt_number = attempt.number
+  @carried = attempt.game.carried_words()
+  @sniffs = attempt.sniffs
 }
 
 // The first game is settled once a game has been finished, and an earned best never falls.
@@ -184,7 +198,7 @@ spec fn Journal.keeps_nights_of(self, earlier: Journal, changed: Night) -> Bool 
 // No dive or sniff is lost from an attempt that could be restored. Unless one would be, or
 // `attempt` has been replaced, that's what is saved.
 spec fn Entry.has_taken(self, attempt: Attempt, before: Entry) -> Bool {
-  loses_nothing = before.restore(attempt.night) is none or Entry.of(attempt).continues(before)
+  loses_nothing = before.restore(attempt.night) is none or before.is_continued_by(attempt)
   (before.restore(attempt.night) is none or @continues(before))
     and if loses_nothing and not before.has_replaced(attempt) { @holds(attempt) }
 }
@@ -200,20 +214,21 @@ pub fn Journal.record(edit self, attempt: Attempt) {
   claim @entry_for(night).first_game == before.first_game
     and @entry_for(night).bare_best == before.bare_best
   claim @entry_for(night).carried == before.carried
-    or @entry_for(night).carried == Entry.of(attempt).carried
+    or @entry_for(night).carried == attempt.game.carried_words()
   claim if before.was_played() { @entry_for(night).was_played() }
   claim @dived == old @dived and identical(@kept_dates, old @kept_dates)
 
   var entry = @entry_for(attempt.night)
   if entry.has_replaced(attempt) { return }
-  if @ahead_of(attempt) is none { entry.set_attempt(attempt) }
-  @latest = attempt.night.code()
-  @nights[attempt.night.code()] = entry
+  if entry.overtaking(attempt) is none { entry.set_attempt(attempt) }
+  @put(attempt.night, entry)
 }
 
+pub type DiveOutcome = taken_back | saved | finished(is_replay: Bool)
+
 // This is `record` for an attempt that she has just struck at, and nothing else counts a game as
-// finished. It returns whether that game is a replay.
-pub fn Journal.record_dive(edit self, attempt: Attempt, today: Date) -> Bool {
+// finished.
+pub fn Journal.record_dive(edit self, attempt: Attempt, today: Date) -> DiveOutcome {
   spec night = attempt.night
   spec was = (old self).entry_for(night)
   spec ends_game = attempt.game.is_caught() and not was.has_replaced(attempt)
@@ -224,6 +239,13 @@ pub fn Journal.record_dive(edit self, attempt: Attempt, today: Date) -> Bool {
   claim @entry_for(night).has_taken(attempt, was)
   claim @entry_for(night).keeps_scores_of(was, night)
   claim @keeps_nights_of(old self, night)
+
+  // The outcome is true, and a dive that's taken back leaves no trace.
+  claim match result {
+    :taken_back => identical(self, old self) and not ends_game
+    :saved => @entry_for(night).holds(attempt) and not attempt.game.is_caught()
+    :finished(_) => ends_game
+  }
 
   // A date is kept by finishing its puzzle on it, and in no other way.
   claim every date: Date {
@@ -240,38 +262,46 @@ pub fn Journal.record_dive(edit self, attempt: Attempt, today: Date) -> Bool {
       old @dived
     }
 
-  claim if ends_game and was.carried != Entry.of(attempt).carried {
-    result == was.was_finished(night) and @entry_for(night).has_counted(attempt, was)
+  claim if ends_game and was.carried != attempt.game.carried_words() {
+    result == :finished(was.was_finished(night)) and @entry_for(night).has_counted(attempt, was)
   } else {
     @entry_for(night).first_game == was.first_game and @entry_for(night).bare_best == was.bare_best
   }
 
   before = @entry_for(attempt.night)
-  if before.has_replaced(attempt) { return false }
+  if before.has_replaced(attempt) { return :taken_back }
 
   // A dive that another tab got in before is taken back, unless it ended the game.
-  if not attempt.game.is_caught() and @ahead_of(attempt) is not none { return false }
+  (is_overtaken, is_last) = (before.overtaking(attempt) is not none, attempt.game.is_caught())
+  if is_overtaken and not is_last { return :taken_back }
+
+  var entry = copy before
+  if not is_overtaken { entry.set_attempt(attempt) }
+  outcome: DiveOutcome = if not is_last {
+    :saved
+  } else if before.carried == attempt.game.carried_words() {
+    // Another tab made the same last dive, and the game that they share only counts once.
+    :finished(before.latest_game().is_replay)
+  } else {
+    :finished(entry.count(attempt, before))
+  }
 
   code = attempt.night.code()
-  @record(attempt)
+  @put(attempt.night, entry)
   @dived.retain(it => it != code)
   @dived.insert(0, code)
-  if not attempt.game.is_caught() { return false }
-  if Night.on(today).code() == code { @kept_dates.add(today) }
-
-  // Another tab may have made the same last dive, and the game that they share only counts once.
-  if before.carried == Entry.of(attempt).carried { return before.latest_game().is_replay }
-
-  var entry = @entry_for(attempt.night)
-  is_replay = entry.count(attempt, before)
-  @nights[code] = entry
-  is_replay
+  if is_last and Night.on(today).code() == code { @kept_dates.add(today) }
+  outcome
 }
 
 // Whether the scores are what they should be, once `finished` has been added to those of `before`.
 spec fn Entry.has_counted(self, finished: Attempt, before: Entry) -> Bool {
   (night, score) = (finished.night, finished.game.dives.size)
-  game = StoredGame { carried: Entry.of(finished).carried, is_replay: before.was_finished(night) }
+  game = StoredGame {
+    carried: finished.game.carried_words(),
+    is_replay: before.was_finished(night),
+  }
+
   best = max(score, before.earned(night))
   @first_game == (if before.was_finished(night) { before.first_game } else { some(game) })
     and @best_game
@@ -290,13 +320,13 @@ fn Entry.count(edit self, finished: Attempt, before: Entry) -> Bool {
   spec night = finished.night
   proved require finished.game.is_caught()
   proved require @first_game == before.first_game and @bare_best == before.bare_best
-  proved require @carried == before.carried or @carried == Entry.of(finished).carried
+  proved require @carried == before.carried or @carried == finished.game.carried_words()
   claim result == before.was_finished(night) and @has_counted(finished, before)
   claim @keeps_scores_of(before, night) and @carried == old @carried and @sniffs == old @sniffs
   claim @attempt_number == old @attempt_number
 
   is_replay = before.was_finished(finished.night)
-  game = some(StoredGame { carried: Entry.of(finished).carried, is_replay })
+  game = some(StoredGame { carried: finished.game.carried_words(), is_replay })
   if @carried == game?.carried { @is_replay = is_replay }
   if not is_replay { @first_game = game }
   @best_game = longer(before.earned_game(finished.night), game, finished.night)
@@ -334,8 +364,7 @@ pub fn Journal.start_over(edit self, night: Night, seen: Int = 0) {
 
   var entry = @entry_for(night)
   entry.set_attempt(Attempt(night, max(entry.attempt_number, seen) + 1))
-  @latest = night.code()
-  @nights[night.code()] = entry
+  @put(night, entry)
 }
 
 // Saves a new attempt that stands just before dive `number` of `reviewed`. It returns false, and
@@ -345,7 +374,7 @@ pub fn Journal.play_on(edit self, reviewed: Finish, number: Int) -> Bool {
   spec night = reviewed.night
   spec before = (old self).entry_for(night)
   spec is_under_way = before.restore(night) is some(saved) and not saved.game.is_caught()
-  claim result == (not is_under_way or Entry.of(reviewed.attempt_before(number)).continues(before))
+  claim result == (not is_under_way or before.is_continued_by(reviewed.attempt_before(number)))
   claim if result {
     @entry_for(night).holds(reviewed.attempt_before(number, @entry_for(night).attempt_number))
       and @latest == night.code()
@@ -370,13 +399,12 @@ pub fn Journal.play_on(edit self, reviewed: Finish, number: Int) -> Bool {
   var entry = @entry_for(reviewed.night)
   is_finished = entry.latest_attempt(reviewed.night).game.is_caught()
   attempt = reviewed.attempt_before(number, entry.attempt_number + Int(is_finished))
-  if not is_finished and @ahead_of(attempt) is not none { return false }
+  if not is_finished and entry.overtaking(attempt) is not none { return false }
 
   // The new game has to be a replay, even if the save was lost while the review was open.
   if not entry.was_finished(attempt.night) { entry.best_game = reviewed.stored() }
   entry.set_attempt(attempt)
-  @latest = attempt.night.code()
-  @nights[attempt.night.code()] = entry
+  @put(attempt.night, entry)
   true
 }
 

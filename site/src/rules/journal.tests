@@ -13,6 +13,9 @@ test "each night's game is restored as it was left" {
   expect journal.entry_for(night_of("frost")) == Entry {}
 }
 
+const first = DiveOutcome.finished(is_replay: false)
+const replay = DiveOutcome.finished(is_replay: true)
+
 fn stored(words: Str, is_replay: Bool) -> StoredGame {
   StoredGame { carried: words_of(words), is_replay }
 }
@@ -30,11 +33,11 @@ test "the best score counts finished games alone, and outlasts a worse try" {
 
 test "the first game stays, and the best is the earliest of the longest" {
   var journal = Journal {}
-  replays = ["frost frost", four_dives, five_dives, another_five_dives, four_dives].map(it => {
+  outcomes = ["frost frost", four_dives, five_dives, another_five_dives, four_dives].map(it => {
     play_in(edit journal, "frost-r", it)
   })
 
-  expect replays == [false, false, true, true, true]
+  expect outcomes == [:saved, first, replay, replay, replay]
   entry = journal.entry_for(night_of("frost-r"))
   expect entry.first_game == stored(four_dives, false)
     and entry.best_game == stored(five_dives, true)
@@ -42,9 +45,9 @@ test "the first game stays, and the best is the earliest of the longest" {
 
 test "a last dive that two tabs both make is one game, and no replay" {
   var journal = Journal {}
-  expect not play_in(edit journal, "frost-r", four_dives)
+  expect play_in(edit journal, "frost-r", four_dives) == first
   before = copy journal
-  expect not journal.record_dive(latest_in(journal, "frost-r", four_dives), any_day)
+  expect journal.record_dive(latest_in(journal, "frost-r", four_dives), any_day) == first
     and journal == before
 }
 
@@ -52,9 +55,9 @@ test "a game that a tab finishes behind another's back counts, and leaves that t
   night = night_of("frost-r")
   var journal = Journal {}
   _ = play_in(edit journal, "frost-r", "frost frost frost cross")
-  expect not journal.record_dive(latest_in(journal, "frost-r", four_dives), any_day)
+  expect journal.record_dive(latest_in(journal, "frost-r", four_dives), any_day) == first
   expect journal.entry_for(night).carried == ["FROST", "FROST", "FROST", "CROSS"]
-  expect journal.record_dive(latest_in(journal, "frost-r", five_dives), any_day)
+  expect journal.record_dive(latest_in(journal, "frost-r", five_dives), any_day) == replay
   expect journal.entry_for(night).first_game == stored(four_dives, false)
 }
 
@@ -63,7 +66,7 @@ test "a finished game replaces a bare best that's no higher or impossible, and n
   night = night_of("frost-r")
   var journal = Journal {}
   journal.nights["frost-r"] = Entry { bare_best: saved }
-  expect play_in(edit journal, "frost-r", four_dives) == (saved > 0)
+  expect play_in(edit journal, "frost-r", four_dives) == :finished(saved > 0)
   entry = journal.entry_for(night)
   expect entry.bare_best == expected and entry.earned(night) == 4
   expect (entry.first_game is none) == (saved > 0)
@@ -77,7 +80,7 @@ test "an old save's finished game is never its first, and outlasts a worse try i
     bare_best: each(0, 5),
   }
 
-  expect play_in(edit journal, "frost-r", four_dives)
+  expect play_in(edit journal, "frost-r", four_dives) == replay
   entry = journal.entry_for(night)
   expect entry.first_game is none
     and entry.best_game == stored(five_dives, false)
@@ -103,7 +106,7 @@ test "a damaged best game gives way to the longest that's left, which a new try 
 test "no later game takes the place of a damaged first game" {
   var journal = Journal {}
   journal.nights["frost-r"] = Entry { first_game: stored("QUEEN", false) }
-  expect play_in(edit journal, "frost-r", four_dives)
+  expect play_in(edit journal, "frost-r", four_dives) == replay
   expect journal.entry_for(night_of("frost-r")).first_game == stored("QUEEN", false)
 }
 
@@ -172,7 +175,7 @@ test "a game that's played on is a replay, even from an old save's game or a los
   var journal = Journal {}
   journal.nights["frost-r"] = each(Entry {}, Entry { carried: stored(five_dives, false).carried })
   expect journal.play_on(finish_of(five_dives), 3)
-  expect journal.record_dive(latest_in(journal, "frost-r", four_dives), any_day)
+  expect journal.record_dive(latest_in(journal, "frost-r", four_dives), any_day) == replay
   entry = journal.entry_for(night)
   expect entry.first_game is none and entry.best_game == stored(five_dives, false)
 }

@@ -21,7 +21,7 @@ test "a dive that's taken back, since another tab got in first, moves no night" 
   var journal = Journal {}
   _ = play_in(edit journal, "frost-r", "frost ?")
   _ = play_in(edit journal, "snowy", "snowy")
-  _ = journal.record_dive(latest_in(journal, "frost-r", "frost frost"), any_day)
+  expect journal.record_dive(latest_in(journal, "frost-r", "frost frost"), any_day) == :taken_back
   expect listed_nights(journal) == ["snowy", "frost-r"]
 }
 

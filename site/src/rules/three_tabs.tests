@@ -4,7 +4,7 @@ import ./attempt { Attempt }
 import ./finish { Finish }
 import ./game { Dive }
 import ./helpers { date_of, night_of, played }
-import ./journal { Journal }
+import ./journal { DiveOutcome, Journal }
 import ./logbook { listed_nights, scores_of }
 import ./night { Night }
 import ./word { Word }
@@ -54,15 +54,19 @@ fn strike(edit journal: Journal, edit model: Model, edit attempt: Attempt, next:
   is_shared = saved.game.dives == attempt.game.dives
   goes_on =
     attempt.game.dives.starts_with(saved.game.dives) and attempt.sniffs.starts_with(saved.sniffs)
-  is_replay = journal.record_dive(attempt, date_of(2027, 1, day))
+  outcome = journal.record_dive(attempt, date_of(2027, 1, day))
   if goes_on or attempt.game.is_caught() {
     model.dived = [code] + model.dived.filter(it => it != code)
   }
 
-  if not attempt.game.is_caught() { return catch_up(journal, edit attempt) }
+  if not attempt.game.is_caught() {
+    expect outcome == if goes_on { DiveOutcome.saved } else { :taken_back }
+    return catch_up(journal, edit attempt)
+  }
+
   if code == "chest-s" and day == 10 { model.kept.add(day) }
   if is_shared { return }
-  expect is_replay == not model.games_of(code).is_empty()
+  expect outcome == :finished(not model.games_of(code).is_empty())
   model.games.push((code, attempt.game.dives))
 }
 
@@ -73,7 +77,7 @@ fn move_too_late(journal: Journal, edit attempt: Attempt, move: Move, day: Int) 
   if move is :sniff and attempt.sniff() { after.record(attempt) }
   while move is not :sniff and not attempt.game.is_caught() {
     attempt.dive(copy attempt.game.hidden)
-    _ = after.record_dive(attempt, date_of(2027, 1, day))
+    expect after.record_dive(attempt, date_of(2027, 1, day)) == :taken_back
     if move is :dive(_) { break }
   }
 
