@@ -1,6 +1,6 @@
 // The daily puzzles that the logbook offers, and the streaks of dates that have been kept.
 import time { Date }
-import ./journal { Entry }
+import ./entry { Entry }
 import ./logbook { dives_so_far }
 import ./night { Night }
 

@@ -2,7 +2,7 @@
 import json { Json }
 import ./attempt { Attempt }
 import ./clue { Clue }
-import ./game { Dive, Game, is_fair }
+import ./game { Dive, Game, is_fair, spells }
 import ./lasting { can_last, played_games_can_last }
 import ./night { Night }
 import ./word { Word }
@@ -67,11 +67,6 @@ pub fn Finish.attempt_before(self, number: Int, attempt_number: Int = 0) -> Atte
 // Only the words are saved, and never a score, so no score can be had without the game for it.
 pub data StoredGame { carried: List<Text>, is_replay: Bool = false }
 pub StoredGame is Json
-
-pub spec fn spells(carried: [Text], game: Game) -> Bool {
-  carried.size == game.dives.size
-    and every number, dive in game.dives { Word.read(carried[number]) == dive.carried }
-}
 
 pub fn Finish.stored(self) -> StoredGame {
   claim spells(result.carried, @game) and result.is_replay == @is_replay

@@ -97,7 +97,16 @@ pub fn Game.clues_before(self, number: Int) -> [Clue] {
 }
 
 // The word that was carried into each dive, which is all that a save needs of a game.
-pub fn Game.carried_words(self) -> List<Text> { @dives.map(it => it.carried.text()) }
+pub fn Game.carried_words(self) -> List<Text> {
+  claim spells(result, self)
+
+  @dives.map(it => it.carried.text())
+}
+
+pub spec fn spells(carried: [Text], game: Game) -> Bool {
+  carried.size == game.dives.size
+    and every number, dive in game.dives { Word.read(carried[number]) == dive.carried }
+}
 
 // Whether this game is `earlier`, with perhaps some more dives.
 pub spec fn Game.follows(self, earlier: Game) -> Bool {

@@ -1,3 +1,4 @@
+import ./finish { StoredGame }
 import ./frost_games { another_five_dives, five_dives, four_dives, six_dives, words_of }
 import ./helpers { any_day, latest_in, night_of, play_in, played, spelled }
 
@@ -178,23 +179,6 @@ test "a game that's played on is a replay, even from an old save's game or a los
   expect journal.record_dive(latest_in(journal, "frost-r", four_dives), any_day) == replay
   entry = journal.entry_for(night)
   expect entry.first_game is none and entry.best_game == stored(five_dives, false)
-}
-
-test "a saved game that breaks a rule isn't restored" {
-  second = each("frost", "shoes", "showz", "show")
-  expect Entry { carried: ["showy", second] }.restore(night_of("snowy")) is none
-}
-
-test "a saved game isn't restored if its sniffs are too many, repeated, out of order or too early" {
-  carried: List<Text> = ["snowy", "snowy", "snowy"]
-  expect Entry { carried, sniffs: [0, 2, 3] }.restore(night_of("snowy"))?.sniffs == [0, 2, 3]
-  sniffs = each<List<Int>>([0, 1, 2, 3], [5, 5, 5, 5, 5], [1, 1], [2, 1], [4], [-1])
-  expect Entry { carried, sniffs }.restore(night_of("snowy")) is none
-}
-
-test "a saved game isn't restored if it has a sniff where there was nothing to find" {
-  expect Entry { sniffs: [0] }.restore(night_of("affix")) is none
-  expect Entry { carried: words_of(four_dives), sniffs: [4] }.restore(night_of("frost-r")) is none
 }
 
 data Move { is_sniffed: Bool, choice: u8 }

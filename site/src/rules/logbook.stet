@@ -1,7 +1,8 @@
 // What the logbook says about the saved nights. Every figure is worked out from the saved games.
+import ./entry { Entry }
 import ./finish { Finish }
 import ./hindsight { longest_possible }
-import ./journal { Entry, Journal }
+import ./journal { Journal }
 import ./lasting { can_last, is_most_near }
 import ./night { Night }
 

@@ -1,8 +1,9 @@
 // Reads a saved journal that may be damaged, and loses only the parts that can't be read.
 import json { Json }
 import time { Date }
+import ./entry { Entry }
 import ./finish { StoredGame }
-import ./journal { Entry, Journal }
+import ./journal { Journal }
 
 // This is none if the text isn't a JSON object at all.
 pub fn read_journal(text: Str) -> Journal? {
