@@ -64,10 +64,8 @@ pub view Nights(on.choose: Night) {
 
 // It opens over the logbook, and has nothing to do with the game that's being played.
 view StoredReview(finish: Finish, on.close) {
-  live own_best = play.journal.entry_for(finish.night).best_score(finish.night)
-
   <sheets.Frame title={wording.night_name(finish.night)} is_wide={true} on.close={on.close()}>
-    <Review id="stored" finish={finish} own_best={@own_best}>
+    <Review id="stored" finish={finish}>
       <button class="primary" on.click={on.close()}>"Back to the logbook"</button>
     </Review>
   </sheets.Frame>

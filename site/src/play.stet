@@ -39,7 +39,6 @@ pub live can_sniff = not @is_falling and @attempt.can_sniff()
 pub live finish = Finish.of(@attempt, @is_replay)
 
 live entry = @journal.entry_for(@night)
-pub live best_score = @entry.best_score(@night)
 
 // The review waits until she has flown up with the word.
 pub live is_over = @game.is_caught() and not let_her_dive.running

@@ -7,6 +7,7 @@ import ./play
 import ./rules/finish { Finish }
 import ./rules/game { Game }
 import ./rules/hindsight { Crossroads, best_route, look_back }
+import ./rules/logbook { best_to_compare }
 import ./rules/word { Word, capital }
 import ./sharing
 import ./sheets
@@ -17,7 +18,7 @@ const most_listed = 24
 
 // The game that has just been played.
 pub view LatestReview(finish: Finish) {
-  <Review id="latest" finish={finish} own_best={play.best_score}>
+  <Review id="latest" finish={finish}>
     <button
       on.click={
         play.begin(play.night)
@@ -31,8 +32,11 @@ pub view LatestReview(finish: Finish) {
 }
 
 // The logbook may show one over another, so each has an `id`. The children are more buttons.
-pub view Review(id: HtmlName, finish: Finish, own_best: Int, children: view()) {
+pub view Review(id: HtmlName, finish: Finish, children: view()) {
   live history = look_back(finish.game)
+  live longest = @history[0].best()
+  live entry = play.journal.entry_for(finish.night)
+  live own_best = best_to_compare(@entry, finish.night, @longest)
   var selected = finish.score() - 1
 
   <section class="review" aria-labelledby="{id}-result">
@@ -41,10 +45,10 @@ pub view Review(id: HtmlName, finish: Finish, own_best: Int, children: view()) {
         <h2 id="{id}-result" tabindex="-1" autofocus>
           "You lasted {wording.dives(finish.score())}"
         </h2>
-        <p>{wording.comparison(finish.score(), @history[0].best(), own_best)}</p>
+        <p>{wording.comparison(finish.score(), @longest, @own_best)}</p>
       </hgroup>
       <div class="row">
-        <button on.click={sharing.copy_result(finish, @history[0].best())}>"Copy result"</button>
+        <button on.click={sharing.copy_result(finish, @longest)}>"Copy result"</button>
         children()
       </div>
     </div>

@@ -77,13 +77,11 @@ fn why_not(game: Game, next: Word, reason: Refusal) -> Text {
   }
 }
 
-// `own_best` may be a bare number from an old save, which may be damaged, or from another list of
-// words.
-pub fn comparison(lasted: Int, longest: Int, own_best: Int) -> Text {
+pub fn comparison(lasted: Int, longest: Int, own_best: Int?) -> Text {
   if lasted == longest {
     "A perfect night! Nobody could have lasted longer."
-  } else if lasted < own_best <= longest {
-    "Your best is {own_best}, and the longest possible was {longest}."
+  } else if own_best is some(best) and best > lasted {
+    "Your best is {best}, and the longest possible was {longest}."
   } else {
     "The longest possible was {longest}."
   }

@@ -32,8 +32,8 @@ pub Entry is Json {
   bare_best as "best"
 }
 
-// Whether a dive has ever been made on this night.
-pub fn Entry.was_played(self) -> Bool { @had_dives or not @carried.is_empty() or @has_scores() }
+// Whether a dive has ever been made on this night, even in an attempt that was given up.
+pub fn Entry.was_dived_on(self) -> Bool { @had_dives or not @carried.is_empty() or @stores_a_score() }
 
 // Whether `attempt` is the latest one, with just these words and sniffs.
 internal spec fn Entry.holds(self, attempt: Attempt) -> Bool {
@@ -43,9 +43,9 @@ internal spec fn Entry.holds(self, attempt: Attempt) -> Bool {
 // Makes room for another attempt, without losing a best game that's only saved as the latest one.
 internal fn Entry.set_attempt(edit self, attempt: Attempt) {
   claim @holds(attempt) and @keeps_scores_of(old self, attempt.night)
-  claim @was_played() == ((old self).was_played() or not attempt.game.dives.is_empty())
-  claim @earned(attempt.night)
-    == max((old self).earned(attempt.night), @latest_game().score(attempt.night))
+  claim @was_dived_on() == ((old self).was_dived_on() or not attempt.game.dives.is_empty())
+  claim @earned_score(attempt.night)
+    == max((old self).earned_score(attempt.night), @latest_game().score(attempt.night))
   claim self == Entry {
     ..old self,
     attempt_number: @attempt_number,
@@ -55,7 +55,7 @@ internal fn Entry.set_attempt(edit self, attempt: Attempt) {
     best_game: @best_game,
   }
 
-  if attempt.game.dives.is_empty() { @had_dives = @was_played() }
+  if attempt.game.dives.is_empty() { @had_dives = @was_dived_on() }
   if @earned_game(attempt.night) is some(longest) { @best_game = longest }
   @attempt_number = attempt.number
   @carried = attempt.game.carried_words()

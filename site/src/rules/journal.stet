@@ -57,7 +57,7 @@ pub fn Journal.record(edit self, attempt: Attempt) {
     and @entry_for(night).bare_best == before.bare_best
   claim @entry_for(night).carried == before.carried
     or @entry_for(night).carried == attempt.game.carried_words()
-  claim if before.was_played() { @entry_for(night).was_played() }
+  claim if before.was_dived_on() { @entry_for(night).was_dived_on() }
   claim @dived == old @dived and identical(@kept_dates, old @kept_dates)
 
   var entry = @entry_for(attempt.night)
@@ -150,11 +150,11 @@ pub fn Journal.start_over(edit self, night: Night, seen: Int = 0) {
   claim @keeps_nights_of(old self, night)
 
   // A game that's given up counts for nothing, and the night keeps its place.
-  claim @entry_for(night).earned(night) == before.earned(night)
+  claim @entry_for(night).earned_score(night) == before.earned_score(night)
     and @entry_for(night).was_finished(night) == before.was_finished(night)
   claim @entry_for(night).first_game == before.first_game
     and @entry_for(night).bare_best == before.bare_best
-  claim @entry_for(night).was_played() == before.was_played()
+  claim @entry_for(night).was_dived_on() == before.was_dived_on()
   claim @dived == old @dived and identical(@kept_dates, old @kept_dates)
 
   var entry = @entry_for(night)
@@ -184,7 +184,10 @@ pub fn Journal.play_on(edit self, reviewed: Finish, number: Int) -> Bool {
   // of it.
   claim if is_under_way { @entry_for(night).continues(before) }
   claim @entry_for(night).keeps_scores_of(before, night) and @keeps_nights_of(old self, night)
-  claim if before.was_finished(night) { @entry_for(night).earned(night) == before.earned(night) }
+  claim if before.was_finished(night) {
+    @entry_for(night).earned_score(night) == before.earned_score(night)
+  }
+
   claim @entry_for(night).first_game == before.first_game
     and @entry_for(night).bare_best == before.bare_best
   claim @dived == old @dived and identical(@kept_dates, old @kept_dates)

@@ -25,11 +25,11 @@ test "the best score counts finished games alone, and outlasts a worse try" {
   night = night_of("frost-r")
   var journal = Journal {}
   _ = play_in(edit journal, "frost-r", "front front front front")
-  expect journal.entry_for(night).earned(night) == 0
+  expect journal.entry_for(night).earned_score(night) == 0
   _ = play_in(edit journal, "frost-r", four_dives)
   journal.start_over(night)
   journal.record(latest_in(journal, "frost-r", ""))
-  expect journal.entry_for(night).earned(night) == 4
+  expect journal.entry_for(night).earned_score(night) == 4
 }
 
 test "the first game stays, and the best is the earliest of the longest" {
@@ -69,7 +69,7 @@ test "a finished game replaces a bare best that's no higher or impossible, and n
   journal.nights["frost-r"] = Entry { bare_best: saved }
   expect play_in(edit journal, "frost-r", four_dives) == :finished(saved > 0)
   entry = journal.entry_for(night)
-  expect entry.bare_best == expected and entry.earned(night) == 4
+  expect entry.bare_best == expected and entry.earned_score(night) == 4
   expect (entry.first_game is none) == (saved > 0)
 }
 
@@ -99,7 +99,7 @@ test "a damaged best game gives way to the longest that's left, which a new try 
     six_dives.replace("GROSS", "QUEEN"),
   )
   journal.nights["frost-r"].best_game = stored(damaged, true)
-  expect journal.entry_for(night).earned(night) == 5
+  expect journal.entry_for(night).earned_score(night) == 5
   journal.start_over(night)
   expect journal.entry_for(night).earned_game(night) == stored(five_dives, true)
 }

@@ -1,5 +1,5 @@
 import ./finish { StoredGame }
-import ./frost_games { four_dives, words_of }
+import ./frost_games { five_dives, four_dives, words_of }
 import ./helpers { any_day, latest_in, night_of, play_in, played }
 
 test "nights are listed by their latest dives, and a sniff or a fresh start moves none" {
@@ -69,4 +69,10 @@ test "a night whose games are all damaged has no scores to show" {
 
   scores = scores_of(entry, night_of("frost-r")) else panic("it was finished")
   expect scores.first is none and scores.best is none and not scores.is_perfect()
+}
+
+test "a review compares with the higher of the two bests, or with none if that's impossible" {
+  (bare_best, expected) = each<(Int, Int?)>((0, 5), (5, 5), (6, 6), (11, 11), (12, none))
+  entry = Entry { best_game: StoredGame { carried: words_of(five_dives) }, bare_best }
+  expect best_to_compare(entry, night_of("frost-r"), 11) == expected
 }

@@ -8,9 +8,14 @@ pub fn Entry.latest_game(self) -> StoredGame {
   StoredGame { carried: @carried, is_replay: @is_replay or @carried.size < @bare_best }
 }
 
-// A bare best may be damaged, or from another list of words.
-fn stands(bare_best: Int, earned: Int, night: Night) -> Bool {
-  claim result == (bare_best > earned and can_last(night.opening, bare_best))
+// An impossible bare best has been damaged, or comes from another list of words.
+pub type BareVerdict = matched | stands | impossible
 
-  earned < bare_best and bare_best <= longest_possible(night.opening)
+// Finding the longest possible game takes a search, so `longest` is only called if it's needed.
+pub fn judge_bare_best(bare_best: Int, earned: Int, longest: pure fn() -> Int) -> BareVerdict {
+  claim (result == :matched) == (bare_best <= earned)
+  claim (result == :stands) == (earned < bare_best <= longest())
+
+  if bare_best <= earned { return :matched }
+  if bare_best <= longest() { :stands } else { :impossible }
 }

@@ -1,15 +1,17 @@
 // A night's first and best games, and how a game that has just been finished changes them.
 part of entry
 
+// Whether a game has ever been finished on this night. An old save may only show that by its latest
+// attempt, which then has to be played again.
 pub fn Entry.was_finished(self, night: Night) -> Bool {
   claim result
-    == (@earned(night) > 0 or @bare_best > 0 or @first_game is not none or @best_game is not none)
+    == (@earned_score(night) > 0 or @bare_best > 0 or @first_game is not none or @best_game is not none)
 
-  @has_scores() or @latest_game().score(night) > 0
+  @stores_a_score() or @latest_game().score(night) > 0
 }
 
 // A stored game that has been damaged still shows that the night was finished.
-fn Entry.has_scores(self) -> Bool {
+fn Entry.stores_a_score(self) -> Bool {
   @first_game is not none or @best_game is not none or @bare_best > 0
 }
 
@@ -39,10 +41,7 @@ fn longer(earlier: StoredGame?, later: StoredGame?, night: Night) -> StoredGame?
 fn score_of(game: StoredGame?, night: Night) -> Int { game?.score(night) else 0 }
 
 // The best score that has a game to show for it, or 0.
-pub fn Entry.earned(self, night: Night) -> Int { score_of(@earned_game(night), night) }
-
-// A bare best in this may be one that no game could reach.
-pub fn Entry.best_score(self, night: Night) -> Int { max(@earned(night), @bare_best) }
+pub fn Entry.earned_score(self, night: Night) -> Int { score_of(@earned_game(night), night) }
 
 // Scores a finished game against the night as it was before that was saved.
 internal fn Entry.count(edit self, finished: Attempt, before: Entry) -> Bool {
@@ -59,7 +58,9 @@ internal fn Entry.count(edit self, finished: Attempt, before: Entry) -> Bool {
   if @carried == game?.carried { @is_replay = is_replay }
   if not is_replay { @first_game = game }
   @best_game = longer(before.earned_game(finished.night), game, finished.night)
-  if not stands(@bare_best, score_of(@best_game, finished.night), finished.night) { @bare_best = 0 }
+  earned = score_of(@best_game, finished.night)
+  verdict = judge_bare_best(@bare_best, earned, () => longest_possible(finished.night.opening))
+  if verdict != :stands { @bare_best = 0 }
   is_replay
 }
 
@@ -71,11 +72,11 @@ internal spec fn Entry.has_counted(self, finished: Attempt, before: Entry) -> Bo
     is_replay: before.was_finished(night),
   }
 
-  best = max(score, before.earned(night))
+  best = max(score, before.earned_score(night))
   @first_game == (if before.was_finished(night) { before.first_game } else { some(game) })
     and @best_game
-      == (if score > before.earned(night) { some(game) } else { before.earned_game(night) })
-    and @earned(night) == best
+      == (if score > before.earned_score(night) { some(game) } else { before.earned_game(night) })
+    and @earned_score(night) == best
     and @bare_best
       == if before.bare_best > best and can_last(night.opening, before.bare_best) {
         before.bare_best
@@ -86,7 +87,7 @@ internal spec fn Entry.has_counted(self, finished: Attempt, before: Entry) -> Bo
 
 // The first game is settled once a game has been finished, and an earned best never falls.
 internal spec fn Entry.keeps_scores_of(self, earlier: Entry, night: Night) -> Bool {
-  @earned(night) >= earlier.earned(night)
+  @earned_score(night) >= earlier.earned_score(night)
     and if earlier.was_finished(night) {
       @was_finished(night) and @first_game == earlier.first_game
     }
