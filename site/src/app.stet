@@ -16,8 +16,8 @@ import ./tally { Tally }
 
 with Speaker = WebAudio {}
 
-task open_night {
-  play.resume_latest()
+task start {
+  play.load()
   sharing.follow_link()
 }
 

@@ -11,7 +11,7 @@ const seeds = 1_000_000_000
 pub view Chooser() {
   <Sheet title="New night">
     <div class="choices">
-      <Choice name="Tonight's puzzle" icon={icons.calendar} on.choose={resume_tonight()}>
+      <Choice name="Tonight's puzzle" icon={icons.calendar} on.choose={open_tonight()}>
         "A moonlit night that's the same for everyone today."
       </Choice>
       <Choice name="Moonlit night" icon={icons.moon} on.choose={choose(at_random(true))}>
@@ -69,7 +69,7 @@ view OwnWord() {
 }
 
 fn choose(chosen: Night) {
-  play.begin(chosen)
+  play.open_night(chosen, restarts_if_finished: true)
   sheets.close()
 }
 
@@ -78,8 +78,8 @@ fn start_over() {
   sheets.close()
 }
 
-fn resume_tonight() {
-  play.resume(Night.on(today()))
+fn open_tonight() {
+  play.open_night(Night.on(today()))
   sheets.close()
 }
 

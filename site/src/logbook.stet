@@ -34,7 +34,8 @@ pub view Logbook() {
   </Sheet>
 }
 
+// Looking through the logbook never costs a dive, as opening the night that she's falling on would.
 fn choose(night: Night) {
-  play.return_to(night)
+  if not play.is_falling_on(night) { play.open_night(night) }
   sheets.close()
 }

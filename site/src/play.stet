@@ -17,8 +17,11 @@ live slot =
 pub live journal = @slot.value
 
 var turn = Turn(Attempt(Night.read("snowy") else panic("it's a built-in word")))
-var is_replay = false
 pub var last_flight: Flight? = none
+
+// The game to review, once the journal has counted it. It isn't worked out from the save, which
+// only says whether its latest attempt is a replay, and another tab may have moved that on.
+pub var finish: Finish? = none
 
 // Each part has a name of its own, so that typing doesn't redo what only depends on the game.
 live attempt = @turn.attempt
@@ -35,10 +38,6 @@ pub live can_dive = @refusal is none and not let_her_dive.running
 pub live sniffs_left = @attempt.sniffs_left()
 pub live has_sniffed = @attempt.has_sniffed()
 pub live can_sniff = not @is_falling and @attempt.can_sniff()
-
-pub live finish = Finish.of(@attempt, @is_replay)
-
-live entry = @journal.entry_for(@night)
 
 // The review waits until she has flown up with the word.
 pub live is_over = @game.is_caught() and not let_her_dive.running
@@ -74,63 +73,68 @@ pub action let_her_dive() {
   @turn.strike()
   sound.strike(answer, @game.is_caught())
   (struck, date) = (@attempt, today())
-  @is_replay = change_journal(it => it.record_dive(struck, date)) == :finished(true)
+  match change_journal(it => it.record_dive(struck, date)) {
+    :saved => {}
+    :taken_back => show_saved(struck.night)
+    :finished(is_replay) => @finish = Finish.of(struck, is_replay)
+  }
 
-  // Even a last strike leaves no review, if this tab had missed that its attempt was given up.
-  if @entry.has_replaced(struck) { switch_to(@entry.latest_attempt(@night)) }
-  catch_up()
   await sleep(rise_time)
 }
 
-// Picks a night up where it was left, or begins it.
-pub fn resume(chosen: Night) {
+pub fn is_falling_on(chosen: Night) -> Bool { @is_falling and chosen.code() == @night.code() }
+
+// Shows a night as it was saved, so a dive that she's falling on is taken back. A finished one
+// shows its review, unless it's to restart.
+pub fn open_night(chosen: Night, restarts_if_finished: Bool = false) {
   change_journal(it => it.latest = chosen.code())
-  switch_to(@journal.entry_for(chosen).latest_attempt(chosen))
+  show_saved(chosen)
+  if restarts_if_finished and @game.is_caught() { start_over() }
 }
 
-// This is `resume`, except that a night that was played to its end begins again.
-pub fn begin(chosen: Night) {
-  resume(chosen)
-  if @game.is_caught() { start_over() }
+// Opens the night of the last visit, or else brings the first night up to date.
+pub fn load() {
+  if Night.read(@journal.latest) is some(latest) { open_night(latest) } else { catch_up() }
 }
 
-// This is `resume`, except that a dive goes on if she's falling on that very night.
-pub fn return_to(chosen: Night) {
-  if not is_falling_on(chosen) { resume(chosen) }
-}
-
-fn is_falling_on(chosen: Night) -> Bool { @is_falling and chosen.code() == @night.code() }
-
-// Goes to just before dive `number` of `reviewed`, counting from 0. Unless `gives_up` is set, it
-// does nothing and returns false if that would cost an unfinished attempt a dive or a sniff.
-pub fn play_on(reviewed: Finish, number: Int, gives_up: Bool = false) -> Bool {
-  if is_falling_on(reviewed.night) and not gives_up { return false }
-  seen = @attempt.number
-  is_saved = change_journal(it => {
-    if gives_up { it.start_over(reviewed.night, seen) }
-    it.play_on(reviewed, number)
-  })
-
-  attempt_number = @journal.entry_for(reviewed.night).attempt_number
-  if is_saved { switch_to(reviewed.attempt_before(number, attempt_number)) }
+// Goes to just before dive `number` of `reviewed`, counting from 0. It does nothing and returns
+// false if that would cost an unfinished attempt a dive or a sniff.
+pub fn play_on(reviewed: Finish, number: Int) -> Bool {
+  if is_falling_on(reviewed.night) { return false }
+  is_saved = change_journal(it => it.play_on(reviewed, number))
+  if is_saved { show_saved(reviewed.night) }
   is_saved
 }
 
-pub fn resume_latest() {
-  if Night.read(@journal.latest) is some(latest) { resume(latest) } else { catch_up() }
+pub fn give_up_and_play_on(reviewed: Finish, number: Int) {
+  give_up(reviewed.night, it => _ = it.play_on(reviewed, number))
 }
 
-// Gives up the game that's being shown, in every tab, and goes back to before her first dive.
+// Gives up the game that's being shown, and goes back to before her first dive.
 pub fn start_over() {
-  (again, seen) = (@night, @attempt.number)
-  change_journal(it => it.start_over(again, seen))
-  switch_to(@entry.latest_attempt(again))
+  give_up(@night, _ => {})
 }
 
-fn switch_to(take chosen: Attempt) {
+// Ends a night's attempt in every tab, and shows the new one. `then` is part of the same save, so
+// that no tab sees what's between.
+fn give_up(take chosen: Night, then: pure fn(edit Journal)) {
+  // Other tabs know that their attempt has ended by the new one's higher number. If the save has
+  // been lost, this tab's number is all that there is to count on from.
+  shown_number = @attempt.number
+  change_journal(it => {
+    it.start_over(chosen, shown_number)
+    then(edit it)
+  })
+
+  show_saved(chosen)
+}
+
+fn show_saved(chosen: Night) { show(@journal.entry_for(chosen).latest_attempt(chosen)) }
+
+fn show(take saved: Attempt) {
   let_her_dive.stop()
-  (@turn, @last_flight) = (Turn(chosen), none)
-  @is_replay = @entry.latest_game().is_replay
+  @finish = Finish.of(saved, @journal.entry_for(saved.night).latest_game().is_replay)
+  (@turn, @last_flight) = (Turn(saved), none)
 }
 
 // Every save goes through here. The slot only sets the old text aside if none of it could be read.
@@ -144,5 +148,5 @@ fn change_journal<R: Owned>(make_change: pure fn(edit Journal) -> R) -> R {
 // gave this attempt up. A review stays, since it can be read beside a new attempt.
 fn catch_up() {
   if @game.is_caught() { return }
-  if @journal.ahead_of(@attempt) is some(ahead) { switch_to(ahead) }
+  if @journal.ahead_of(@attempt) is some(ahead) { show(ahead) }
 }

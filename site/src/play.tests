@@ -1,8 +1,10 @@
+import json
 import test_tabs { BrowserTab }
 import ./helpers {
-  caught_in_frost, hide_in, hide_own_word, nights_in, open_game, open_saved, pick, play_on_from,
-  reload_from, standing, stay_for, text_of, wait_for_dive,
+  caught_in_frost, copied_result, hide_in, hide_own_word, nights_in, open_game, open_saved, pick,
+  play_on_from, reload_from, standing, stay_for, text_of, wait_for_dive,
 }
+import ./rules/frost_games { four_dives, frost_result, words_of }
 
 with test_tabs
 
@@ -219,6 +221,25 @@ test "a tab that never heard that its try was given up can't save it, or finish 
   wait_for_dive()
   expect standing(tab) == "Stay in FROST | 0 | 357 | E" and tab.is_enabled("Sniff (3)")
   expect tab.stored(:local, "journal") == given_up
+}
+
+test "a last strike counts and is reviewed, even if this tab never heard of another's dive" {
+  set_time_limit(2m)
+  tab = open_game("/?night=frost-r")
+  stay_for(tab, 3)
+  ahead = `{"nights": {"frost-r": {"carried": ["FROST", "FROST", "FROST", "CROSS"]}}}`
+  tab.store(:local, "journal", ahead, is_heard: false)
+  stay_for(tab, 1)
+  expect copied_result(tab) == frost_result(4)
+  expect nights_in(tab) == ["FROST R unfinished, 4 dives 4 4 11"]
+}
+
+test "a dive that's taken back for another tab's finished replay shows that as a replay" {
+  tab = open_game("/?night=frost-r")
+  entry = json.fill_raw(`{"carried": ?, "is_replay": true}`, words_of(four_dives))
+  tab.store(:local, "journal", json.fill(`{"nights": {"frost-r": ?}}`, entry), is_heard: false)
+  stay_for(tab, 1)
+  expect copied_result(tab) == "{frost_result(4)} (replay)"
 }
 
 test "a try outlasts the loss of the save, and still ends in both tabs when it's given up" {

@@ -233,3 +233,14 @@ test "a dive that she's falling on counts unless it's given up, and then it neve
   tab.reload()
   expect standing(tab) == expected
 }
+
+test "playing on works when nothing can be saved, with or without giving a try up" {
+  set_time_limit(2m)
+  tab = caught_in_frost()
+  tab.set_storage_full(true)
+  play_on_from(tab, 4)
+  expect_frost_before_dive_4(tab)
+  play_on_in_logbook(tab, 1)
+  tab.click("Give it up")
+  expect_frost_before_dive_1(tab)
+}

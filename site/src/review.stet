@@ -21,7 +21,7 @@ pub view LatestReview(finish: Finish) {
   <Review id="latest" finish={finish}>
     <button
       on.click={
-        play.begin(play.night)
+        play.open_night(play.night, restarts_if_finished: true)
         focus_game()
       }
     >
@@ -89,7 +89,7 @@ action play_on(finish: Finish, number: Int) {
       is_destructive: true,
     )
     if not is_agreed { return }
-    _ = play.play_on(finish, number, gives_up: true)
+    play.give_up_and_play_on(finish, number)
   }
 
   sheets.close()

@@ -23,7 +23,7 @@ pub fn follow_link() {
   code = router.query("night") else return
   router.replace("/")
   match Night.read(code) {
-    some(linked) => play.resume(linked)
+    some(linked) => play.open_night(linked)
     none => toasts.show("That link doesn't lead to a night.", kind: :warning)
   }
 }

@@ -33,7 +33,9 @@ pub Entry is Json {
 }
 
 // Whether a dive has ever been made on this night, even in an attempt that was given up.
-pub fn Entry.was_dived_on(self) -> Bool { @had_dives or not @carried.is_empty() or @stores_a_score() }
+pub fn Entry.was_dived_on(self) -> Bool {
+  @had_dives or not @carried.is_empty() or @stores_a_score()
+}
 
 // Whether `attempt` is the latest one, with just these words and sniffs.
 internal spec fn Entry.holds(self, attempt: Attempt) -> Bool {

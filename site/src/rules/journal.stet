@@ -137,12 +137,11 @@ pub fn Journal.record_dive(edit self, attempt: Attempt, today: Date) -> DiveOutc
 }
 
 // Gives up the saved attempt at a night, which nothing else does to an unfinished one. Its scores
-// stay. `seen` is the number of the attempt that this tab shows, in case the save has been lost
-// since.
-pub fn Journal.start_over(edit self, night: Night, seen: Int = 0) {
+// stay. Any attempt up to `shown_number` is replaced too, even if the save has lost it.
+pub fn Journal.start_over(edit self, night: Night, shown_number: Int = 0) {
   spec before = (old self).entry_for(night)
   claim every shown: Attempt {
-    if before.holds(shown) or shown.number <= seen { @entry_for(night).has_replaced(shown) }
+    if before.holds(shown) or shown.number <= shown_number { @entry_for(night).has_replaced(shown) }
   }
 
   claim @entry_for(night).carried == [] and @entry_for(night).sniffs == []
@@ -158,7 +157,7 @@ pub fn Journal.start_over(edit self, night: Night, seen: Int = 0) {
   claim @dived == old @dived and identical(@kept_dates, old @kept_dates)
 
   var entry = @entry_for(night)
-  entry.set_attempt(Attempt(night, max(entry.attempt_number, seen) + 1))
+  entry.set_attempt(Attempt(night, max(entry.attempt_number, shown_number) + 1))
   @put(night, entry)
 }
 

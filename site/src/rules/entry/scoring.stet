@@ -5,7 +5,10 @@ part of entry
 // attempt, which then has to be played again.
 pub fn Entry.was_finished(self, night: Night) -> Bool {
   claim result
-    == (@earned_score(night) > 0 or @bare_best > 0 or @first_game is not none or @best_game is not none)
+    == (@earned_score(night) > 0
+      or @bare_best > 0
+      or @first_game is not none
+      or @best_game is not none)
 
   @stores_a_score() or @latest_game().score(night) > 0
 }
