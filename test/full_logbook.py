@@ -2,7 +2,7 @@
 """Times the built page in Chromium, with 500 finished nights. Page tests have no real clock."""
 import collections, functools, json
 
-from chromium import open_page
+from helpers.chromium import open_page
 
 WORDS = tuple(open("site/src/rules/words.txt").read().split())
 SNIFFED = ["snowy", "frost", "track", "chest", "miner"]

@@ -2,15 +2,15 @@
 """Checks each screen's layout at many sizes and fonts in Chromium. Page tests can't set the font."""
 import sys
 
-from chromium import open_page
-from screens import open_calendar, open_night, prepare, screens, set_date
+from helpers.chromium import open_page
+from helpers.screens import open_calendar, open_night, prepare, screens, set_date
 
 # With one font or another, these fall on each side of each width at which the layout changes.
 UPRIGHT = [(320, 640), (360, 640), (400, 700), (490, 700), (660, 900), (970, 900)]
 SIDEWAYS = [(568, 320), (610, 340), (780, 360), (920, 420), (1280, 720)]
 FONTS = [16, 20, 24]
 
-find_faults = open("test/layout_faults.js").read()
+find_faults = open("test/helpers/layout_faults.js").read()
 
 # Today's edge and the line inside it are 6 pixels thick in high contrast.
 find_crowded = """[...document.querySelectorAll(".date :is(small, strong)")]

@@ -1,10 +1,8 @@
 #!/usr/bin/env python3
 """Plays daily puzzles over a few days with forced colors in Chromium, and reads the calendar."""
-import sys
-
-from chromium import open_page
-from dates import faults_in_date
-from screens import open_calendar, prepare, set_date
+from helpers.dates import faults_in_date
+from helpers.screens import open_calendar, set_date
+from helpers.themes import check_both_themes
 
 # A dive takes 1.6 seconds, so the page's timers run 20 times as fast.
 HURRY = """{
@@ -96,13 +94,12 @@ CASES = [
     earlier_dates_are_played_late,
 ]
 
-faults = []
-for theme in ["light", "dark"]:
-    with open_page() as page:
-        prepare(page, theme)
-        page.call("Page.addScriptToEvaluateOnNewDocument", source=HURRY)
-        for case in CASES:
-            page.run("localStorage.clear()")
-            faults += [f"{case.__name__}, {theme}, {fault}" for fault in case(page)]
 
-sys.exit("\n".join(faults) or 0)
+def faults_in_every_case(page):
+    page.call("Page.addScriptToEvaluateOnNewDocument", source=HURRY)
+    for case in CASES:
+        page.run("localStorage.clear()")
+        yield from (f"{case.__name__}, {fault}" for fault in case(page))
+
+
+check_both_themes(faults_in_every_case)

@@ -1,10 +1,10 @@
 #!/usr/bin/env python3
 """Reads a date in each state that it can be in, with forced colors in Chromium."""
-import itertools, sys
+import itertools
 
-from chromium import open_page
-from dates import faults_in_date
-from screens import open_calendar, open_night, prepare
+from helpers.dates import faults_in_date
+from helpers.screens import open_calendar, open_night
+from helpers.themes import check_both_themes
 
 # Each has its day, its date, its night, the dives that staying lasts there, and whether it's today.
 DATES = [("Jan 8", "2027-01-08", "gator-o", 5, False), ("Jan 9", "2027-01-09", "risky-y", 10, True)]
@@ -34,11 +34,9 @@ def faults_in_state(page, progress, is_kept):
         yield from faults_in_date(page, text, has_pointer=has_pointer, has_focus=has_focus)
 
 
-faults = []
-for theme in ["light", "dark"]:
-    with open_page() as page:
-        prepare(page, theme)
-        for progress, is_kept in itertools.product(PROGRESS, [False, True]):
-            faults += [f"{theme}, {fault}" for fault in faults_in_state(page, progress, is_kept)]
+def faults_in_every_state(page):
+    for progress, is_kept in itertools.product(PROGRESS, [False, True]):
+        yield from faults_in_state(page, progress, is_kept)
 
-sys.exit("\n".join(faults) or 0)
+
+check_both_themes(faults_in_every_state)

@@ -1,12 +1,13 @@
 #!/usr/bin/env python3
-"""Checks the built page with forced colors in Chromium. Page tests can't force them."""
-import collections, itertools, sys
+"""Checks every screen's contrast and marks with forced colors in Chromium. Page tests can't force them."""
+import collections, itertools
 
-from chromium import open_page
-from colors import contrast
-from screens import FOUR_DIVES, open_night, prepare, screens
+from helpers.chromium import open_page
+from helpers.colors import contrast
+from helpers.screens import FOUR_DIVES, open_night, prepare, screens
+from helpers.themes import check_both_themes
 
-read_looks = open("test/looks.js").read()
+read_looks = open("test/helpers/looks.js").read()
 
 
 def look(element):
@@ -69,11 +70,4 @@ with open_page() as page:
     prepare(page)
     ordinary = every_element(page)
 
-faults = []
-for theme in ["light", "dark"]:
-    with open_page() as page:
-        prepare(page, theme)
-        found = [*faults_anywhere(ordinary, every_element(page)), *faults_on_frost(page)]
-        faults += [f"{theme}: {fault}" for fault in dict.fromkeys(found)]
-
-sys.exit("\n".join(faults) or 0)
+check_both_themes(lambda page: [*faults_anywhere(ordinary, every_element(page)), *faults_on_frost(page)])

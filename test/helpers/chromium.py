@@ -1,4 +1,4 @@
-"""Opens the built page in Chromium, for the scripts beside this file."""
+"""Opens the built page in Chromium, for the scripts in test/."""
 import contextlib, functools, http.server, json, os, shutil, subprocess, sys, tempfile, threading, time
 
 

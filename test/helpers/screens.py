@@ -36,7 +36,8 @@ def spell(page, word):
         page.click(f".key:not(.erase)[aria-label^={letter}]")
 
 
-def open_logbook(page):
+def open_with_many_nights(page):
+    """FROST has two stored games and a try under way, among three daily puzzles and 80 other nights."""
     words = open("site/src/rules/words.txt").read().split()
     nights = {word: {"carried": [word]} for word in words[:80]}
     nights["risky-y"] = {"first_game": {"carried": ["RISKY"] * 10}}
@@ -44,12 +45,14 @@ def open_logbook(page):
     nights["miner-i"] = {"first_game": {"carried": ["MINER"] * 8}}
     frost = {"carried": PERFECT["carried"][:10], "first_game": FOUR_DIVES, "best_game": PERFECT}
     open_night(page, "frost-r", frost, nights, kept_dates=[str(TODAY), "2027-01-06"])
+
+
+def open_logbook(page):
     page.click("[aria-label=Logbook]")
-    page.wait_for("button.figure")
 
 
 def open_calendar(page):
-    page.click("[aria-label=Logbook]")
+    open_logbook(page)
     page.click(".parts [role=tab]:last-child")
     page.wait_for(".date")
 
@@ -86,15 +89,17 @@ def screens(page):
     page.wait_for(".toasts button")
     yield "a link that couldn't be copied"
 
+    open_with_many_nights(page)
     open_logbook(page)
+    page.wait_for("button.figure")
     yield "Nights"
     page.click("button.figure")
-    yield "a kept game"
+    yield "a stored game"
     page.click(".play-on")
     page.wait_for("[role=alertdialog]")
     yield "the question"
-    open_logbook(page)
-    page.click(".parts [role=tab]:last-child")
+    open_with_many_nights(page)
+    open_calendar(page)
     yield "Daily puzzles"
     open_night(page, "frost-r", {})
     open_calendar(page)

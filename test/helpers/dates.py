@@ -1,11 +1,11 @@
 """Reads the dates in Daily puzzles as a player sees them, from the pixels that are drawn."""
 import itertools, json
 
-from colors import contrast
+from .colors import contrast
 
 SIZES = [(400, 700), (1000, 800)]
 
-read_pixels = open("test/date_pixels.js").read()
+read_pixels = open("test/helpers/date_pixels.js").read()
 
 
 def is_readable(colors):
