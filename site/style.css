@@ -1,13 +1,18 @@
 @import "stet/look";
+@import "./large_text.css";
 
 @palette { color: #ffc83d; gray: cool }
 
 :root {
   color-scheme: dark;
+  --zenith: #070d26; /* The top of the sky, as scene/brush.stet has it. The next two let the picture show through. */
+  --zenith-veil: #070d26b0;
+  --zenith-shade: #070d26a8;
   --night: #0a1230;
   --panel: #131e45;
   --raised: #27366b;
   --frost: #eaf1ff;
+  --haze: #cbd8f7;
   --mist: #a6b6dd;
   --gold: #ffc83d;
   --mint: #7cf0c8;

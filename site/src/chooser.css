@@ -22,10 +22,6 @@ form button { align-self: end; height: 40px }
 input { height: 40px; background: var(--night); font: 700 1.1rem var(--font-heading); letter-spacing: 0.15em; text-transform: uppercase }
 p { grid-column: span 2; min-height: 1.4em; margin: 0; color: var(--coral); font-size: 0.9rem }
 
-@media (width < 20rem) {
-  form > * { grid-column: span 2 }
-}
-
 @media (forced-colors: active) {
   .choice :global(svg) { color: inherit }
 }

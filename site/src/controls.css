@@ -9,14 +9,6 @@
 /* On a narrow phone its label takes two lines, and leaves the keys where they are. */
 .actions .primary { flex: 1; padding: 0 6px; font-size: 1.05rem; font-weight: 700; line-height: 1.1; white-space: normal }
 
-/* With large text on a phone, the verdict has room for three lines, and the dive has a row to itself. */
-@container (width < 17.5rem) {
-  .verdict { height: auto; min-height: 3.5em; margin-top: -8px }
-  .actions { flex-wrap: wrap }
-  .actions button { flex: 1 }
-  .actions .primary { flex-basis: 100% }
-}
-
 @media (forced-colors: active) {
   .refused { text-decoration: underline wavy }
 }

@@ -4,12 +4,24 @@ dt, p { margin: 0; color: var(--mist); font-size: 0.9rem }
 dd { margin: 0; color: var(--gold); font: 700 1.9rem / 1.1 var(--font-heading); font-variant-numeric: lining-nums }
 p { max-width: 20rem }
 
-.dates { display: grid; grid-template-columns: repeat(7, minmax(0, 1fr)); gap: 6px; list-style: none }
+.dates { --columns-that-fit: repeat(auto-fill, minmax(4.5rem, 1fr)); display: grid; grid-template-columns: repeat(7, minmax(0, 1fr)); gap: 6px; list-style: none }
 li { margin: 0; scroll-margin: 4px }
 
 /* The dates scroll by themselves, so that showing today doesn't hide what's above them. The padding is for a focus ring. */
-.dates { --above: 13.5rem; max-height: max(92dvh - var(--above), 5rem); margin: -4px; padding: 4px; overflow-y: auto }
-@media (width < 37rem) { .dates { --above: 18rem } }
+.dates { max-height: max(var(--wide-frame-height) - var(--above), 5rem); margin: -4px; padding: 4px; overflow-y: auto }
+
+/* `--above` is the height of the rest of the dialog, with each part to about a quarter of a rem. */
+.dates {
+  --dialog-edges: 3.25rem; /* Its padding and border, at the top and the bottom. */
+  --title: 1.75rem;
+  --tabs: 2.5rem;
+  --streaks: 3.5rem;
+  --three-gaps: 2.5rem;
+  --above: calc(var(--dialog-edges) + var(--title) + var(--tabs) + var(--streaks) + var(--three-gaps));
+}
+
+/* The streaks' sentence no longer fits beside them, and takes up to three lines below. */
+@media (width < 37rem) { .dates { --streaks: 8rem } }
 
 .date { position: relative; display: grid; justify-items: center; gap: 1px; width: 100%; height: auto; padding: 8px 0; border-radius: var(--radius); background: var(--raised) }
 .date:hover { filter: brightness(1.2) }
@@ -30,8 +42,8 @@ small { color: var(--mist); font-size: 0.8rem }
   small { font-size: 0.72rem }
 }
 
-@media (width < 20rem), (forced-colors: active) and (width < 22.5rem) {
-  .dates { grid-template-columns: repeat(auto-fill, minmax(4.5rem, 1fr)) }
+@media (forced-colors: active) and (width < 22.5rem) {
+  .dates { grid-template-columns: var(--columns-that-fit) }
 }
 
 /* A kept date stays gold, since the sentence above the dates says that it is. Stet's look gives a current button the

@@ -5,7 +5,7 @@ header {
   align-items: center;
   gap: 2px;
   padding: 8px 8px 14px 14px;
-  background: linear-gradient(#070d26, #070d26b0 55%, transparent);
+  background: linear-gradient(var(--zenith), var(--zenith-veil) 55%, transparent);
 }
 
 /* Whatever the font, this is one row of 40 pixels, since the figures come just below it. */

@@ -1,4 +1,4 @@
-p, li { color: #cbd8f7; line-height: 1.45 }
+p, li { color: var(--haze); line-height: 1.45 }
 strong { color: var(--gold) }
 
 ol { display: grid; gap: 8px; padding-left: 1.4em }

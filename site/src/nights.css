@@ -16,12 +16,6 @@ button.figure { position: relative; z-index: 1; padding: 0; font-size: inherit }
 .pages { justify-content: center }
 .pages :global([aria-current]) { box-shadow: inset 0 0 0 2px var(--frost) }
 
-/* With large text on a phone, a column of labels would leave no room for what's beside them. */
-@media (width < 20rem) {
-  .nights :global(td[data-label]:has(*)) { display: flex; flex-wrap: wrap; align-items: baseline; justify-content: space-between; column-gap: 12px; padding-inline: 0 }
-  .nights :global(td[data-label]::before) { width: auto; margin: 0 }
-}
-
 @media (forced-colors: active) {
   .row-link { padding-inline: 6px }
   .unfinished { text-decoration: underline }

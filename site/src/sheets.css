@@ -2,14 +2,8 @@
 .frame > :global(*) { margin: 0 }
 
 /* Its height changes with what it shows, so it hangs from the top and its tabs stay put. */
-.wide-frame { width: min(100vw - 24px, 50rem); max-width: none; max-height: 92dvh; margin-block: 4dvh auto }
+.wide-frame { --wide-frame-height: 92dvh; width: min(100vw - 24px, 50rem); max-width: none; max-height: var(--wide-frame-height); margin-block: 4dvh auto }
 @media (width < 30rem) { .wide-frame { padding: 14px 0.875rem } }
 
 header { display: flex; align-items: center; justify-content: space-between }
 h2 { margin: 0; font: 700 1.5rem / 1.2 var(--font-heading) }
-
-/* Large text on a phone needs the room that the margins would take. */
-@media (width < 20rem) {
-  .frame { max-width: none; padding: 14px 0.875rem }
-  header { flex-wrap: nowrap }
-}

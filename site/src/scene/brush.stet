@@ -7,6 +7,9 @@ pub type Pen = CanvasRenderingContext2D
 pub const ink = "#141c3c"
 pub const gold = "#ffc83d"
 
+// The top of the sky. style.css has it too, for what lies over the picture.
+pub const zenith = "#070d26"
+
 pub fn oval(pen: Pen, color: Str, x: F64, y: F64, radius_x: F64, radius_y: F64, tilt: F64 = 0.0) {
   pen.fill_style = color
   pen.begin_path()

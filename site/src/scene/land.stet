@@ -1,13 +1,13 @@
 // The night, the mountains, the snow and the tunnel. They slide past as the lemmings walk, and
 // `walked` is how far that has been.
 import browser
-import ./brush { Pen, at, dot, glow, line, oval, shape, trace_band, use_gradient }
+import ./brush { Pen, at, dot, glow, line, oval, shape, trace_band, use_gradient, zenith }
 import ./stage { Stage, depth, fraction, horizon, scatter }
 
 pub const tunnel_floor = 182.0
 
 pub fn draw_night(pen: Pen, stage: Stage, time: F64) {
-  use_gradient(pen, stage.top(), horizon, ["#070d26", "#101c4a", "#2b4583"])
+  use_gradient(pen, stage.top(), horizon, [zenith, "#101c4a", "#2b4583"])
   pen.fill_rect(stage.left(), stage.top(), stage.width, stage.height)
   draw_aurora(pen, stage, time, horizon - 120.0, "90 240 190")
   draw_aurora(pen, stage, time * 0.7 + 40.0, horizon - 175.0, "150 130 255")

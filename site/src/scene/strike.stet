@@ -2,7 +2,7 @@
 import browser
 import ../rules/clue { Clue }
 import ../rules/word { capital, every_place }
-import ./brush { Pen, at, dot, gold, label, oval, shape }
+import ./brush { Pen, at, dot, gold, label, oval, shape, zenith }
 import ./motion { progress }
 import ./stage { place_x, scatter, tile_y }
 
@@ -42,7 +42,7 @@ pub fn draw_outcome(pen: Pen, answer: Clue, since: F64) {
   letter = capital(answer.letter)
   at(pen, 186.0, -92.0 - 14.0 * progress(since, 0.0, 2.0), () => {
     pen.global_alpha = progress(since, 0.0, 0.15) - progress(since, 1.5, 2.0)
-    pen.shadow_color = "#070d26"
+    pen.shadow_color = zenith
     pen.shadow_blur = 12
     if answer.is_hit() {
       label(pen, gold, "Found {letter}!", 0.0, 0.0, 32.0)
