@@ -1,7 +1,25 @@
 import test_tabs { BrowserTab, css }
-import ./helpers { Overhang, open_game, overhang, resize, spell, stay_for, tab_to }
+import ./helpers { Overhang, open_game, overhang, resize, spell, stay_for, tab_to, text_of }
 
 with test_tabs
+
+test "the short game in README.md goes as it says" {
+  set_time_limit(2m)
+  tab = open_game("/?night=frost-r")
+  for (word, verdict) in [
+    ("frost", "In FROST, she misses with E and has 222 words left."),
+    ("frost", "In FROST, she misses with A and has 136 words left."),
+    ("frost", "In FROST, she finds O in place 3 and has 50 words left."),
+    ("cross", "In CROSS, she finds S in places 4 and 5 and has 3 words left."),
+    ("cross", "In CROSS, she finds C in place 1 and knows your word!"),
+  ] {
+    spell(tab, word)
+    expect text_of(tab, ".verdict") == verdict
+    stay_for(tab, 1)
+  }
+
+  expect text_of(tab, ".summary hgroup") == "You lasted 5 dives The longest possible was 11."
+}
 
 test "the picture and the keys fit a phone that's held either way, and so does the review" {
   set_time_limit(2m)
